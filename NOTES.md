@@ -1,0 +1,21 @@
+# Notes
+
+## Open questions
+- **What is a lean measured from?** From square to the seat, as in chair makers' tables, and not
+  from plumb. So sloping the seat changes the lengths and the footprint, and never the drilling.
+- **Does every leg have a mirror image?** Yes. A chair has a front pair and a back pair, and each
+  lean is entered once for its pair. Three-legged and lopsided chairs can't be entered.
+- **Which rails?** Level ones from leg to leg: front, back, sides and two diagonals. The middle rail
+  of an H runs between rails and not legs, so it's left out.
+- **Which units and which seat?** Millimetres and degrees, to a tenth. The seat is a flat slab with
+  four straight, square edges, and may be narrower at one end.
+
+## Rules that must always hold
+1. Mirrored legs have identical lengths and opposite sideways angles.
+2. A hole drilled along my sight line at my tilt gives the lean that I asked for, and legs cut to my
+   lengths stand the seat at its height and slope.
+3. Each cut length includes its joint allowances exactly once.
+4. If a hole breaks through the seat's edge, on either face, I'm told.
+5. If two rails collide, even inside a leg, I'm told.
+6. The bench sheet says what the screen said, flags included.
+7. Saving never destroys a file that I didn't mean to replace.
