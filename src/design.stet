@@ -1,0 +1,55 @@
+// What the maker enters. The ranges are far wider than any chair needs.
+import ./measure { Degrees, Mm }
+
+pub type Length = Mm where 0.1 <= it <= 9999.9
+pub type Distance = Mm where 0 <= it <= 9999.9
+
+// Together these stay under 90°, so every leg points down to the floor.
+pub type Lean = Degrees where -60 <= it <= 60
+pub type Slope = Degrees where -25 <= it <= 25
+
+pub table Pair | title: Str {
+  front        | "Front"
+  back         | "Back"
+}
+
+pub data Seat {
+  height: Length,  // from the floor to the top of the front edge
+  slope: Slope,    // positive if the back is lower
+  thickness: Length,
+  depth: Length,
+  front_width: Length,
+  back_width: Length,
+}
+
+// A pair of legs is entered once, so its two legs can't disagree. The hole is placed by its centre
+// on the underside, and leans are measured from square to the seat.
+pub data LegPair {
+  from_centre: Distance,
+  from_front: Distance,
+  splay: Lean,  // positive if the foot is further out than the hole
+  rake: Lean,   // positive if the foot is further forward than the hole
+}
+
+pub data Design { seat: Seat, front: LegPair, back: LegPair }
+
+pub fn Design.pair(self, pair: Pair) -> LegPair {
+  match pair {
+    :front => @front
+    :back => @back
+  }
+}
+
+// A side chair, which a new worksheet starts from.
+pub const side_chair = Design {
+  seat: Seat {
+    height: 450,
+    slope: 3,
+    thickness: 45,
+    depth: 400,
+    front_width: 460,
+    back_width: 400,
+  },
+  front: LegPair { from_centre: 160, from_front: 70, splay: 10, rake: 8 },
+  back: LegPair { from_centre: 125, from_front: 330, splay: 12, rake: -20 },
+}

@@ -1,0 +1,14 @@
+// A Session runs the view with no terminal.
+
+// Returns the text on the screen after these keys are typed, with each run of spaces as one.
+fn screen_after(keys: Str) -> Text {
+  var chair = design.side_chair, session = ui.Session.new((80, 24))
+  session.send_keys(keys)
+  frame = session.render((edit provider) => with ui.View = edit provider { show(edit chair) })
+  frame.text().words().list().join(" ")
+}
+
+test "the screen shows how to drill each hole" {
+  expect screen_after("").contains("Sight line -51.4° +51.4° -149.7° +149.7°")
+  expect screen_after("").contains("Tilt 12.7° 12.7° 22.9° 22.9°")
+}
