@@ -31,7 +31,14 @@ pub data LegPair {
   rake: Lean,   // positive if the foot is further forward than the hole
 }
 
-pub data Design { seat: Seat, front: LegPair, back: LegPair }
+pub data Stock {
+  leg: Length,          // the legs' diameter
+  hole: Length,         // the diameter of their holes, which go through the seat
+  top_trim: Distance,   // left proud of the seat, to saw flush after wedging
+  foot_trim: Distance,  // left below the floor line, to saw off when levelling
+}
+
+pub data Design { seat: Seat, front: LegPair, back: LegPair, stock: Stock }
 
 pub fn Design.pair(self, pair: Pair) -> LegPair {
   match pair {
@@ -52,4 +59,5 @@ pub const side_chair = Design {
   },
   front: LegPair { from_centre: 160, from_front: 70, splay: 10, rake: 8 },
   back: LegPair { from_centre: 125, from_front: 330, splay: 12, rake: -20 },
+  stock: Stock { leg: 36, hole: 25, top_trim: 6, foot_trim: 15 },
 }

@@ -1,6 +1,7 @@
 // The results in words and figures.
+import ./cut { Cut }
 import ./design { Design }
-import ./drilling { Drilling }
+import ./legs { Corner, Footprint, Leg }
 import ./measure { Degrees }
 
 // The first row is the heading, and the first column names each row.
@@ -9,17 +10,42 @@ pub data Table { rows: List<List<Text>> }
 const blank = "–"
 
 pub fn drilling_table(chair: Design) -> Table {
-  (front, back) = (Drilling.new(chair.front), Drilling.new(chair.back))
-  holes = [front.mirrored(), front, back.mirrored(), back]
+  holes = Corner.all.map(corner => Leg.new(chair, corner).drilling)
   Table {
     rows: [
-      ["Drilling", "Front L", "Front R", "Back L", "Back R"],
+      row("Drilling", Corner.all.map(corner => "{corner.title}")),
       row("Sight line", holes.map(hole => signed_angle(hole.sight))),
       row("Crosses at", holes.map(hole => hole.crossing.map(at => at.text()) else blank)),
       row("Tilt", holes.map(hole => "{hole.tilt}°")),
       row("Bevel", holes.map(hole => "{hole.bevel()}°")),
     ],
   }
+}
+
+// Mirrored pieces are identical, so they share a row.
+pub fn cut_table(chair: Design) -> Table {
+  var rows: List<List<Text>> = [["Cut list", "Clear", "+ Joints", "= Cut"]]
+  for corner in Corner.all.filter(corner => corner.side is :right) {
+    rows.push(cut_row("{corner.pair.title} legs ×2", Leg.new(chair, corner).cut))
+  }
+
+  Table { rows }
+}
+
+pub fn footprint_table(chair: Design) -> Table {
+  feet = Footprint.new(chair)
+  figures = [feet.front_width, feet.back_width, feet.depth, feet.diagonal]
+  Table {
+    rows: [
+      ["Footprint", "Front", "Back", "Depth", "Diagonal"],
+      row("Centres", figures.map(figure => figure.text())),
+    ],
+  }
+}
+
+fn cut_row(title: Str, piece: Cut?) -> List<Text> {
+  shown = piece else return [title, blank, blank, blank]
+  [title, shown.clear.text(), shown.allowance().text(), shown.length().text()]
 }
 
 fn row(title: Str, cells: [Text]) -> List<Text> {

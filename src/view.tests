@@ -12,3 +12,8 @@ test "the screen shows how to drill each hole" {
   expect screen_after("").contains("Sight line -51.4° +51.4° -149.7° +149.7°")
   expect screen_after("").contains("Tilt 12.7° 12.7° 22.9° 22.9°")
 }
+
+test "the screen shows the legs' lengths and the footprint" {
+  expect screen_after("").contains("Front legs ×2 415.1 74.6 489.7")
+  expect screen_after("").contains("Centres 462.8 412.0 456.2 632.0")
+}

@@ -1,0 +1,103 @@
+// Where each leg stands, and how long to cut it.
+import vectors { vec3 }
+import ./cut { Cut }
+import ./design { Design, Pair }
+import ./drilling { Drilling }
+import ./measure { Degrees, Mm, Point, radians, round_mm }
+import ./seat
+
+// As the sitter sees it.
+pub type Side = left | right
+
+pub table Corner | pair: Pair | side: Side | title: Str {
+  front_left     | :front     | :left      | "Front L"
+  front_right    | :front     | :right     | "Front R"
+  back_left      | :back      | :left      | "Back L"
+  back_right     | :back      | :right     | "Back R"
+}
+
+// The points are on the leg's centre line, in room space.
+pub data Leg {
+  top: Point,       // at the seat's top face
+  shoulder: Point,  // at the seat's underside
+  foot: Point,      // at the floor
+  down: Point,      // a unit vector along the leg
+  drilling: Drilling,
+  // From shoulder to foot, with the top allowance first. It's none if the hole is on the floor.
+  cut: Cut?,
+}
+
+pub fn Leg.new(chair: Design, corner: Corner) -> Leg {
+  right = right_leg(chair, corner.pair)
+  if corner.side is :left { right.mirrored() } else { right }
+}
+
+pub proof fn mirrored_legs_match(chair: Design, left: Corner, right: Corner) {
+  require left.pair == right.pair, left.side is :left, right.side is :right
+
+  claim if Leg.new(chair, left) returns a {
+    if Leg.new(chair, right) returns b {
+      a.cut == b.cut
+        and a.drilling.tilt == b.drilling.tilt
+        and a.drilling.crossing == b.drilling.crossing
+        and are_opposite(a.drilling.sight, b.drilling.sight)
+    }
+  }
+}
+
+spec fn are_opposite(a: Degrees?, b: Degrees?) -> Bool {
+  if a is some(angle) { b is some(other) and angle + other == 0 } else { b is none }
+}
+
+fn right_leg(chair: Design, pair: Pair) -> Leg {
+  entered = chair.pair(pair)
+  thickness = F64(chair.seat.thickness)
+  hole = vec3(F64(entered.from_centre), -F64(entered.from_front), -thickness)
+
+  // How far the leg moves for each millimetre that it drops in seat space.
+  step = vec3(radians(entered.splay).tan(), radians(entered.rake).tan(), -1.0)
+  shoulder = seat.place(chair.seat, hole)
+  down = seat.turn(chair.seat, step / step.length())
+  clear = shoulder.z / -down.z
+
+  // The blank's ends are square, so each has to pass its slanted face by the long side's share.
+  through_seat = thickness * step.length() + F64(chair.stock.hole) / 2.0 * step.xy().length()
+  foot_slant = F64(chair.stock.leg) / 2.0 * down.xy().length() / -down.z
+  Leg {
+    top: seat.place(chair.seat, hole - step * thickness),
+    shoulder,
+    foot: shoulder + down * clear,
+    down,
+    drilling: Drilling.new(entered),
+    cut: Cut.between(
+      round_mm(clear),
+      (round_mm(through_seat) + chair.stock.top_trim, round_mm(foot_slant) + chair.stock.foot_trim),
+    ),
+  }
+}
+
+fn Leg.mirrored(self) -> Leg {
+  Leg {
+    top: mirror(@top),
+    shoulder: mirror(@shoulder),
+    foot: mirror(@foot),
+    down: mirror(@down),
+    drilling: @drilling.mirrored(),
+    cut: @cut,
+  }
+}
+
+fn mirror(point: Point) -> Point { vec3(-point.x, point.y, point.z) }
+
+// Between the centres of the feet.
+pub data Footprint { front_width: Mm, back_width: Mm, depth: Mm, diagonal: Mm }
+
+pub fn Footprint.new(chair: Design) -> Footprint {
+  (front, back) = (right_leg(chair, :front).foot, right_leg(chair, :back).foot)
+  Footprint {
+    front_width: round_mm(2.0 * front.x.abs()),
+    back_width: round_mm(2.0 * back.x.abs()),
+    depth: round_mm((front.y - back.y).abs()),
+    diagonal: round_mm((front - mirror(back)).length()),
+  }
+}
