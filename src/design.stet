@@ -38,7 +38,19 @@ pub data Stock {
   foot_trim: Distance,  // left below the floor line, to saw off when levelling
 }
 
-pub data Design { seat: Seat, front: LegPair, back: LegPair, stock: Stock }
+// A rail's height is from the floor to its centre line, or none to leave it out. The diagonals
+// cross, so each has its own.
+pub data Rails {
+  diameter: Length,
+  tenon: Length,  // how far each end goes into its leg
+  front: Length? = none,
+  back: Length? = none,
+  sides: Length? = none,
+  left_diagonal: Length? = none,
+  right_diagonal: Length? = none,
+}
+
+pub data Design { seat: Seat, front: LegPair, back: LegPair, stock: Stock, rails: Rails }
 
 pub fn Design.pair(self, pair: Pair) -> LegPair {
   match pair {
@@ -60,4 +72,5 @@ pub const side_chair = Design {
   front: LegPair { from_centre: 160, from_front: 70, splay: 10, rake: 8 },
   back: LegPair { from_centre: 125, from_front: 330, splay: 12, rake: -20 },
   stock: Stock { leg: 36, hole: 25, top_trim: 6, foot_trim: 15 },
+  rails: Rails { diameter: 16, tenon: 24, front: 210, back: 210, sides: 170 },
 }

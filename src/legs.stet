@@ -1,7 +1,7 @@
 // Where each leg stands, and how long to cut it.
 import vectors { vec3 }
 import ./cut { Cut }
-import ./design { Design, Pair }
+import ./design { Design, Pair, Stock }
 import ./drilling { Drilling }
 import ./measure { Degrees, Mm, Point, radians, round_mm }
 import ./seat
@@ -49,6 +49,26 @@ spec fn are_opposite(a: Degrees?, b: Degrees?) -> Bool {
   if a is some(angle) { b is some(other) and angle + other == 0 } else { b is none }
 }
 
+// Compared with the same leg untrimmed, each trim lengthens the cut by exactly itself.
+pub proof fn trims_count_once(chair: Design, corner: Corner) {
+  spec untrimmed = Design { ..chair, stock: Stock { ..chair.stock, top_trim: 0, foot_trim: 0 } }
+  claim if Leg.new(chair, corner) returns leg {
+    if Leg.new(untrimmed, corner) returns bare {
+      is_longer_by(leg.cut, bare.cut, chair.stock.top_trim + chair.stock.foot_trim)
+    }
+  }
+}
+
+spec fn is_longer_by(longer: Cut?, shorter: Cut?, extra: Mm) -> Bool {
+  match (longer, shorter) {
+    (some(a), some(b)) => {
+      a.clear == b.clear and a.joints.0 + a.joints.1 == b.joints.0 + b.joints.1 + extra
+    }
+    (none, none) => true
+    else => false
+  }
+}
+
 fn right_leg(chair: Design, pair: Pair) -> Leg {
   entered = chair.pair(pair)
   thickness = F64(chair.seat.thickness)
@@ -74,6 +94,11 @@ fn right_leg(chair: Design, pair: Pair) -> Leg {
       (round_mm(through_seat) + chair.stock.top_trim, round_mm(foot_slant) + chair.stock.foot_trim),
     ),
   }
+}
+
+// The point of the centre line that's this high, even if the leg doesn't reach it.
+pub fn Leg.centre_at(self, height: Mm) -> Point {
+  Point.of(@foot.xy() + @down.xy() * (F64(height) / @down.z), F64(height))
 }
 
 fn Leg.mirrored(self) -> Leg {

@@ -6,7 +6,8 @@ import io
 import screen_io { ScreenIo }
 import terminal
 import extra/term_ui as ui
-import ./design { Design }
+import ./app { App }
+import ./design
 import ./view
 
 // A chair maker's worksheet for drilling angles and lengths to cut.
@@ -16,9 +17,9 @@ data Options is cli.Cli {}
 const time_to_stop = 5s
 
 // Takes over the terminal, runs the view until it ends, and then puts the terminal back.
-fn run_on_screen(edit chair: Design) -> ui.Ending {
+fn run_on_screen(edit state: App) -> ui.Ending {
   (ending, received) = terminal.full_screen(time_to_stop, screen => with ScreenIo = screen.io() {
-    ui.run(edit chair, (edit draft, edit provider) => with ui.View = edit provider {
+    ui.run(edit state, (edit draft, edit provider) => with ui.View = edit provider {
       view.show(edit draft)
     })
   })
@@ -30,8 +31,8 @@ fn run_on_screen(edit chair: Design) -> ui.Ending {
 
 fn main() -> u8 {
   _ = cli.read<Options>("chair-legs") catch e { return cli.report(e) }
-  var chair = design.side_chair
-  ending = run_on_screen(edit chair) catch e {
+  var state = App { chair: design.side_chair }
+  ending = run_on_screen(edit state) catch e {
     return io.report(1, "chair-legs: can't use the terminal: {e}")
   }
 

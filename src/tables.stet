@@ -3,6 +3,7 @@ import ./cut { Cut }
 import ./design { Design }
 import ./legs { Corner, Footprint, Leg }
 import ./measure { Degrees }
+import ./rails { Place, Rail }
 
 // The first row is the heading, and the first column names each row.
 pub data Table { rows: List<List<Text>> }
@@ -22,11 +23,32 @@ pub fn drilling_table(chair: Design) -> Table {
   }
 }
 
-// Mirrored pieces are identical, so they share a row.
+// Mirrored legs and side rails are identical, so each pair shares a row.
 pub fn cut_table(chair: Design) -> Table {
   var rows: List<List<Text>> = [["Cut list", "Clear", "+ Joints", "= Cut"]]
   for corner in Corner.all.filter(corner => corner.side is :right) {
     rows.push(cut_row("{corner.pair.title} legs ×2", Leg.new(chair, corner).cut))
+  }
+
+  for place in Place.all.filter(place => place is not :left) {
+    height = place.height(chair) else continue
+    title = if place is :right { "Side rails ×2" } else { place.title }
+    rows.push(cut_row(title, Rail.between_legs(chair, place, height)?.cut))
+  }
+
+  Table { rows }
+}
+
+pub const mortise_key =
+  "Down is along the leg, from the seat's underside to where the drill enters. "
+    + "Angle is between the drill and the leg above it."
+
+pub fn mortise_table(chair: Design) -> Table {
+  var rows: List<List<Text>> = [["Rail holes", "In leg", "Down", "Angle"]]
+  for rail in rails.fitted(chair) {
+    for end in rail.ends {
+      rows.push([rail.place.title, end.corner.title, end.mark.text(), "{end.angle}°"])
+    }
   }
 
   Table { rows }

@@ -2,9 +2,9 @@
 
 // Returns the text on the screen after these keys are typed, with each run of spaces as one.
 fn screen_after(keys: Str) -> Text {
-  var chair = design.side_chair, session = ui.Session.new((80, 24))
+  var state = App { chair: design.side_chair }, session = ui.Session.new((80, 24))
   session.send_keys(keys)
-  frame = session.render((edit provider) => with ui.View = edit provider { show(edit chair) })
+  frame = session.render((edit provider) => with ui.View = edit provider { show(edit state) })
   frame.text().words().list().join(" ")
 }
 
@@ -16,4 +16,9 @@ test "the screen shows how to drill each hole" {
 test "the screen shows the legs' lengths and the footprint" {
   expect screen_after("").contains("Front legs ×2 415.1 74.6 489.7")
   expect screen_after("").contains("Centres 462.8 412.0 456.2 632.0")
+}
+
+test "Tab turns to the rails' holes, and Shift-Tab turns back" {
+  expect screen_after("\t").contains("Front rail Front L")
+  expect screen_after("\t\x1b[Z").contains("[Cuts]")
 }

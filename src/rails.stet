@@ -1,0 +1,88 @@
+// The level rails between legs: where they meet each leg, and how long to cut them.
+import ./cut { Cut }
+import ./design { Design, Length, Rails }
+import ./legs { Corner, Leg }
+import ./measure { Degrees, Mm, Point, round_degrees, round_mm }
+
+// A diagonal is named for the front leg that it starts at.
+pub table Place  | from: Corner | to: Corner   | title: Str {
+  front          | :front_left  | :front_right | "Front rail"
+  back           | :back_left   | :back_right  | "Back rail"
+  left           | :front_left  | :back_left   | "Left rail"
+  right          | :front_right | :back_right  | "Right rail"
+  left_diagonal  | :front_left  | :back_right  | "Diagonal L"
+  right_diagonal | :front_right | :back_left   | "Diagonal R"
+}
+
+// Returns none if the design has no rail there.
+pub fn Place.height(self, chair: Design) -> Length? {
+  match self {
+    :front => chair.rails.front
+    :back => chair.rails.back
+    :left | :right => chair.rails.sides
+    :left_diagonal => chair.rails.left_diagonal
+    :right_diagonal => chair.rails.right_diagonal
+  }
+}
+
+// Where one end of a rail goes into a leg. The points are on the rail's centre line.
+pub data Mortise {
+  corner: Corner,
+  entry: Point,    // at the leg's surface
+  tip: Point,      // at the end of the tenon
+  mark: Mm,        // down the leg, from the seat's underside to the entry
+  angle: Degrees,  // between the rail and the part of the leg above it
+}
+
+pub data Rail {
+  place: Place,
+  height: Length,
+  along: Point,  // a unit vector, from the first end to the second
+  ends: [Mortise; 2],
+  cut: Cut,
+}
+
+// Returns none if the legs leave no room for a rail at this height.
+pub fn Rail.between_legs(chair: Design, place: Place, height: Length) -> Rail? {
+  claim if result is some(rail) {
+    rail.place == place
+      and rail.height == height
+      and rail.cut.length() == rail.cut.clear + chair.rails.tenon * 2
+  }
+
+  (from, to) = (Leg.new(chair, place.from), Leg.new(chair, place.to))
+  along = try (to.centre_at(height) - from.centre_at(height)).normalize()
+  ends = [mortise(chair, place.from, height, along), mortise(chair, place.to, height, -along)]
+  clear = round_mm((ends[1].entry - ends[0].entry).dot(along))
+  cut = try Cut.between(clear, (chair.rails.tenon, chair.rails.tenon))
+  Rail { place, height, along, ends, cut }
+}
+
+// The tenons aren't also hidden in the clear length.
+pub proof fn clear_ignores_tenons(chair: Design, place: Place, height: Length, tenon: Length) {
+  spec other = Design { ..chair, rails: Rails { ..chair.rails, tenon } }
+  claim if Rail.between_legs(chair, place, height) returns a {
+    if Rail.between_legs(other, place, height) returns b { a?.cut.clear == b?.cut.clear }
+  }
+}
+
+// `outward` is the way that the rail leaves the leg.
+fn mortise(chair: Design, corner: Corner, height: Length, outward: Point) -> Mortise {
+  leg = Leg.new(chair, corner)
+
+  // No leg is level, so the sine is never 0.
+  (sin, cos) = (outward.cross(leg.down).length(), -outward.dot(leg.down))
+  entry = leg.centre_at(height) + outward * (F64(chair.stock.leg) / 2.0 / sin)
+  Mortise {
+    corner,
+    entry,
+    tip: entry - outward * F64(chair.rails.tenon),
+    mark: round_mm((entry - leg.shoulder).dot(leg.down)),
+    angle: round_degrees(sin.atan2(cos)),
+  }
+}
+
+// The rails that the design asks for, apart from any that have no room.
+pub fn fitted(chair: Design) -> List<Rail> {
+  Place.all.filter_map(place => Rail.between_legs(chair, place, try place.height(chair)))
+}

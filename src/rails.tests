@@ -1,0 +1,59 @@
+import ./samples { is_near, square_stool }
+
+fn rail_at(chair: Design, place: Place, height: Length) -> Rail {
+  Rail.between_legs(chair, place, height) else panic("there's room")
+}
+
+test "a rail is the gap between its legs, plus one tenon at each end" {
+  expect rail_at(square_stool, :front, 100).cut == Cut { clear: 360, joints: (25, 25) }
+  expect rail_at(square_stool, :left, 100).cut.length() == 300 - 40 + 2 * 25
+  expect rail_at(square_stool, :right_diagonal, 100).cut.length() == 500 - 40 + 2 * 25
+  expect rail_at(square_stool, :back, 100).ends.all(end => end.mark == 300 and end.angle == 90)
+}
+
+test "a leaning leg is wider across the rail's line" {
+  var chair = square_stool
+  chair.front.splay = 45
+  rail = rail_at(chair, :front, 100)
+
+  // The centres are 400 + 2 × 300 apart, and each leg takes up 20 √2 of that. The rail enters on
+  // the leg's lower side, 20 above the point where their centre lines meet.
+  expect rail.cut.clear == 943.4
+  expect rail.ends.all(end => end.mark == 404.3 and end.angle == 45)
+}
+
+test "legs that touch or coincide leave no room for a rail" {
+  var chair = square_stool
+  chair.front.from_centre = each(20, 10, 0)
+  expect Rail.between_legs(chair, :front, 100) is none
+}
+
+test "only the rails that have a height are fitted" {
+  var chair = square_stool
+  expect fitted(chair).is_empty()
+  chair.rails.sides = 150
+  chair.rails.left_diagonal = 200
+  expect fitted(chair).map(rail => rail.place) == [:left, :right, :left_diagonal]
+}
+
+test "mirrored rails are identical" (chair: Design, height: Length) {
+  (left, right) = each((Place.left, Place.right), (Place.left_diagonal, Place.right_diagonal))
+  figures = [left, right].map(place => Rail.between_legs(chair, place, height)
+    .map(rail => { (rail.cut, rail.ends.map(end => (end.mark, end.angle))) }))
+  expect figures[0] == figures[1]
+}
+
+test "a rail is level, meets its legs' surfaces and is as long as it's cut" (
+  chair: Design,
+  place: Place,
+  height: Length,
+) {
+  rail = Rail.between_legs(chair, place, height) else return
+  expect is_near((rail.ends[1].tip - rail.ends[0].tip).length(), F64(rail.cut.length()), 0.0501)
+  for end in rail.ends {
+    leg = Leg.new(chair, end.corner)
+    from_centre_line = (end.entry - leg.foot).cross(leg.down).length()
+    expect is_near(from_centre_line, F64(chair.stock.leg) / 2.0, 1e-6)
+    expect end.entry.z == F64(height) and end.tip.z == F64(height)
+  }
+}
