@@ -4,6 +4,7 @@ import ./design { Design }
 pub table Page | title: Str {
   cuts         | "Cuts"
   rail_holes   | "Rail holes"
+  flags        | "Flags"
 }
 
 pub data App { chair: Design, page: Page = :cuts }

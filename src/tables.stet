@@ -1,6 +1,7 @@
 // The results in words and figures.
 import ./cut { Cut }
 import ./design { Design }
+import ./edges
 import ./legs { Corner, Footprint, Leg }
 import ./measure { Degrees }
 import ./rails { Place, Rail }
@@ -19,6 +20,7 @@ pub fn drilling_table(chair: Design) -> Table {
       row("Crosses at", holes.map(hole => hole.crossing.map(at => at.text()) else blank)),
       row("Tilt", holes.map(hole => "{hole.tilt}°")),
       row("Bevel", holes.map(hole => "{hole.bevel()}°")),
+      row("Wood to edge", Corner.all.map(corner => edges.thinnest_wall(chair, corner.pair).text())),
     ],
   }
 }

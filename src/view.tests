@@ -1,8 +1,8 @@
 // A Session runs the view with no terminal.
 
 // Returns the text on the screen after these keys are typed, with each run of spaces as one.
-fn screen_after(keys: Str) -> Text {
-  var state = App { chair: design.side_chair }, session = ui.Session.new((80, 24))
+fn screen_after(keys: Str, chair: Design = design.side_chair) -> Text {
+  var state = App { chair }, session = ui.Session.new((80, 24))
   session.send_keys(keys)
   frame = session.render((edit provider) => with ui.View = edit provider { show(edit state) })
   frame.text().words().list().join(" ")
@@ -21,4 +21,12 @@ test "the screen shows the legs' lengths and the footprint" {
 test "Tab turns to the rails' holes, and Shift-Tab turns back" {
   expect screen_after("\t").contains("Front rail Front L")
   expect screen_after("\t\x1b[Z").contains("[Cuts]")
+}
+
+test "every page shows that there are flags, and the last lists them" {
+  var chair = design.side_chair
+  (chair.front.from_front, chair.back.from_front) = (5, 395)
+  expect screen_after("").contains("No flags")
+  expect screen_after("\t".repeat(each(0..Page.all.size)), chair).contains("! 2 flags: Front holes")
+  expect screen_after("\x1b[Z", chair).contains("! Back holes break")
 }
