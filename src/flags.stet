@@ -1,12 +1,14 @@
 // What would spoil the chair if it were built as entered.
-import ./design { Design, Pair }
+import ./design { Design, Length, Pair }
 import ./edges { Edge }
+import ./rails { Place, Rail }
 
-pub type Flag = breaks_edge(Pair, Edge)
+pub type Flag = breaks_edge(Pair, Edge) | rails_collide(Place, Place)
 
 pub fn Flag.message(self) -> Text {
   match self {
     :breaks_edge(pair, edge) => "{pair.title} holes break through the seat's {edge.title} edge"
+    :rails_collide(a, b) => "{a.title} collides with {b.title}"
   }
 }
 
@@ -17,13 +19,61 @@ pub fn all(chair: Design) -> List<Flag> {
     }
   }
 
-  broken_edges(chair, :front) + broken_edges(chair, :back)
+  claim if rails.fitted(chair) returns fitted {
+    every i in 0..fitted.size {
+      lists_collisions(result, fitted, i, fitted.size, chair.rails.diameter)
+    }
+  }
+
+  fitted = rails.fitted(chair)
+  broken_edges(chair, :front)
+    + broken_edges(chair, :back)
+    + collisions(fitted, chair.rails.diameter)
+}
+
+// Whether rail i is flagged with each later rail, up to `end`, that it collides with.
+spec fn lists_collisions(
+  raised: [Flag],
+  fitted: [Rail],
+  i: Int,
+  end: Int,
+  diameter: Length,
+) -> Bool {
+  require 0 <= i < fitted.size, end <= fitted.size
+
+  every j in i + 1..end {
+    if rails.collide(fitted[i], fitted[j], diameter) {
+      raised.has(:rails_collide(fitted[i].place, fitted[j].place))
+    }
+  }
 }
 
 fn broken_edges(chair: Design, pair: Pair) -> List<Flag> {
   var found = List<Flag>()
   for edge in Edge.all {
     if edges.wall(chair, pair, edge) <= 0 { found.push(:breaks_edge(pair, edge)) }
+  }
+
+  found
+}
+
+fn collisions(fitted: [Rail], diameter: Length) -> List<Flag> {
+  claim every flag in result { flag is :rails_collide(_, _) }
+  claim every i in 0..fitted.size { lists_collisions(result, fitted, i, fitted.size, diameter) }
+
+  var found = List<Flag>()
+  for at, a in fitted {
+    invariant every flag in found { flag is :rails_collide(_, _) }
+    invariant every i in 0..at { lists_collisions(found, fitted, i, fitted.size, diameter) }
+
+    for later in at + 1..fitted.size {
+      invariant every flag in found { flag is :rails_collide(_, _) }
+      invariant every i in 0..at { lists_collisions(found, fitted, i, fitted.size, diameter) }
+      invariant lists_collisions(found, fitted, at, later, diameter)
+
+      b = fitted[later]
+      if rails.collide(a, b, diameter) { found.push(:rails_collide(a.place, b.place)) }
+    }
   }
 
   found

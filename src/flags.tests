@@ -80,3 +80,86 @@ test "the edge flags agree with a walk round the hole" (
   if outside >= 0.0 { expect is_flagged }
   if outside < -0.06 { expect not is_flagged }
 }
+
+test "diagonals collide unless one clears the other by a whole diameter" {
+  var chair = square_stool
+  (chair.rails.left_diagonal, chair.rails.right_diagonal) = (200, 215.9)
+  expect all(chair).map(flag => flag.message()) == ["Diagonal L collides with Diagonal R"]
+  chair.rails.right_diagonal = each(216, 184)
+  expect all(chair).is_empty()
+}
+
+test "tenons collide inside a leg, unless they're too short to meet" {
+  var chair = square_stool
+  (chair.rails.front, chair.rails.sides) = (150, 150)
+
+  // The leg's radius is 20 and the rail's is 8, so tenons of 12 meet at their corners.
+  chair.rails.tenon = 12.1
+  expect all(chair) == [:rails_collide(:front, :left), :rails_collide(:front, :right)]
+  chair.rails.tenon = 11.9
+  expect all(chair).is_empty()
+}
+
+test "rails that share no leg don't collide at one height" {
+  var chair = square_stool
+  (chair.rails.front, chair.rails.back) = (150, 150)
+  expect all(chair).is_empty()
+}
+
+// Whether a point is in the round rail, after `margin` is added all round it.
+fn is_inside(rail: Rail, radius: F64, margin: F64, point: Point) -> Bool {
+  (start, end) = (rail.ends[0].tip, rail.ends[1].tip)
+  along = (end - start).normalize_or_zero()
+  -margin <= (point - start).dot(along) <= (end - start).length() + margin
+    and (point - start).cross(along).length() <= radius + margin
+}
+
+// Tries points all through rail a, a few millimetres apart.
+fn shares_wood(a: Rail, b: Rail, radius: F64, margin: F64) -> Bool {
+  (start, end) = (a.ends[0].tip, a.ends[1].tip)
+  across = (end - start).cross(vec3(0.0, 0.0, 1.0)).normalize_or_zero()
+  for step in 0..=300 {
+    centre = start.mix(end, F64(step) / 300.0)
+    if not is_inside(b, radius, margin + radius, centre) { continue }
+    for spoke in 0..12 {
+      turn = F64(spoke * 30).to_radians()
+      rim = centre + (across * turn.cos() + vec3(0.0, 0.0, turn.sin())) * radius
+      if [centre, rim].any(point => is_inside(b, radius, margin, point)) { return true }
+    }
+  }
+
+  false
+}
+
+type RailOffset = Mm where 0 <= it <= 25
+type UsualLean = design.Lean where -20 <= it <= 20
+
+test "rails that share wood are flagged, and rails that are well apart aren't" (
+  offsets: [RailOffset; 5],
+  tenon: RailOffset,
+  leans: [UsualLean; 4],
+) {
+  var chair = design.side_chair
+  chair.front = LegPair { ..chair.front, splay: leans[0], rake: leans[1] }
+  chair.back = LegPair { ..chair.back, splay: leans[2], rake: leans[3] }
+  chair.rails = design.Rails {
+    diameter: 16,
+    tenon: tenon + 1,
+    front: offsets[0] + 150,
+    back: offsets[1] + 150,
+    sides: offsets[2] + 150,
+    left_diagonal: offsets[3] + 150,
+    right_diagonal: offsets[4] + 150,
+  }
+
+  (fitted, raised) = (rails.fitted(chair), all(chair))
+  for at, a in fitted {
+    for b in fitted[at + 1..] {
+      is_flagged = raised.has(:rails_collide(a.place, b.place))
+      if shares_wood(a, b, 8.0, -1e-6) or shares_wood(b, a, 8.0, -1e-6) { expect is_flagged }
+
+      // Each square bar's corner is 3.3 mm proud of its rail, and the points are that far apart.
+      if is_flagged { expect shares_wood(a, b, 8.0, 9.0) }
+    }
+  }
+}

@@ -1,4 +1,5 @@
 // The level rails between legs: where they meet each leg, and how long to cut them.
+import vectors { Vec2 }
 import ./cut { Cut }
 import ./design { Design, Length, Rails }
 import ./legs { Corner, Leg }
@@ -85,4 +86,27 @@ fn mortise(chair: Design, corner: Corner, height: Length, outward: Point) -> Mor
 // The rails that the design asks for, apart from any that have no room.
 pub fn fitted(chair: Design) -> List<Rail> {
   Place.all.filter_map(place => Rail.between_legs(chair, place, try place.height(chair)))
+}
+
+// Each rail counts as a square bar around its round one, from tip to tip. So no collision is
+// missed, and a near miss is only caught if it's within the bars' corners.
+pub fn collide(a: Rail, b: Rail, diameter: Length) -> Bool {
+  claim if a.height - b.height >= diameter or b.height - a.height >= diameter { not result }
+
+  (a.height - b.height).abs() < diameter and overlap_from_above(a, b, F64(diameter) / 2.0)
+}
+
+// Two rectangles are apart only if there's a gap along one of their sides' directions.
+fn overlap_from_above(a: Rail, b: Rail, radius: F64) -> Bool {
+  (along_a, along_b) = (a.along.xy(), b.along.xy())
+  [along_a, along_a.perpendicular(), along_b, along_b.perpendicular()].all(axis => {
+    ((low_a, high_a), (low_b, high_b)) = (a.extent(axis, radius), b.extent(axis, radius))
+    low_a <= high_b and low_b <= high_a
+  })
+}
+
+fn Rail.extent(self, axis: Vec2<F64>, radius: F64) -> (F64, F64) {
+  (first, second) = (@ends[0].tip.xy().dot(axis), @ends[1].tip.xy().dot(axis))
+  width = radius * @along.xy().cross(axis).abs()
+  (min(first, second) - width, max(first, second) + width)
 }
