@@ -19,3 +19,10 @@
 5. If two rails collide, even inside a leg, I'm told.
 6. The bench sheet says what the screen said, flags included.
 7. Saving never destroys a file that I didn't mean to replace.
+
+## Other rules
+- A hole that leaves under 0.05 mm of wood counts as breaking through. A thin wall isn't flagged,
+  but its thickness is shown.
+- For flags, a rail is a square bar as wide as its diameter, from tip to tip. So a near miss at a
+  tenon's corner can be flagged. Rails exactly one diameter apart in height don't collide.
+- A piece with no room between its joints shows a dash for its lengths, and is flagged.

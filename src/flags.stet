@@ -1,14 +1,16 @@
 // What would spoil the chair if it were built as entered.
 import ./design { Design, Length, Pair }
 import ./edges { Edge }
+import ./fit { Misfit }
 import ./rails { Place, Rail }
 
-pub type Flag = breaks_edge(Pair, Edge) | rails_collide(Place, Place)
+pub type Flag = breaks_edge(Pair, Edge) | rails_collide(Place, Place) | misfit(Misfit)
 
 pub fn Flag.message(self) -> Text {
   match self {
     :breaks_edge(pair, edge) => "{pair.title} holes break through the seat's {edge.title} edge"
     :rails_collide(a, b) => "{a.title} collides with {b.title}"
+    :misfit(misfit) => misfit.message()
   }
 }
 
@@ -25,10 +27,9 @@ pub fn all(chair: Design) -> List<Flag> {
     }
   }
 
-  fitted = rails.fitted(chair)
-  broken_edges(chair, :front)
-    + broken_edges(chair, :back)
-    + collisions(fitted, chair.rails.diameter)
+  var found = broken_edges(chair, :front) + broken_edges(chair, :back)
+  found += collisions(rails.fitted(chair), chair.rails.diameter)
+  found + misfits(chair)
 }
 
 // Whether rail i is flagged with each later rail, up to `end`, that it collides with.
@@ -49,6 +50,11 @@ spec fn lists_collisions(
 }
 
 fn broken_edges(chair: Design, pair: Pair) -> List<Flag> {
+  claim every flag in result { flag is :breaks_edge(broken, _) and broken == pair }
+  claim every edge: Edge {
+    result.has(:breaks_edge(pair, edge)) == (edges.wall(chair, pair, edge) <= 0)
+  }
+
   var found = List<Flag>()
   for edge in Edge.all {
     if edges.wall(chair, pair, edge) <= 0 { found.push(:breaks_edge(pair, edge)) }
@@ -77,4 +83,10 @@ fn collisions(fitted: [Rail], diameter: Length) -> List<Flag> {
   }
 
   found
+}
+
+fn misfits(chair: Design) -> List<Flag> {
+  claim every flag in result { flag is :misfit(_) }
+
+  fit.misfits(chair).map(misfit => :misfit(misfit))
 }

@@ -19,6 +19,7 @@ test "a hole is flagged as soon as it touches an edge" {
 
 test "a hole that's sound underneath can break out on top" {
   var chair = square_stool
+  chair.front.from_centre = 100  // so that the front legs can pass the back ones
   chair.front.rake = 45
   expect all(chair).is_empty()
   chair.front.rake = -45  // 50 - 40 - 12 √2
@@ -162,4 +163,10 @@ test "rails that share wood are flagged, and rails that are well apart aren't" (
       if is_flagged { expect shares_wood(a, b, 8.0, 9.0) }
     }
   }
+}
+
+test "a part that doesn't fit is flagged too" {
+  var chair = square_stool
+  chair.seat.height = 30
+  expect all(chair) == [:misfit(:seat_on_floor)]
 }

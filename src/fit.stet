@@ -1,0 +1,94 @@
+// Parts that can't go together, so that the figures for them mean nothing.
+import ./design { Design }
+import ./legs { Corner, Leg }
+import ./rails { Mortise, Place, Rail }
+import ./seat
+import ./segment { Segment }
+
+pub type Misfit =
+  | seat_on_floor
+  | hole_too_wide
+  | legs_collide(Corner, Corner)
+  | no_room(Place)
+  | rail_on_floor(Place)
+  | rail_in_seat(Place)
+  | tenon_breaks_out(Place)
+  | rail_hits_leg(Place, Corner)
+
+pub fn Misfit.message(self) -> Text {
+  match self {
+    :seat_on_floor => "The seat reaches the floor"
+    :hole_too_wide => "The holes are wider than the legs"
+    :legs_collide(a, b) => "{a.title} leg collides with {b.title} leg"
+    :no_room(place) => "{place.title} has no room between its legs"
+    :rail_on_floor(place) => "{place.title} reaches the floor"
+    :rail_in_seat(place) => "{place.title} isn't below the seat"
+    :tenon_breaks_out(place) => "{place.title}'s tenon breaks out of its leg"
+    :rail_hits_leg(place, corner) => "{place.title} collides with {corner.title} leg"
+  }
+}
+
+pub fn misfits(chair: Design) -> List<Misfit> {
+  var found = List<Misfit>()
+  is_seat_down = seat.corners(chair.seat, :underside).any(corner => corner.z <= 0.0)
+  if is_seat_down or Corner.all.any(corner => Leg.new(chair, corner).cut is none) {
+    found.push(:seat_on_floor)
+  }
+
+  if chair.stock.hole > chair.stock.leg { found.push(:hole_too_wide) }
+  for at, a in Corner.all {
+    for b in Corner.all[at + 1..] {
+      if legs_collide(chair, a, b) { found.push(:legs_collide(a, b)) }
+    }
+  }
+
+  for place in Place.all {
+    height = place.height(chair) else continue
+    match Rail.between_legs(chair, place, height) {
+      some(rail) => found.extend(rail_misfits(chair, rail))
+      none => found.push(:no_room(place))
+    }
+  }
+
+  found
+}
+
+fn legs_collide(chair: Design, first: Corner, second: Corner) -> Bool {
+  (a, b) = (Leg.new(chair, first), Leg.new(chair, second))
+  in_seat(a).distance(in_seat(b)) < F64(chair.stock.hole)
+    or below_seat(a).distance(below_seat(b)) < F64(chair.stock.leg)
+}
+
+fn in_seat(leg: Leg) -> Segment { Segment { from: leg.top, to: leg.shoulder } }
+fn below_seat(leg: Leg) -> Segment { Segment { from: leg.shoulder, to: leg.foot } }
+
+fn rail_misfits(chair: Design, rail: Rail) -> List<Misfit> {
+  var found = List<Misfit>()
+  radius = F64(chair.rails.diameter) / 2.0
+  if F64(rail.height) <= radius { found.push(:rail_on_floor(rail.place)) }
+  if rail.ends.any(end => seat.headroom(chair.seat, end.tip) < radius) {
+    found.push(:rail_in_seat(rail.place))
+  }
+
+  if rail.ends.any(end => breaks_out(chair, rail, end)) {
+    found.push(:tenon_breaks_out(rail.place))
+  }
+
+  centre_line = Segment { from: rail.ends[0].entry, to: rail.ends[1].entry }
+  for corner in Corner.all.filter(corner => rail.ends.all(end => end.corner != corner)) {
+    gap = centre_line.distance(below_seat(Leg.new(chair, corner)))
+    if gap < radius + F64(chair.stock.leg) / 2.0 { found.push(:rail_hits_leg(rail.place, corner)) }
+  }
+
+  found
+}
+
+// Whether the tenon comes out at the back or the sides of the leg. As for collisions, it counts as
+// a square bar.
+fn breaks_out(chair: Design, rail: Rail, end: Mortise) -> Bool {
+  down = Leg.new(chair, end.corner).down
+  (sin, cos) = (rail.along.cross(down).length(), rail.along.dot(down).abs())
+  (rail_radius, leg_radius) = (F64(chair.rails.diameter) / 2.0, F64(chair.stock.leg) / 2.0)
+  past_centre = max(F64(chair.rails.tenon) * sin + rail_radius * cos - leg_radius, 0.0)
+  past_centre.hypot(rail_radius) >= leg_radius
+}
