@@ -26,3 +26,6 @@
 - For flags, a rail is a square bar as wide as its diameter, from tip to tip. So a near miss at a
   tenon's corner can be flagged. Rails exactly one diameter apart in height don't collide.
 - A piece with no room between its joints shows a dash for its lengths, and is flagged.
+- Lengths go up to 9999.9, leans to ±60° and the slope to ±25°, which keeps every leg pointing at
+  the floor. A figure out of range, or with a second decimal place, is refused and never rounded.
+- A comma is a decimal point.

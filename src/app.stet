@@ -1,5 +1,6 @@
 // The worksheet's state, and what the maker can do to it. There are no ports here.
 import ./design { Design }
+import ./fields { Field, Figure }
 
 pub table Page | title: Str {
   cuts         | "Cuts"
@@ -7,7 +8,107 @@ pub table Page | title: Str {
   flags        | "Flags"
 }
 
-pub data App { chair: Design, page: Page = :cuts }
+pub type App {
+  entered: Design,
+  past: List<Design> = [],  // for undo, with the latest last
+  pub readonly field: Field = :height,
+  pub readonly draft: Text = "",  // what's been typed into the field, but not yet entered
+  pub readonly page: Page = :cuts,
+  pub notice: Text = "",  // shown until the next key
+}
+
+pub fn App.new(chair: Design) -> App { App { entered: chair } }
+
+// The design on the screen, which follows a number while it's being typed.
+pub fn App.chair(self) -> Design { @drafted() else @entered }
+
+fn App.drafted(self) -> Design? { @field.with_figure(@entered, try read_figure(@draft)) }
+
+// People also write ".5", "5." and "5,5". A second decimal place is refused even if it's 0, or
+// "1,000" would be read as 1.
+fn read_figure(typed: Str) -> Figure? {
+  pointed = typed.replace(",", ".")
+  (whole, after_point) = pointed.cut('.')
+  tenths = after_point else ""
+  if tenths.size > 1 or not typed.chars.any(char => char.is_digit()) { return none }
+
+  units = if whole is "" | "-" { "{whole}0" } else { whole }
+  Figure.read("{units}.{tenths.pad_end(1, '0')}")
+}
+
+// Once a number is begun every character goes into it, so that "1/2" is refused and isn't read as
+// 12.
+pub fn App.type_char(edit self, char: Char) {
+  if not @draft.is_empty() or char is '0'..='9' | '-' | '.' | ',' { @draft.push_char(char) }
+}
+
+pub fn App.backspace(edit self) { _ = @draft.pop() }
+
+pub fn App.cancel_draft(edit self) { @draft.clear() }
+
+// Returns false, and keeps the draft to be corrected, if the field can't take it.
+pub fn App.enter_draft(edit self) -> Bool {
+  if @draft.is_empty() { return true }
+  chair = @drafted() else {
+    @notice = "{@range()}, with one decimal place at most. Esc cancels."
+    return false
+  }
+
+  @draft.clear()
+  @change(chair)
+  true
+}
+
+fn App.range(self) -> Text {
+  "{@field.title} takes {@field.kind.low} to {@field.kind.high}"
+}
+
+fn App.change(edit self, chair: Design) {
+  if chair != @entered { @past.push(replace(edit @entered, chair)) }
+}
+
+// Goes round from the last field to the first.
+pub fn App.move(edit self, step: Int) {
+  if @enter_draft() {
+    @field = Field.all[(Int(@field) + step).floor_mod(Field.all.size)]
+  }
+}
+
+pub fn App.nudge(edit self, steps: Int) {
+  if not @enter_draft() { return }
+  figure = @field.read(@entered) else {
+    @notice = "Type a height to add this rail."
+    return
+  }
+
+  match @field.with_figure(@entered, figure + @field.kind.step * steps) {
+    some(chair) => @change(chair)
+    none => @notice = "{@range()}."
+  }
+}
+
+pub fn App.leave_out(edit self) {
+  match @field.with_figure(@entered, none) {
+    some(chair) => {
+      @draft.clear()
+      @change(chair)
+    }
+    none => @notice = "Only a rail can be left out."
+  }
+}
+
+// Also goes to the field that changes back, which may be out of sight.
+pub fn App.undo(edit self) {
+  if not @draft.is_empty() { return @cancel_draft() }
+  earlier = @past.pop() else {
+    @notice = "There's nothing to undo."
+    return
+  }
+
+  @field = Field.all.first_where(field => field.read(earlier) != field.read(@entered))
+    else panic("only changes are recorded")
+  @entered = earlier
+}
 
 pub fn App.turn_page(edit self, step: Int) {
   @page = Page.all[(Int(@page) + step).floor_mod(Page.all.size)]

@@ -31,7 +31,7 @@ fn run_on_screen(edit state: App) -> ui.Ending {
 
 fn main() -> u8 {
   _ = cli.read<Options>("chair-legs") catch e { return cli.report(e) }
-  var state = App { chair: design.side_chair }
+  var state = App.new(design.side_chair)
   ending = run_on_screen(edit state) catch e {
     return io.report(1, "chair-legs: can't use the terminal: {e}")
   }

@@ -3,41 +3,122 @@ import extra/term_ui as ui
 import extra/tui { Style }
 import ./app { App, Page }
 import ./design { Design }
+import ./fields { Field, Group }
 import ./flags { Flag }
 import ./tables { Table }
 
+const form_columns = 28
 const figure_columns = 9
+const key_help = "↑↓ field  0-9 type  ←→ adjust (Shift ×10)  Tab page  u undo  q quit"
 const alarm = Style { color: :red, bold: true }
 const muted = Style { dim: true }
 
 // This runs again after every key, so the state changes only inside a handler.
 pub fn show(edit state: App) {
-  raised = flags.all(state.chair)
-  results(state.chair, raised, state.page)
+  chair = state.chair()
+  raised = flags.all(chair)
+  ui.row(height: :fill, () => {
+    form(state, chair)
+    results(chair, raised, state.page)
+  })
+
   flag_line(raised)
-  if ui.is_pressed(:tab, help: "page") { state.turn_page(1) }
-  if ui.is_pressed(:tab, mods: :shift) { state.turn_page(-1) }
-  if ui.is_pressed(:char('q'), help: "quit") { ui.quit() }
-  ui.key_help()
+  if state.notice.is_empty() {
+    ui.label(fields.hint(state.field))
+  } else {
+    ui.label(state.notice, style: Style { color: :yellow, bold: true })
+  }
+
+  ui.label(key_help, style: muted)
+  handle_keys(edit state)
+}
+
+fn handle_keys(edit state: App) {
+  ui.intercept_keys(_ => {
+    state.notice.clear()
+    false
+  })
+
+  ui.on_event(event => {
+    match event {
+      :key(:up, _) => state.move(-1)
+      :key(:down | :enter, _) => state.move(1)
+      :key(:left, mods) => state.nudge(if mods.has_shift { -10 } else { -1 })
+      :key(:right, mods) => state.nudge(if mods.has_shift { 10 } else { 1 })
+      :key(:tab, mods) => state.turn_page(if mods.has_shift { -1 } else { 1 })
+      :key(:backspace, _) => state.backspace()
+      :key(:escape, _) => state.cancel_draft()
+      :key(:delete, _) => state.leave_out()
+      :key(:char('u'), :plain) => state.undo()
+      :key(:char('q'), :plain) => ui.quit()
+      :key(:char(char), :plain) => state.type_char(char)
+      :paste(text) => for char in text.trim().chars { state.type_char(char) }
+      else => return false
+    }
+
+    true
+  })
+}
+
+type FormLine = heading(Group) | field(Field)
+
+fn form(state: App, chair: Design) {
+  var lines = List<FormLine>()
+  for field in Field.all {
+    lines.push_unique(:heading(field.group))
+    lines.push(:field(field))
+  }
+
+  selected = lines.find(:field(state.field)) else panic("every field has a line")
+  ui.panel("Chair", width: :fixed(form_columns), height: :fill, () => ui.with_size((_, rows) => {
+    // The selected field stays in the middle, unless an end of the form is in sight.
+    first = max(min(selected - rows / 2, lines.size - rows), 0)
+    for line in lines[first..].first_items(rows) {
+      match line {
+        :heading(group) => ui.label(group.title, style: Style { bold: true })
+        :field(field) => field_line(state, chair, field)
+      }
+    }
+  }))
+}
+
+fn field_line(state: App, chair: Design, field: Field) {
+  is_selected = field == state.field
+  is_typing = is_selected and not state.draft.is_empty()
+  has_unit = is_typing or field.read(chair) is not none
+  ui.row(style: Style { reverse: is_selected }, () => {
+    ui.label(" {field.title}", width: :fit)
+    ui.label(
+      if is_typing { "{state.draft}_" } else { field.text(chair) },
+      align: :right,
+      width: :fill,
+    )
+    ui.label(if has_unit { " {field.kind.unit}" } else { "" }, width: :fixed(3))
+  })
 }
 
 fn results(chair: Design, raised: [Flag], page: Page) {
   tabs = Page.all.map(each => if each == page { "[{each.title}]" } else { "{each.title}" })
-  ui.panel(tabs.join("  "), width: :fill, height: :fill, gap: 1, () => match page {
-    :cuts => {
+  ui.panel(tabs.join("  "), width: :fill, height: :fill, () => match page {
+    :cuts => scrolling(page, () => {
       show_table(tables.drilling_table(chair))
       show_table(tables.cut_table(chair))
       show_table(tables.footprint_table(chair))
-    }
-    :rail_holes => {
+    })
+    :rail_holes => scrolling(page, () => {
       show_table(tables.mortise_table(chair))
       ui.text(tables.mortise_key, style: muted)
-    }
-    :flags => ui.scroll("flags", takes_focus: false, () => {
+    })
+    :flags => scrolling(page, () => {
       if raised.is_empty() { ui.label("Nothing is flagged.") }
       for flag in raised { ui.text("! {flag.message()}", style: alarm) }
     })
   })
+}
+
+// Page Up and Page Down scroll it.
+fn scrolling(page: Page, children: fn()) {
+  ui.scroll(page.name, takes_focus: false, () => ui.column(gap: 1, children))
 }
 
 // This is on every page, so that a flag can't be missed.

@@ -1,11 +1,30 @@
 // A Session runs the view with no terminal.
 
+const up = "\x1b[A"
+const down = "\x1b[B"
+const right = "\x1b[C"
+const left = "\x1b[D"
+const shift_right = "\x1b[1;2C"
+const delete = "\x1b[3~"
+const page_down = "\x1b[6~"
+const escape = "\x1b"
+
+fn render(edit session: ui.Session, edit state: App) -> tui.Frame {
+  session.render((edit provider) => with ui.View = edit provider { show(edit state) })
+}
+
 // Returns the text on the screen after these keys are typed, with each run of spaces as one.
-fn screen_after(keys: Str, chair: Design = design.side_chair) -> Text {
-  var state = App { chair }, session = ui.Session.new((80, 24))
+fn screen_after(keys: Str, chair: Design = design.side_chair, rows: Int = 24) -> Text {
+  var state = App.new(chair), session = ui.Session.new((80, rows))
   session.send_keys(keys)
-  frame = session.render((edit provider) => with ui.View = edit provider { show(edit state) })
-  frame.text().words().list().join(" ")
+  render(edit session, edit state).text().words().list().join(" ")
+}
+
+fn chair_after(keys: Str) -> Design {
+  var state = App.new(design.side_chair), session = ui.Session.new((80, 24))
+  session.send_keys(keys)
+  _ = render(edit session, edit state)
+  state.chair()
 }
 
 test "the screen shows how to drill each hole" {
@@ -29,4 +48,81 @@ test "every page shows that there are flags, and the last lists them" {
   expect screen_after("").contains("No flags")
   expect screen_after("\t".repeat(each(0..Page.all.size)), chair).contains("! 2 flags: Front holes")
   expect screen_after("\x1b[Z", chair).contains("! Back holes break")
+}
+
+test "the results follow a number while it's typed, and Esc takes it back" {
+  expect screen_after("{down.repeat(8)}0").contains("Tilt 8.0° 8.0°")
+  expect screen_after("{down.repeat(8)}0").contains("Splay 0_")
+  expect screen_after("{down.repeat(8)}0{escape}") == screen_after(down.repeat(8))
+}
+
+test "Enter keeps a number and goes on to the next field" {
+  seat = chair_after("4655\x7f\r-2.5\r").seat
+  expect seat.height == 465 and seat.slope == -2.5
+  expect chair_after("\r{each(".5", "0,5", "00.5")}\r").seat.slope == 0.5
+  expect chair_after("\r-.5\r").seat.slope == -0.5
+  expect chair_after(each("470.", "470.0", "\x1b[200~470\n\x1b[201~")).seat.height == 470
+}
+
+test "what a field can't take is refused, and stays to be corrected" {
+  typed = each("0", "-4", "10000", "4.55", "1/2", "45 0", "4e2", ".", "-", "1.2.3", "4-", "1,000")
+  expect chair_after("{typed}\r") == design.side_chair
+  expect screen_after("{typed}\r").contains("Height {typed}_")
+  expect screen_after("{typed}\r").contains("Height takes 0.1 to 9999.9")
+  expect not screen_after("{typed}\r\x7f").contains("Height takes")
+}
+
+test "the arrows adjust a field, as far as its range goes" {
+  seat = chair_after("{right}{shift_right}{down}{left}").seat
+  expect seat.height == 461 and seat.slope == 2.5
+  expect chair_after("{down}25{right}").seat.slope == 25
+  expect screen_after("{down}25{right}").contains("Slope takes -25.0 to 25.0.")
+}
+
+test "a rail is added by its height, and left out by Delete" {
+  expect screen_after("{up}{right}").contains("Type a height")
+  expect screen_after("{up}120").contains("Diagonal R 120_")
+  expect chair_after("{up}120\r").rails.right_diagonal == 120
+  expect chair_after("{up.repeat(3)}{delete}").rails.sides is none
+  expect screen_after(delete).contains("Only a rail")
+}
+
+test "u undoes one change at a time, and goes to its field" {
+  expect chair_after("500\r5\ru") == chair_after("500\r")
+  expect screen_after("500\r5\ruu") == screen_after("")
+  expect screen_after("450\ru").contains("nothing to undo")
+}
+
+test "Page Down scrolls results that don't fit" {
+  expect not screen_after("", rows: 16).contains("Footprint")
+  expect screen_after(page_down, rows: 16).contains("Footprint")
+}
+
+table Press | keys: Str {
+  up        | up
+  down      | down
+  left      | left
+  far_right | shift_right
+  zero      | "0"
+  nine      | "9"
+  minus     | "-"
+  point     | "."
+  enter     | "\r"
+  backspace | "\x7f"
+  delete    | delete
+  tab       | "\t"
+  undo      | "u"
+}
+
+test "any keys can be undone, on any design and any size of screen" (
+  chair: Design,
+  presses: [Press; 24],
+  columns: u8,
+  rows: u8,
+) {
+  var state = App.new(chair), session = ui.Session.new((Int(columns), Int(rows)))
+  for press in presses { session.send_keys(press.keys) }
+  _ = render(edit session, edit state)
+  for _ in 0..=presses.size { state.undo() }
+  expect state.chair() == chair
 }

@@ -29,7 +29,9 @@ fn main() {
   :started(child) = exec.start(program, options) else panic("it didn't start")
   terminal = Exec.stream(child, :input) else panic("it has no terminal")
   var screen = tui.Pane.new(80, 24, 0)
-  wait_for(terminal, edit screen, "Sight line")
+  wait_for(terminal, edit screen, "489.7")
+  terminal.add("500".bytes)
+  wait_for(terminal, edit screen, "500_")
   terminal.add("q".bytes)
 
   // Read to the end, since it can't end while the terminal's buffer is full.
