@@ -5,6 +5,7 @@ import ./fields { Field, Figure }
 pub table Page | title: Str {
   cuts         | "Cuts"
   rail_holes   | "Rail holes"
+  views        | "Views"
   flags        | "Flags"
 }
 

@@ -3,11 +3,15 @@ import extra/term_ui as ui
 import extra/tui { Style }
 import ./app { App, Page }
 import ./design { Design }
+import ./drawing
 import ./fields { Field, Group }
 import ./flags { Flag }
+import ./plot
 import ./tables { Table }
 
 const form_columns = 28
+const results_columns = 52
+const wide_columns = 110  // enough to keep the views beside every page
 const figure_columns = 9
 const key_help = "↑↓ field  0-9 type  ←→ adjust (Shift ×10)  Tab page  u undo  q quit"
 const alarm = Style { color: :red, bold: true }
@@ -17,10 +21,15 @@ const muted = Style { dim: true }
 pub fn show(edit state: App) {
   chair = state.chair()
   raised = flags.all(chair)
-  ui.row(height: :fill, () => {
+  ui.with_size((columns, _) => ui.row(height: :fill, () => {
     form(state, chair)
-    results(chair, raised, state.page)
-  })
+    if columns >= wide_columns and state.page is not :views {
+      results(chair, raised, state.page, :fixed(results_columns))
+      ui.panel("Views", width: :fill, height: :fill, () => views(chair, raised))
+    } else {
+      results(chair, raised, state.page, :fill)
+    }
+  }))
 
   flag_line(raised)
   if state.notice.is_empty() {
@@ -97,9 +106,9 @@ fn field_line(state: App, chair: Design, field: Field) {
   })
 }
 
-fn results(chair: Design, raised: [Flag], page: Page) {
+fn results(chair: Design, raised: [Flag], page: Page, width: ui.Length) {
   tabs = Page.all.map(each => if each == page { "[{each.title}]" } else { "{each.title}" })
-  ui.panel(tabs.join("  "), width: :fill, height: :fill, () => match page {
+  ui.panel(tabs.join("  "), width: width, height: :fill, () => match page {
     :cuts => scrolling(page, () => {
       show_table(tables.drilling_table(chair))
       show_table(tables.cut_table(chair))
@@ -109,10 +118,17 @@ fn results(chair: Design, raised: [Flag], page: Page) {
       show_table(tables.mortise_table(chair))
       ui.text(tables.mortise_key, style: muted)
     })
+    :views => views(chair, raised)
     :flags => scrolling(page, () => {
       if raised.is_empty() { ui.label("Nothing is flagged.") }
       for flag in raised { ui.text("! {flag.message()}", style: alarm) }
     })
+  })
+}
+
+fn views(chair: Design, raised: [Flag]) {
+  ui.canvas((edit frame) => {
+    plot.draw_views(edit frame, drawing.top_view(chair, raised), drawing.side_view(chair, raised))
   })
 }
 

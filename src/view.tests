@@ -126,3 +126,12 @@ test "any keys can be undone, on any design and any size of screen" (
   for _ in 0..=presses.size { state.undo() }
   expect state.chair() == chair
 }
+
+test "the views have a page, and a wide screen always shows them" {
+  expect screen_after("\t\t").contains("Top (front ↑) Side (front →)")
+  expect not screen_after("").contains("Top (front ↑)")
+
+  var state = App.new(design.side_chair), session = ui.Session.new((120, 30))
+  screen = render(edit session, edit state).text()
+  expect screen.contains("Top (front ↑)") and screen.contains("Cut list")
+}

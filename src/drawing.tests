@@ -1,0 +1,38 @@
+import ./samples { is_near, square_stool }
+
+fn spots_of(view: Drawing, part: Part) -> List<List<Spot>> {
+  view.strokes.filter(stroke => stroke.part == part).map(stroke => stroke.spots)
+}
+
+test "the side view has the legs from the seat to the floor, with the front on the right" {
+  view = side_view(square_stool, [])
+  expect spots_of(view, :leg)[0] == [vec2(-50.0, 400.0), vec2(-50.0, 0.0)]
+  expect spots_of(view, :leg)[3] == [vec2(-350.0, 400.0), vec2(-350.0, 0.0)]
+  expect spots_of(view, :seat)[0][..2] == [vec2(0.0, 440.0), vec2(-400.0, 440.0)]
+}
+
+test "from above, a sight line runs on from its leg" {
+  var chair = square_stool
+  (chair.front.splay, chair.front.rake) = each((10, 8), (2, 20), (0, -5), (-10, 8))
+  view = top_view(chair, [])
+  expect spots_of(view, :sight_line).size == 2
+  for at, line in spots_of(view, :sight_line) {
+    leg = spots_of(view, :leg)[at]
+    turn = (leg[1] - leg[0]).normalize_or_zero().cross((line[1] - line[0]).normalize_or_zero())
+    expect line[0] == leg[0] and is_near(turn, 0.0, 0.001)
+  }
+}
+
+test "flagged holes and rails are marked" {
+  var chair = design.side_chair
+  (chair.back.from_front, chair.rails.front) = (395, 170)
+  marked = top_view(chair, flags.all(chair)).strokes.filter(stroke => stroke.is_flagged)
+  expect marked.map(stroke => stroke.part) == [:rail, :rail, :rail, :hole, :hole]
+}
+
+test "any design's views fit their box" (chair: Design) {
+  for view in [top_view(chair, []), side_view(chair, [])] {
+    (low, high) = bounds(view.placed(vec2(40.0, 30.0), view.scale_to_fit(vec2(80.0, 60.0))))
+    expect low.x > -1e-6 and low.y > -1e-6 and high.x < 80.000001 and high.y < 60.000001
+  }
+}
