@@ -1,4 +1,4 @@
-// The results in words and figures.
+// The results in words and figures, for both the screen and the bench sheet.
 import ./cut { Cut }
 import ./design { Design }
 import ./edges
@@ -6,8 +6,9 @@ import ./legs { Corner, Footprint, Leg }
 import ./measure { Degrees }
 import ./rails { Place, Rail }
 
-// The first row is the heading, and the first column names each row.
-pub data Table { rows: List<List<Text>> }
+// The first row is the heading, and the first column names each row. The key says how to use the
+// figures.
+pub data Table { rows: List<List<Text>>, key: Text }
 
 const blank = "–"
 
@@ -22,6 +23,9 @@ pub fn drilling_table(chair: Design) -> Table {
       row("Bevel", holes.map(hole => "{hole.bevel()}°")),
       row("Wood to edge", Corner.all.map(corner => edges.thinnest_wall(chair, corner.pair).text())),
     ],
+    key: "Mark and drill from the underside. A sight line is measured from straight ahead to the "
+      + "way the foot points, and crosses the centre line this far behind the front edge. Tilt the "
+      + "drill that way from square, or set a bevel from the seat's face.",
   }
 }
 
@@ -38,12 +42,12 @@ pub fn cut_table(chair: Design) -> Table {
     rows.push(cut_row(title, Rail.between_legs(chair, place, height)?.cut))
   }
 
-  Table { rows }
+  Table {
+    rows,
+    key: "Clear is along the centre line: from the underside to the floor, or from leg to leg. "
+      + "Joints are the tenons, and a leg's slanted ends and trims. Add nothing to Cut.",
+  }
 }
-
-pub const mortise_key =
-  "Down is along the leg, from the seat's underside to where the drill enters. "
-    + "Angle is between the drill and the leg above it."
 
 pub fn mortise_table(chair: Design) -> Table {
   var rows: List<List<Text>> = [["Rail holes", "In leg", "Down", "Angle"]]
@@ -53,7 +57,11 @@ pub fn mortise_table(chair: Design) -> Table {
     }
   }
 
-  Table { rows }
+  Table {
+    rows,
+    key: "Down is along the leg, from the seat's underside to where the drill enters. Angle is "
+      + "between the drill and the leg above it.",
+  }
 }
 
 pub fn footprint_table(chair: Design) -> Table {
@@ -64,6 +72,7 @@ pub fn footprint_table(chair: Design) -> Table {
       ["Footprint", "Front", "Back", "Depth", "Diagonal"],
       row("Centres", figures.map(figure => figure.text())),
     ],
+    key: "Between the centres of the feet.",
   }
 }
 

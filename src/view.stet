@@ -110,14 +110,13 @@ fn results(chair: Design, raised: [Flag], page: Page, width: ui.Length) {
   tabs = Page.all.map(each => if each == page { "[{each.title}]" } else { "{each.title}" })
   ui.panel(tabs.join("  "), width: width, height: :fill, () => match page {
     :cuts => scrolling(page, () => {
-      show_table(tables.drilling_table(chair))
-      show_table(tables.cut_table(chair))
-      show_table(tables.footprint_table(chair))
+      show_tables([
+        tables.drilling_table(chair),
+        tables.cut_table(chair),
+        tables.footprint_table(chair),
+      ])
     })
-    :rail_holes => scrolling(page, () => {
-      show_table(tables.mortise_table(chair))
-      ui.text(tables.mortise_key, style: muted)
-    })
+    :rail_holes => scrolling(page, () => show_tables([tables.mortise_table(chair)]))
     :views => views(chair, raised)
     :flags => scrolling(page, () => {
       if raised.is_empty() { ui.label("Nothing is flagged.") }
@@ -141,6 +140,12 @@ fn scrolling(page: Page, children: fn()) {
 fn flag_line(raised: [Flag]) {
   first = raised.first() else return ui.label("No flags", style: Style { color: :green })
   ui.label("! {raised.size.with_noun("flag", "flags")}: {first.message()}", style: alarm)
+}
+
+// The keys come last, so that all of the figures fit on a small screen.
+fn show_tables(all: [Table]) {
+  for shown in all { show_table(shown) }
+  for shown in all { ui.text(shown.key, style: muted) }
 }
 
 fn show_table(shown: Table) {

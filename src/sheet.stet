@@ -1,0 +1,166 @@
+// The bench sheet: an SVG picture of an A4 page. Its units are millimetres of paper.
+import markup
+import vectors { vec2 }
+import unicode/wrapping
+import ./design { Design }
+import ./drawing { Part, Stroke }
+import ./fields { Field, Group }
+import ./flags { Flag }
+import ./tables { Table }
+
+const page_width = 210.0
+const page_height = 297.0
+const margin = 14.0
+const right_edge = page_width - margin
+const line_height = 4.2
+const view_height = 72.0
+const red = "#c00000"
+
+// Each section is added at `y`, and moves it down.
+type Pen { y: F64, elements: List<Html> = [] }
+
+pub fn svg(chair: Design) -> Text {
+  raised = flags.all(chair)
+  var pen = Pen { y: margin + 4.0 }
+  pen.write("Chair leg angle sheet", margin, Font { size: 6.0, weight: "bold" })
+  pen.write("Millimetres and degrees. Left and right are the sitter's.", right_edge, Font {
+    ..small,
+    anchor: "end",
+  })
+
+  pen.y += 7.0
+  pen.add_flags(raised)
+  pen.y += 2.0
+  pen.add_views(chair, raised)
+
+  top = pen.y
+  pen.add_measurements(chair, margin, 64.0)
+  left_end = replace(edit pen.y, top)
+  pen.add_results(chair, 76.0)
+
+  // A long list of flags makes the page longer, so that nothing is cut off.
+  (width, height) = (number(page_width), number(max(page_height, max(left_end, pen.y) + 5.0)))
+  page: Html = """
+    <svg xmlns="http://www.w3.org/2000/svg" width="{width}mm" height="{height}mm" viewBox="0 0 {width} {height}" font-family="Helvetica, Arial, sans-serif">
+    <rect width="100%" height="100%" fill="white"/>
+    {pen.elements}</svg>
+
+    """
+  page.xml()
+}
+
+fn Pen.add_flags(edit self, raised: [Flag]) {
+  if raised.is_empty() { return @write_line("No flags.", margin, Font {}) }
+
+  @write_line("FLAGGED: check these before you cut", margin, Font { weight: "bold", color: red })
+  for flag in raised {
+    @write_line("! {flag.message()}", margin, Font { color: red })
+  }
+}
+
+fn Pen.add_views(edit self, chair: Design, raised: [Flag]) {
+  views = [drawing.top_view(chair, raised), drawing.side_view(chair, raised)]
+  half = (right_edge - margin) / 2.0
+  box = vec2(half - 8.0, view_height)
+  scale = min(views[0].scale_to_fit(box), views[1].scale_to_fit(box))
+  for at, view in views {
+    middle = margin + half * (F64(at) + 0.5)
+    @write(view.title, middle, Font { weight: "bold", anchor: "middle" })
+    for stroke in view.placed(vec2(middle, @y + 3.0 + view_height / 2.0), scale) { @draw(stroke) }
+  }
+
+  @y += view_height + 12.0
+}
+
+fn Pen.add_measurements(edit self, chair: Design, left: F64, right: F64) {
+  for group in Group.all {
+    @rule(left, right)
+    @write_line(group.title, left, Font { weight: "bold" })
+    for field in Field.all.filter(field => field.group == group) {
+      sign = if field.kind is :lean | :slope { "°" } else { "" }
+      @write("{field.text(chair)}{sign}", right, Font { anchor: "end" })
+      @write_line(field.title, left, Font {})
+    }
+
+    @y += 2.5
+  }
+}
+
+fn Pen.add_results(edit self, chair: Design, left: F64) {
+  @add_table(tables.drilling_table(chair), left)
+  @add_table(tables.cut_table(chair), left)
+  @add_table(tables.footprint_table(chair), left)
+  holes = tables.mortise_table(chair)
+  if holes.rows.size > 1 { @add_table(holes, left) }
+}
+
+fn Pen.add_table(edit self, shown: Table, left: F64) {
+  @rule(left, right_edge)
+  for row, cells in shown.rows {
+    font = Font { weight: if row == 0 { "bold" } else { "normal" } }
+    @write(cells[0], left, font)
+    for column in 1..cells.size {
+      @write(cells[column], right_edge - 22.0 * F64(cells.size - 1 - column), Font {
+        ..font,
+        anchor: "end",
+      })
+    }
+
+    @y += line_height
+  }
+
+  for line in wrapping.at_spaces(shown.key, 95.0, word => F64(word.char_count())) {
+    @write(line, left, small)
+    @y += 3.1
+  }
+
+  @y += 3.5
+}
+
+data Font {
+  size: F64 = 3.2,
+  weight: Text = "normal",
+  anchor: Text = "start",
+  color: Text = "black",
+}
+
+const small = Font { size: 2.5, color: "#555555" }
+
+fn Pen.write(edit self, text: Str, x: F64, font: Font) {
+  @elements.push("""
+    <text x="{number(x)}" y="{number(@y)}" font-size="{number(font.size)}" font-weight="{font.weight}" text-anchor="{font.anchor}" fill="{font.color}">{text}</text>
+
+    """)
+}
+
+fn Pen.write_line(edit self, text: Str, x: F64, font: Font) {
+  @write(text, x, font)
+  @y += line_height
+}
+
+// Underlines the row that's about to be written.
+fn Pen.rule(edit self, left: F64, right: F64) {
+  @draw(Stroke { part: :floor, spots: [vec2(left, @y + 1.1), vec2(right, @y + 1.1)] })
+}
+
+data Ink { color: Str, fill: Str = "none", dashes: Str = "none" }
+
+table ink(part: Part) -> Ink {
+  :leg        => Ink { color: "#c9a877" }
+  :rail       => Ink { color: "#8a9a72" }
+  :seat       => Ink { color: "black", fill: "#eadfc8" }
+  :hole       => Ink { color: "#5a4325", fill: "#5a4325" }
+  :sight_line => Ink { color: "#004a99", dashes: "1.5 0.8" }
+  :floor      => Ink { color: "black" }
+}
+
+fn Pen.draw(edit self, stroke: Stroke) {
+  points = stroke.spots.map(spot => "{number(spot.x)},{number(spot.y)}").join(" ")
+  look = if stroke.is_flagged { Ink { color: red, fill: red } } else { ink(stroke.part) }
+  @elements.push("""
+    <polyline points="{points}" stroke="{look.color}" stroke-width="{number(max(stroke.width, 0.25))}" stroke-dasharray="{look.dashes}" fill="{look.fill}" fill-opacity="0.6"/>
+
+    """)
+}
+
+fn number(value: F64) -> Text { value.to_fixed(2) }
