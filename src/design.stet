@@ -1,4 +1,5 @@
 // What the maker enters. The ranges are far wider than any chair needs.
+import json { Json }
 import ./measure { Degrees, Mm }
 
 pub type Length = Mm where 0.1 <= it <= 9999.9
@@ -51,6 +52,7 @@ pub data Rails {
 }
 
 pub data Design { seat: Seat, front: LegPair, back: LegPair, stock: Stock, rails: Rails }
+pub Design is Json { is_saved = true }
 
 pub fn Design.pair(self, pair: Pair) -> LegPair {
   match pair {

@@ -1,4 +1,6 @@
-// The bench sheet: an SVG picture of an A4 page. Its units are millimetres of paper.
+// The bench sheet: an SVG picture of an A4 page. Its units are millimetres of paper. It also
+// carries the design, so that it can be opened again.
+import json
 import markup
 import vectors { vec2 }
 import unicode/wrapping
@@ -42,11 +44,23 @@ pub fn svg(chair: Design) -> Text {
   (width, height) = (number(page_width), number(max(page_height, max(left_end, pen.y) + 5.0)))
   page: Html = """
     <svg xmlns="http://www.w3.org/2000/svg" width="{width}mm" height="{height}mm" viewBox="0 0 {width} {height}" font-family="Helvetica, Arial, sans-serif">
+    <desc id="chair-design">{json.encode(chair)}</desc>
     <rect width="100%" height="100%" fill="white"/>
     {pen.elements}</svg>
 
     """
   page.xml()
+}
+
+pub data NotASheet {}
+
+pub fn read_design(page: [u8]) -> Design {
+  text = page.utf8() else fail NotASheet {}
+  (_, some(rest)) = text.cut_text(`<desc id="chair-design">`) else fail NotASheet {}
+  (escaped, some(_)) = rest.cut_text("</desc>") else fail NotASheet {}
+
+  // A design has only names and numbers, so its quotes are all that's escaped.
+  json.decode_saved<Design>(escaped.replace("&quot;", `"`))
 }
 
 fn Pen.add_flags(edit self, raised: [Flag]) {

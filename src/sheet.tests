@@ -34,3 +34,11 @@ test "the sheet has every table and every flag that the screen has" (chair: Desi
     == flags.all(chair).map(flag => "! {flag.message()}")
   expect written.has("No flags.") == flags.all(chair).is_empty()
 }
+
+test "a sheet gives back its design" (chair: Design) { expect read_design(svg(chair)) == chair }
+
+test "what isn't a whole sheet, or has a figure out of range, is refused" {
+  page = svg(design.side_chair)
+  expect read_design(each("", "<svg></svg>", page.first_bytes(300))) fails NotASheet {}
+  expect read_design(page.replace(":-20.0", ":-90.0")) fails json.Error { path: "back.rake", .. }
+}

@@ -1,0 +1,44 @@
+// The bench sheet on disk. It's the only file, so the picture and the design can't get out of step.
+import io
+import ./design { Design }
+import ./sheet
+
+// `seen` is what the file held when this program last read or wrote it, or none if it was missing.
+pub type SheetFile { seen: List<u8>? }
+
+pub type Outcome = saved | changed_elsewhere | failed(Text)
+
+type ChangedElsewhere {}
+
+// The design is none if there's no such file yet.
+pub fn open(path: Path) -> (SheetFile, Design?) {
+  contents = io.read(path) catch io.Error { reason: :missing, .. } {
+    return (SheetFile { seen: none }, none)
+  }
+
+  chair = sheet.read_design(contents)
+  (SheetFile { seen: contents }, chair)
+}
+
+// Leaves a file that something else has written since, unless `replaces_anything`.
+pub fn SheetFile.save(edit self, path: Path, chair: Design, replaces_anything: Bool) -> Outcome {
+  page = sheet.svg(chair).into_bytes()
+  io.update(path, on_disk => {
+    // The file already holds this page if an earlier save failed only at its last step.
+    if on_disk is some(found) and not replaces_anything and found != page and not @has_seen(found) {
+      fail ChangedElsewhere {}
+    }
+
+    copy page
+  }) catch e {
+    return match e {
+      ChangedElsewhere(_) => :changed_elsewhere
+      io.Error(problem) => :failed("{problem}")
+    }
+  }
+
+  @seen = page
+  :saved
+}
+
+fn SheetFile.has_seen(self, contents: [u8]) -> Bool { @seen is some(seen) and seen == contents }
