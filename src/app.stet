@@ -1,6 +1,7 @@
 // The worksheet's state, and what the maker can do to it. There are no ports here.
 import ./design { Design }
 import ./fields { Field, Figure }
+import ./sheet_file { Outcome }
 
 pub table Page | title: Str {
   cuts         | "Cuts"
@@ -9,16 +10,23 @@ pub table Page | title: Str {
   flags        | "Flags"
 }
 
+pub type Question = save_before_quitting | replace_file
+
 pub type App {
+  pub readonly file_name: Text,
   entered: Design,
+  saved: Design,            // as it was opened or last saved
   past: List<Design> = [],  // for undo, with the latest last
   pub readonly field: Field = :height,
   pub readonly draft: Text = "",  // what's been typed into the field, but not yet entered
   pub readonly page: Page = :cuts,
+  pub question: Question? = none,
   pub notice: Text = "",  // shown until the next key
 }
 
-pub fn App.new(chair: Design) -> App { App { entered: chair } }
+pub fn App.new(chair: Design, file_name: Str) -> App {
+  App { file_name, entered: chair, saved: chair }
+}
 
 // The design on the screen, which follows a number while it's being typed.
 pub fn App.chair(self) -> Design { @drafted() else @entered }
@@ -113,4 +121,28 @@ pub fn App.undo(edit self) {
 
 pub fn App.turn_page(edit self, step: Int) {
   @page = Page.all[(Int(@page) + step).floor_mod(Page.all.size)]
+}
+
+pub fn App.is_saved(self) -> Bool { @chair() == @saved }
+
+pub fn App.unsaved_changes(self) -> List<Text> {
+  chair = @chair()
+  changed = Field.all.filter(field => field.read(chair) != field.read(@saved))
+  changed.map(field => "{field.group.title}, {field.title}: {field.text(chair)}")
+}
+
+// Returns whether `write` saved the design. Its second argument says whether to replace a file that
+// has changed.
+pub fn App.save(edit self, replaces: Bool, write: fn(Design, Bool) -> Outcome) -> Bool {
+  @question = none
+  if not @enter_draft() { return false }
+
+  outcome = write(@entered, replaces)
+  match outcome {
+    :saved => (@saved, @notice) = (@entered, "Saved {@file_name}")
+    :changed_elsewhere => @question = :replace_file
+    :failed(reason) => @notice = "Not saved: {reason}"
+  }
+
+  outcome is :saved
 }

@@ -1,27 +1,40 @@
-// chair-legs
+// chair-legs [SHEET]
 //
-// Shows a screen on the terminal until the user quits.
+// Opens the bench sheet if it's there, and runs the worksheet until the maker quits.
 import cli
 import io
+import json
 import screen_io { ScreenIo }
 import terminal
 import extra/term_ui as ui
 import ./app { App }
 import ./design
+import ./sheet
+import ./sheet_file { SheetFile }
 import ./view
 
 // A chair maker's worksheet for drilling angles and lengths to cut.
-data Options is cli.Cli {}
+data Options {
+  sheet: cli.File?,  // the bench sheet to open and save, which is chair.svg unless you name one
+}
+
+Options is cli.Cli { sheet as "SHEET" }
 
 // How long the program has to finish after a signal such as SIGTERM.
 const time_to_stop = 5s
 
+type State { app: App, file: SheetFile }
+
 // Takes over the terminal, runs the view until it ends, and then puts the terminal back.
-fn run_on_screen(edit state: App) -> ui.Ending {
+fn run_on_screen(path: Path, edit state: State) -> ui.Ending {
   (ending, received) = terminal.full_screen(time_to_stop, screen => with ScreenIo = screen.io() {
-    ui.run(edit state, (edit draft, edit provider) => with ui.View = edit provider {
-      view.show(edit draft)
-    })
+    ui.run(
+      edit state,
+      ui.Options { uses_mouse: false },
+      (edit draft, edit provider) => with ui.View = edit provider {
+        view.show(edit draft.app, (chair, replaces) => draft.file.save(path, chair, replaces))
+      },
+    )
   })
 
   // If a signal stopped the program, it exits by that signal once main has returned.
@@ -30,12 +43,23 @@ fn run_on_screen(edit state: App) -> ui.Ending {
 }
 
 fn main() -> u8 {
-  _ = cli.read<Options>("chair-legs") catch e { return cli.report(e) }
-  var state = App.new(design.side_chair)
-  ending = run_on_screen(edit state) catch e {
+  options = cli.read<Options>("chair-legs") catch e { return cli.report(e) }
+  path: Path = if options.sheet is some(named) { named.path() } else { "chair.svg" }
+  (file, saved) = sheet_file.open(path) catch e {
+    return io.report(1, match e {
+      io.Error(problem) => "chair-legs: {problem}"
+      sheet.NotASheet(_) => "chair-legs: {path.display()} isn't a bench sheet, so it's left alone"
+      json.Error(problem) => "chair-legs: the design in {path.display()} is damaged: {problem}"
+    })
+  }
+
+  var state = State { app: App.new(saved else design.side_chair, path.display()), file }
+  ending = run_on_screen(path, edit state) catch e {
     return io.report(1, "chair-legs: can't use the terminal: {e}")
   }
 
+  // An experiment shouldn't replace a good sheet unasked, but it shouldn't vanish either.
+  for change in state.app.unsaved_changes() { Console.print("Not saved: {change}") }
   match ending {
     :quit => 0
     :interrupted => 130  // as a shell reports Ctrl-C

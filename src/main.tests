@@ -1,37 +1,95 @@
-// These tests run the real main on a fake terminal. Time is simulated, so waiting takes no time.
-import sockets { FakeSignals }
-import system { FakeEnv, FakeLog, FakeStdin, FakeStdout }
-import unix { FakeTerminal }
-
-with Env = FakeEnv.new(),
-  Log = FakeLog.new(),
-  Signals = FakeSignals.new(),
-  Stdin = FakeStdin { input: [], stays_open: true },
-  Stdout, Console = FakeStdout.new(),
-  Terminal = FakeTerminal.new()
-
-test "q quits, and the terminal is put back" {
-  // If the q were lost, the program would rightly keep running.
-  run_as_written()
-  Stdin.after(2s, "q")
-  expect main() == 0 and Terminal.mode is :normal
-  expect Stdout.out.contains("Sight line")
+// These tests run the real main on a simulated machine, and type into its terminal.
+import extra/tui
+import server/scenarios {
+  CommandResult, HostProcess, becomes_true, read_file, run_command, start_command, write_file,
 }
 
-test "Ctrl-C isn't a success" {
-  run_as_written()
-  Stdin.after(1s, "\x03")
-  expect main() == 130
+fn on_machine(scene: fn()) { scenarios.run(main, autostart: false, scene) }
+
+fn screen(program: HostProcess) -> Text {
+  var pane = tui.Pane.new(80, 24, 0)
+  _ = pane.push(program.terminal_output().bytes)
+  pane.frame(0).text()
 }
 
-test "the terminal is put back after SIGTERM" {
-  run_as_written()  // If the signal were lost, the program would rightly keep running.
-  Signals.after(1s, :term)
-  _ = main()
-  expect Terminal.mode is :normal and Signals.exit_signal == :term
+// Types the keys, and waits for the screen to show the text.
+fn press(program: HostProcess, keys: Str, expected: Str) {
+  program.type_text(keys)
+  expect becomes_true(2s, () => screen(program).contains(expected))
 }
 
-test "it says so if there's no terminal" {
-  Terminal.attached = false
-  expect main() == 1 and Log.lines.any(line => line.contains("can't use the terminal"))
+fn start(arguments: Str) -> HostProcess {
+  program = start_command(arguments, has_terminal: true)
+  press(program, "", "Sight line")
+  program
+}
+
+fn saved_height(name: Str) -> design.Length? { sheet.read_design(try read_file(name)).seat.height }
+
+test "a saved sheet opens where it was left" with scenarios {
+  (arguments, name) = each(("", "chair.svg"), ("stool.svg", "stool.svg"))
+  on_machine(() => {
+    first = start(arguments)
+    press(first, "612s", "Saved {name}")
+    first.type_text("q")
+    expect first.wait_for_exit(1s) == 0 and saved_height(name) == 612
+    press(start(arguments), "", "612.0 mm")
+  })
+}
+
+test "two copies that save at once don't overwrite each other unasked" with scenarios {
+  on_machine(() => {
+    copies = [start(""), start("")]
+    copies[0].type_text("500s")
+    copies[1].type_text("600s")
+    expect becomes_true(5s, () => copies.any(each => screen(each).contains("Replace it?")))
+
+    loser = if saved_height("chair.svg") == 500 { 1 } else { 0 }
+    press(copies[1 - loser], "", "Saved")
+    press(copies[loser], "y", "Saved")
+    expect saved_height("chair.svg") == if loser == 1 { 600 } else { 500 }
+  })
+}
+
+test "Ctrl-C and SIGTERM save nothing, and print what was changed" with scenarios {
+  is_signal = each(false, true)
+  on_machine(() => {
+    program = start("")
+    press(program, "500", "500_")
+    if is_signal { program.signal(:term) } else { program.type_text("\x03") }
+    expect program.wait_for_exit(6s) == if is_signal { 143 } else { 130 }
+    expect screen(program).contains("Not saved: Seat, Height: 500.0")
+    expect read_file("chair.svg") is none
+  })
+}
+
+test "a save that fails says so, and doesn't quit" with scenarios {
+  on_machine(() => {
+    program = start("no/such.svg")
+    press(program, "500qs", "Not saved: ")
+    press(program, "q", "Save your changes?")
+  })
+}
+
+test "a file that isn't a sound sheet is left alone" with scenarios {
+  on_machine(() => {
+    write_file("chair.svg", "shopping list")
+    expect run_command("") == CommandResult {
+      exit_code: 1,
+      stderr: "chair-legs: chair.svg isn't a bench sheet, so it's left alone\n",
+    }
+
+    expect read_file("chair.svg") == "shopping list"
+
+    write_file("chair.svg", sheet.svg(design.side_chair).replace(":-20.0", ":-90.0"))
+    damaged = run_command("")
+    expect damaged.exit_code == 1 and damaged.stderr.contains("back.rake")
+  })
+}
+
+test "it says so if there's no terminal" with scenarios {
+  on_machine(() => {
+    result = run_command("")
+    expect result.exit_code == 1 and result.stderr.contains("can't use the terminal")
+  })
 }

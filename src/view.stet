@@ -1,24 +1,25 @@
 // What the screen shows, and what each key does.
 import extra/term_ui as ui
 import extra/tui { Style }
-import ./app { App, Page }
+import ./app { App, Page, Question }
 import ./design { Design }
 import ./drawing
 import ./fields { Field, Group }
 import ./flags { Flag }
 import ./plot
+import ./sheet_file { Outcome }
 import ./tables { Table }
 
 const form_columns = 28
 const results_columns = 52
 const wide_columns = 110  // enough to keep the views beside every page
 const figure_columns = 9
-const key_help = "↑↓ field  0-9 type  ←→ adjust (Shift ×10)  Tab page  u undo  q quit"
+const key_help = "↑↓ field  0-9 type  ←→ adjust (Shift ×10)  Tab page  u undo  s save  q quit"
 const alarm = Style { color: :red, bold: true }
 const muted = Style { dim: true }
 
 // This runs again after every key, so the state changes only inside a handler.
-pub fn show(edit state: App) {
+pub fn show(edit state: App, write: fn(Design, Bool) -> Outcome) {
   chair = state.chair()
   raised = flags.all(chair)
   ui.with_size((columns, _) => ui.row(height: :fill, () => {
@@ -39,10 +40,33 @@ pub fn show(edit state: App) {
   }
 
   ui.label(key_help, style: muted)
-  handle_keys(edit state)
+  handle_keys(edit state, write)
+  if state.question is some(question) { ask(edit state, question, write) }
 }
 
-fn handle_keys(edit state: App) {
+fn ask(edit state: App, question: Question, write: fn(Design, Bool) -> Outcome) {
+  ui.dialog(question.name, copy state.file_name, () => {
+    match question {
+      :save_before_quitting => {
+        ui.text("Save your changes?")
+        if ui.is_pressed(:char('s'), help: "save and quit") and state.save(false, write) {
+          ui.quit()
+        }
+
+        if ui.is_pressed(:char('d'), help: "discard") { ui.quit() }
+      }
+      :replace_file => {
+        ui.text("Something else has written this file.\nReplace it?")
+        if ui.is_pressed(:char('y'), help: "replace") { _ = state.save(true, write) }
+      }
+    }
+
+    if ui.is_pressed(:escape, help: "go back") { state.question = none }
+    ui.key_help()
+  })
+}
+
+fn handle_keys(edit state: App, write: fn(Design, Bool) -> Outcome) {
   ui.intercept_keys(_ => {
     state.notice.clear()
     false
@@ -59,7 +83,9 @@ fn handle_keys(edit state: App) {
       :key(:escape, _) => state.cancel_draft()
       :key(:delete, _) => state.leave_out()
       :key(:char('u'), :plain) => state.undo()
-      :key(:char('q'), :plain) => ui.quit()
+      :key(:char('s'), :plain | :ctrl) => _ = state.save(false, write)
+      :key(:char('q'), :plain) if state.is_saved() => ui.quit()
+      :key(:char('q'), :plain) => state.question = :save_before_quitting
       :key(:char(char), :plain) => state.type_char(char)
       :paste(text) => for char in text.trim().chars { state.type_char(char) }
       else => return false
@@ -79,7 +105,8 @@ fn form(state: App, chair: Design) {
   }
 
   selected = lines.find(:field(state.field)) else panic("every field has a line")
-  ui.panel("Chair", width: :fixed(form_columns), height: :fill, () => ui.with_size((_, rows) => {
+  title = if state.is_saved() { state.file_name } else { "* {state.file_name}" }
+  ui.panel(title, width: :fixed(form_columns), height: :fill, () => ui.with_size((_, rows) => {
     // The selected field stays in the middle, unless an end of the form is in sight.
     first = max(min(selected - rows / 2, lines.size - rows), 0)
     for line in lines[first..].first_items(rows) {

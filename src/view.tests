@@ -10,18 +10,20 @@ const page_down = "\x1b[6~"
 const escape = "\x1b"
 
 fn render(edit session: ui.Session, edit state: App) -> tui.Frame {
-  session.render((edit provider) => with ui.View = edit provider { show(edit state) })
+  session.render((edit provider) => with ui.View = edit provider {
+    show(edit state, (_, _) => :saved)
+  })
 }
 
 // Returns the text on the screen after these keys are typed, with each run of spaces as one.
 fn screen_after(keys: Str, chair: Design = design.side_chair, rows: Int = 24) -> Text {
-  var state = App.new(chair), session = ui.Session.new((80, rows))
+  var state = App.new(chair, "a.svg"), session = ui.Session.new((80, rows))
   session.send_keys(keys)
   render(edit session, edit state).text().words().list().join(" ")
 }
 
 fn chair_after(keys: Str) -> Design {
-  var state = App.new(design.side_chair), session = ui.Session.new((80, 24))
+  var state = App.new(design.side_chair, "a.svg"), session = ui.Session.new((80, 24))
   session.send_keys(keys)
   _ = render(edit session, edit state)
   state.chair()
@@ -120,7 +122,7 @@ test "any keys can be undone, on any design and any size of screen" (
   columns: u8,
   rows: u8,
 ) {
-  var state = App.new(chair), session = ui.Session.new((Int(columns), Int(rows)))
+  var state = App.new(chair, "a.svg"), session = ui.Session.new((Int(columns), Int(rows)))
   for press in presses { session.send_keys(press.keys) }
   _ = render(edit session, edit state)
   for _ in 0..=presses.size { state.undo() }
@@ -131,7 +133,26 @@ test "the views have a page, and a wide screen always shows them" {
   expect screen_after("\t\t").contains("Top (front ↑) Side (front →)")
   expect not screen_after("").contains("Top (front ↑)")
 
-  var state = App.new(design.side_chair), session = ui.Session.new((120, 30))
+  var state = App.new(design.side_chair, "a.svg"), session = ui.Session.new((120, 30))
   screen = render(edit session, edit state).text()
   expect screen.contains("Top (front ↑)") and screen.contains("Cut list")
+}
+
+fn quits_after(keys: Str) -> Bool {
+  var state = App.new(design.side_chair, "a.svg"), session = ui.Session.new((80, 24))
+  session.send_keys(keys)
+  _ = render(edit session, edit state)
+  session.has_quit()
+}
+
+test "q asks first only if there are unsaved changes" {
+  expect quits_after(each("q", "500\ruq", "500sq", "500qs", "500qd"))
+  expect not quits_after(each("500q", "500qq", "500suq"))
+  expect screen_after("500q").contains("Save your changes?")
+  expect screen_after("500q{escape}") == screen_after("500")
+  expect screen_after("500").contains("* a.svg") and not screen_after("500s").contains("* a.svg")
+}
+
+test "nothing is saved while a figure is refused" {
+  expect screen_after("4.55s").contains("Height takes")
 }

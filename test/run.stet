@@ -1,6 +1,6 @@
 // Types into the built program, PROGRAM, on a terminal of its own, and checks what it draws.
 //
-// Keep this to starting, a key or two and quitting. Test whole screens with a ui.Session.
+// Whole screens are tested in src/view.tests.
 import exec
 import net
 import settings
@@ -32,6 +32,8 @@ fn main() {
   wait_for(terminal, edit screen, "489.7")
   terminal.add("500".bytes)
   wait_for(terminal, edit screen, "500_")
+  terminal.add("s".bytes)
+  wait_for(terminal, edit screen, "Saved chair.svg")
   terminal.add("q".bytes)
 
   // Read to the end, since it can't end while the terminal's buffer is full.
