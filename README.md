@@ -1,4 +1,57 @@
 # Chair Leg Angle Sheet
 
-A chair maker's live worksheet for the terminal. It turns leg lean and seat measurements into
-drilling angles, sight lines and lengths to cut.
+A chair maker's live worksheet for the terminal. Enter the seat, the hole positions and the legs'
+leans. As you type, it works out each hole's sight line and tilt, the footprint and every length to
+cut, and flags what won't go together. It saves an A4 bench sheet with top and side views.
+
+    stet build
+    tmp/main stool.svg
+
+The sheet is an SVG file, which a browser can print. It also holds the design, so name it again to
+carry on. With no name, it's chair.svg. The screen needs 80 by 24, and from 110 columns it keeps the
+views beside the figures.
+
+| Key | |
+|-|-|
+| ↑ ↓ Enter | Go to another field. The line below the form explains it |
+| 0-9 . - | Type a figure. Backspace corrects it, and Esc takes it back |
+| ← → | Adjust by 1 mm or 0.5°, or by ten times that with Shift |
+| Delete | Leave a rail out. Type a height to put it back |
+| Tab | Turn to Cuts, Rail holes, Views or Flags. Page Up and Page Down scroll |
+| u, s, q | Undo, save, quit |
+
+## At the bench
+Everything is in millimetres and degrees, and left and right are the sitter's. Legs are entered as a
+front pair and a back pair. **Splay** (sideways) and **rake** (forward) are measured from square to
+the seat, and holes are placed on its underside.
+
+1. Mark each hole. Mark the centre line at **Crosses at** behind the front edge, and join the two.
+   That's the sight line. If that mark is off the seat, use the **Sight line** angle, which goes from
+   straight ahead to the way that the foot points.
+2. Drill from the underside, leaning along the line toward where the foot will be, by **Tilt** from
+   square. **Bevel** is the same angle, from the seat's face.
+3. Cut each piece to **Cut**, and add nothing. A rail's **Joints** are its two tenons. A leg's are
+   its tenon through the seat, the long side of each slanted end, and the two trims.
+
+A design is flagged if a hole breaks through an edge on either face, or two rails collide, even
+inside a leg. It's also flagged if legs collide or are thinner than their holes, the seat or a rail
+reaches the floor, a rail has no room or runs into the seat or another leg, or a tenon breaks out.
+Strength and tipping aren't judged.
+
+## How sure it is
+**Proved**, wherever the calculation finishes:
+- Mirrored legs have the same cut, tilt and crossing, and opposite sight lines.
+- A cut is its clear length plus the allowance at each end. Each trim lengthens a leg by exactly
+  itself. A rail is its clear length plus exactly two tenons, and the tenon doesn't affect the clear
+  length.
+- A hole is flagged exactly when the wood that was worked out between it and an edge is 0 or less,
+  and every two rails that were found to collide are flagged. Working out that wood, laying out the
+  rails and finding their collisions are only tested.
+- A field accepts exactly the figures in its range, and changes no other field.
+
+**Only tested:** all of the trigonometry, including the tenon and the slant in a leg's allowances.
+The tests rebuild chairs from the printed figures, and compare the edge and collision flags with a
+point-by-point search. The other flags, the keys, the tables, the drawings and the sheet are tested
+too, and so is saving through crashes and from two copies at once.
+
+**Checked as it runs:** the range of every figure in an opened sheet, and that each result is finite.
