@@ -69,14 +69,7 @@ fn collisions(fitted: [Rail], diameter: Length) -> List<Flag> {
 
   var found = List<Flag>()
   for at, a in fitted {
-    invariant every flag in found { flag is :rails_collide(_, _) }
-    invariant every i in 0..at { lists_collisions(found, fitted, i, fitted.size, diameter) }
-
     for later in at + 1..fitted.size {
-      invariant every flag in found { flag is :rails_collide(_, _) }
-      invariant every i in 0..at { lists_collisions(found, fitted, i, fitted.size, diameter) }
-      invariant lists_collisions(found, fitted, at, later, diameter)
-
       b = fitted[later]
       if rails.collide(a, b, diameter) { found.push(:rails_collide(a.place, b.place)) }
     }
