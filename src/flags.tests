@@ -1,6 +1,8 @@
 import vectors { vec3 }
 import ./design { LegPair }
+import ./legs
 import ./measure { Mm, Point, radians }
+import ./model
 import ./samples { square_stool }
 
 test "the starting design has no flags" { expect all(design.side_chair).is_empty() }
@@ -169,4 +171,32 @@ test "a part that doesn't fit is flagged too" {
   var chair = square_stool
   chair.seat.height = 30
   expect all(chair) == [:misfit(:seat_on_floor)]
+}
+
+test "each of the four holes is flagged for just the edges that it breaks" (
+  generated: Design,
+  seed: Int,
+) {
+  for chair in samples.and_chairs(generated, seed) {
+    raised = all(chair)
+    for corner in legs.Corner.all {
+      for edge in Edge.all {
+        wood = model.wall(chair, corner, edge)
+        expect samples.is_rounded(F64(edges.wall(chair, corner.pair, edge)), wood)
+        if wood < 0.0499 { expect raised.has(:breaks_edge(corner.pair, edge)) }
+        if wood > 0.0501 { expect not raised.has(:breaks_edge(corner.pair, edge)) }
+      }
+    }
+  }
+}
+
+test "a back hole can break out on top of a thick seat, and not of a thin one" {
+  var chair = square_stool
+  (chair.back.from_centre, chair.back.rake, chair.seat.height) = (100, 30, 200)
+
+  // 50 - thickness × tan 30° - 12 / cos 30°
+  chair.seat.thickness = 62.5
+  expect all(chair).is_empty()
+  chair.seat.thickness = 62.6
+  expect all(chair) == [:breaks_edge(:back, :back)]
 }

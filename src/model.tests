@@ -1,0 +1,85 @@
+// A slow model of the chair, for the tests to measure. It knows only what was entered, and shares
+// no geometry with the program: it works in the seat's own space, and searches where the program
+// has a formula. Keep it that way, or one slip would change both.
+//
+// The origin is the middle of the seat's top front edge. x is to the right, y is forward along the
+// seat, and z is square to it.
+import math { pi }
+import vectors { vec3 }
+import ./design { Design }
+import ./edges { Edge }
+import ./legs { Corner }
+import ./measure { Point }
+
+// `direction` is a unit vector.
+pub data Line { start: Point, direction: Point }
+
+pub fn Line.at(self, distance: F64) -> Point { @start + @direction * distance }
+
+// The highest that `measure` gets on any of the lines along the surface of a rod round this one. It
+// has to have just one peak.
+pub fn Line.highest_around(self, diameter: F64, measure: fn(Line) -> F64) -> F64 {
+  across = @direction.unit_perpendicular() else panic("a line has a direction")
+  other = @direction.cross(across)
+  var best = 0.0, highest = -F64.infinity(), step = pi / 2.0
+  for _ in 0..20 {
+    for turn in [best - step, best, best + step] {
+      spoke = (across * turn.cos() + other * turn.sin()) * (diameter / 2.0)
+      value = measure(Line { start: @start + spoke, direction: @direction })
+      if value > highest { (best, highest) = (turn, value) }
+    }
+
+    step /= 2.0
+  }
+
+  highest
+}
+
+// How far along the line it is to the plane where `level` is 0.
+pub fn Line.distance_until(self, level: fn(Point) -> F64) -> F64 {
+  (here, ahead) = (level(@start), level(@at(1000.0)))
+  1000.0 * here / (here - ahead)
+}
+
+// A leg's centre line, from its hole in the underside toward the floor. It lies in two planes: one
+// that's tipped sideways by the splay, and one that's tipped forward by the rake.
+pub fn leg(chair: Design, corner: Corner) -> Line {
+  entered = if corner is :front_left | :front_right { chair.front } else { chair.back }
+  out = if corner is :front_left | :back_left { -1.0 } else { 1.0 }
+  (splay, rake) = (out * F64(entered.splay).to_radians(), F64(entered.rake).to_radians())
+  in_both = vec3(0.0, rake.cos(), rake.sin()).cross(vec3(splay.cos(), 0.0, splay.sin()))
+  Line {
+    start: vec3(
+      out * F64(entered.from_centre),
+      -F64(entered.from_front),
+      -F64(chair.seat.thickness),
+    ),
+    direction: in_both.normalize_or_zero(),
+  }
+}
+
+// The least wood between a hole and an edge, from a walk round the hole on both faces and halfway
+// between them. It's negative if the hole breaks through.
+pub fn wall(chair: Design, corner: Corner, edge: Edge) -> F64 {
+  (front, back) = (F64(chair.seat.front_width) / 2.0, F64(chair.seat.back_width) / 2.0)
+  rear = -F64(chair.seat.depth)
+
+  // These go round with the wood on their left.
+  (from, to) = match (edge, corner is :front_left | :back_left) {
+    (:front, _) => (vec3(front, 0.0, 0.0), vec3(-front, 0.0, 0.0))
+    (:near_side, true) | (:far_side, false) => (vec3(-front, 0.0, 0.0), vec3(-back, rear, 0.0))
+    (:back, _) => (vec3(-back, rear, 0.0), vec3(back, rear, 0.0))
+    (:near_side, false) | (:far_side, true) => (vec3(back, rear, 0.0), vec3(front, 0.0, 0.0))
+  }
+
+  side = (to - from).normalize_or_zero()
+  var outside = -F64.infinity()
+  for share in [0.0, 0.5, 1.0] {
+    depth = share * F64(chair.seat.thickness)
+    outside = max(outside, leg(chair, corner).highest_around(F64(chair.stock.hole), line => {
+      (line.at(line.distance_until(point => point.z + depth)) - from).cross(side).z
+    }))
+  }
+
+  -outside
+}
