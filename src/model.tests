@@ -6,10 +6,11 @@
 // seat, and z is square to it.
 import math { pi }
 import vectors { vec3 }
-import ./design { Design }
+import ./design { Design, Length }
 import ./edges { Edge }
 import ./legs { Corner }
 import ./measure { Point }
+import ./rails { Place }
 
 // `direction` is a unit vector.
 pub data Line { start: Point, direction: Point }
@@ -35,7 +36,9 @@ pub fn Line.highest_around(self, diameter: F64, measure: fn(Line) -> F64) -> F64
   highest
 }
 
-// How far along the line it is to the plane where `level` is 0.
+pub fn Line.distance_from(self, point: Point) -> F64 { (point - @start).cross(@direction).length() }
+
+// How far along the line it is until `level` is 0. That has to change evenly along the line.
 pub fn Line.distance_until(self, level: fn(Point) -> F64) -> F64 {
   (here, ahead) = (level(@start), level(@at(1000.0)))
   1000.0 * here / (here - ahead)
@@ -82,4 +85,53 @@ pub fn wall(chair: Design, corner: Corner, edge: Edge) -> F64 {
   }
 
   -outside
+}
+
+pub fn above_floor(chair: Design, point: Point) -> F64 {
+  slope = F64(chair.seat.slope).to_radians()
+  F64(chair.seat.height) + point.y * slope.sin() + point.z * slope.cos()
+}
+
+// The point of a leg's centre line that's this far above the floor.
+pub fn centre_at(chair: Design, corner: Corner, height: F64) -> Point {
+  axis = leg(chair, corner)
+  axis.at(axis.distance_until(point => above_floor(chair, point) - height))
+}
+
+table asked_for(place: Place, chair: Design) -> (Corner, Corner, Length?) {
+  :front          | _ => (:front_left, :front_right, chair.rails.front)
+  :back           | _ => (:back_left, :back_right, chair.rails.back)
+  :left           | _ => (:front_left, :back_left, chair.rails.sides)
+  :right          | _ => (:front_right, :back_right, chair.rails.sides)
+  :left_diagonal  | _ => (:front_left, :back_right, chair.rails.left_diagonal)
+  :right_diagonal | _ => (:front_right, :back_left, chair.rails.right_diagonal)
+}
+
+// `drill` starts at the leg's surface, and points into it.
+pub data End { corner: Corner, drill: Line, tip: Point }
+pub data Rail { place: Place, height: Length, ends: [End; 2], clear: F64 }
+
+// The rails that were asked for, and have at least a tenth of a millimetre of room, once rounded.
+pub fn fitted(chair: Design) -> List<Rail> {
+  Place.all.filter_map(place => {
+    (first, second, entered) = asked_for(place, chair)
+    height = try entered
+    centres = [first, second].map(corner => centre_at(chair, corner, F64(height)))
+    along = try (centres[1] - centres[0]).normalize()
+    ends = [
+      leave_leg(chair, first, Line { start: centres[0], direction: along }),
+      leave_leg(chair, second, Line { start: centres[1], direction: -along }),
+    ]
+
+    clear = (ends[1].drill.start - ends[0].drill.start).dot(along)
+    if clear > 0.05 { Rail { place, height, ends, clear } } else { none }
+  })
+}
+
+// Follows a rail from the leg's centre line until it comes out of the wood.
+fn leave_leg(chair: Design, corner: Corner, outward: Line) -> End {
+  (axis, radius) = (leg(chair, corner), F64(chair.stock.leg) / 2.0)
+  entry = outward.at(outward.distance_until(point => axis.distance_from(point) - radius))
+  drill = Line { start: entry, direction: -outward.direction }
+  End { corner, drill, tip: drill.at(F64(chair.rails.tenon)) }
 }

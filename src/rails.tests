@@ -1,4 +1,5 @@
-import ./samples { is_near, square_stool }
+import ./model
+import ./samples { is_near, is_rounded, square_stool }
 
 fn rail_at(chair: Design, place: Place, height: Length) -> Rail {
   Rail.between_legs(chair, place, height) else panic("there's room")
@@ -20,6 +21,48 @@ test "a leaning leg is wider across the rail's line" {
   // the leg's lower side, 20 above the point where their centre lines meet.
   expect rail.cut.clear == 943.4
   expect rail.ends.all(end => end.mark == 404.3 and end.angle == 45)
+}
+
+fn holes(rail: Rail) -> List<(Mm, Degrees)> { rail.ends.map(end => (end.mark, end.angle)) }
+
+test "a leg that leans toward its rail is drilled at more than 90°" {
+  var chair = square_stool
+  (chair.front.splay, chair.back.rake) = (-30, 30)
+
+  // 100 / cos 30° + 20 tan 30°, since the rail now enters on the leg's upper side.
+  expect holes(rail_at(chair, :front, 300)) == [(127, 120), (127, 120)]
+  chair.front.splay = 0
+  expect holes(rail_at(chair, :left, 300)) == [(100, 90), (127, 120)]
+}
+
+test "under a sloped seat, a level rail isn't square to legs that are square to the seat" {
+  var chair = square_stool
+  chair.seat.slope = 10
+
+  // (340 - from_front × sin 10°) / cos 10° - 40, and then 20 tan 10° less at the front leg, whose
+  // foot points away from the rail, and that much more at the back one.
+  expect holes(rail_at(chair, :right, 100)) == [(292.9, 80), (247.1, 100)]
+}
+
+test "every rail's length and holes match the model's" (generated: Design, seed: Int) {
+  for chair in samples.and_chairs(generated, seed) {
+    (found, expected) = (fitted(chair), model.fitted(chair))
+    expect found.map(rail => (rail.place, rail.height))
+      == expected.map(rail => (rail.place, rail.height))
+
+    for at, rail in found {
+      expect is_rounded(F64(rail.cut.clear), expected[at].clear)
+      for side, end in expected[at].ends {
+        (hole, leg) = (rail.ends[side], model.leg(chair, end.corner))
+        expect hole.corner == end.corner
+        expect is_rounded(F64(hole.mark), (end.drill.start - leg.start).dot(leg.direction))
+        expect is_rounded(
+          F64(hole.angle),
+          end.drill.direction.dot(leg.direction).acos().to_degrees(),
+        )
+      }
+    }
+  }
 }
 
 test "legs that touch or coincide leave no room for a rail" {
