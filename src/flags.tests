@@ -103,6 +103,22 @@ test "tenons collide inside a leg, unless they're too short to meet" {
   expect all(chair).is_empty()
 }
 
+test "a rail of any thickness collides just when it touches another" {
+  var chair = square_stool
+  diameter: Length = each(4, 10, 30)
+  (chair.rails.diameter, chair.rails.front, chair.rails.sides) = (diameter, 150, 150)
+  touching = 20 - diameter.div(2, :down)
+  both = [Flag.rails_collide(:front, :left), :rails_collide(:front, :right)]
+  for (tenon, height, expected) in [
+    (touching + 0.1, diameter + 149.9, true),
+    (touching - 0.1, diameter + 149.9, false),
+    (touching + 0.1, diameter + 150, false),
+  ] {
+    (chair.rails.tenon, chair.rails.sides) = (tenon, height)
+    expect if expected { all(chair) == both } else { all(chair).is_empty() }
+  }
+}
+
 test "rails that share no leg don't collide at one height" {
   var chair = square_stool
   (chair.rails.front, chair.rails.back) = (150, 150)
@@ -163,6 +179,33 @@ test "rails that share wood are flagged, and rails that are well apart aren't" (
 
       // Each square bar's corner is 3.3 mm proud of its rail, and the points are that far apart.
       if is_flagged { expect shares_wood(a, b, 8.0, 9.0) }
+    }
+  }
+}
+
+test "round rails of any size are flagged if they share wood" (generated: Design, seed: Int) {
+  for chair in samples.and_chairs(generated, seed) {
+    (fitted, raised) = (rails.fitted(chair), all(chair))
+    radius = F64(chair.rails.diameter) / 2.0
+    for at, a in fitted {
+      for b in fitted[at + 1..] {
+        if shares_wood(a, b, radius, -1e-6) or shares_wood(b, a, radius, -1e-6) {
+          expect raised.has(:rails_collide(a.place, b.place))
+        }
+      }
+    }
+  }
+}
+
+test "rails are flagged just when the model's square bars meet" (generated: Design, seed: Int) {
+  for chair in samples.and_chairs(generated, seed) {
+    (fitted, raised) = (model.fitted(chair), all(chair))
+    for at, a in fitted {
+      for b in fitted[at + 1..] {
+        is_flagged = raised.has(:rails_collide(a.place, b.place))
+        if model.bars_meet(chair, a, b, -0.001) { expect is_flagged }
+        if is_flagged { expect model.bars_meet(chair, a, b, 0.001) }
+      }
     }
   }
 }

@@ -5,7 +5,7 @@
 // The origin is the middle of the seat's top front edge. x is to the right, y is forward along the
 // seat, and z is square to it.
 import math { pi }
-import vectors { vec3 }
+import vectors { Vec2, vec2, vec3 }
 import ./design { Design, Length }
 import ./edges { Edge }
 import ./legs { Corner }
@@ -134,4 +134,47 @@ fn leave_leg(chair: Design, corner: Corner, outward: Line) -> End {
   entry = outward.at(outward.distance_until(point => axis.distance_from(point) - radius))
   drill = Line { start: entry, direction: -outward.direction }
   End { corner, drill, tip: drill.at(F64(chair.rails.tenon)) }
+}
+
+// Whether the square bars round two rails meet, if each is `margin` larger all round. They're
+// level, so their heights have to overlap, and from above one has to hold some of the other's
+// outline.
+pub fn bars_meet(chair: Design, a: Rail, b: Rail, margin: F64) -> Bool {
+  radius = F64(chair.rails.diameter) / 2.0 + margin
+  (a.height - b.height).abs() < chair.rails.diameter
+    and (holds_outline(chair, a, b, radius, margin) or holds_outline(chair, b, a, radius, margin))
+}
+
+// Cuts each side of b's outline off at each side of a's, and sees if anything is left.
+fn holds_outline(chair: Design, a: Rail, b: Rail, radius: F64, margin: F64) -> Bool {
+  (fence, sides) = (outline(chair, a, radius, margin), outline(chair, b, radius, margin))
+  for at in 0..4 {
+    var first = 0.0, last = 1.0
+    for post in 0..4 {
+      inward = (fence[(post + 1) % 4] - fence[post]).perpendicular()
+      from = (sides[at] - fence[post]).dot(inward)
+      to = (sides[(at + 1) % 4] - fence[post]).dot(inward)
+      if from < 0.0 and to < 0.0 {
+        last = -1.0
+      } else if from < 0.0 {
+        first = max(first, from / (from - to))
+      } else if to < 0.0 {
+        last = min(last, from / (from - to))
+      }
+    }
+
+    if first <= last { return true }
+  }
+
+  false
+}
+
+// A bar's corners on the floor's plan, anticlockwise.
+fn outline(chair: Design, rail: Rail, radius: F64, margin: F64) -> List<Vec2<F64>> {
+  slope = F64(chair.seat.slope).to_radians()
+  tips = rail.ends
+    .map(end => end.drill.at(F64(chair.rails.tenon) + margin))
+    .map(tip => vec2(tip.x, tip.y * slope.cos() - tip.z * slope.sin()))
+  left = (tips[1] - tips[0]).normalize_or_zero().perpendicular() * radius
+  [tips[0] - left, tips[1] - left, tips[1] + left, tips[0] + left]
 }
