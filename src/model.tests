@@ -98,6 +98,17 @@ pub fn centre_at(chair: Design, corner: Corner, height: F64) -> Point {
   axis.at(axis.distance_until(point => above_floor(chair, point) - height))
 }
 
+// The shortest square-ended blank that fills the hole and stands flat on the floor, without trims.
+pub fn bare_leg(chair: Design, corner: Corner) -> F64 {
+  axis = leg(chair, corner)
+  up = axis.highest_around(F64(chair.stock.hole), line => -line.distance_until(point => point.z))
+  down = axis.highest_around(F64(chair.stock.leg), line => {
+    line.distance_until(point => above_floor(chair, point))
+  })
+
+  up + down
+}
+
 table asked_for(place: Place, chair: Design) -> (Corner, Corner, Length?) {
   :front          | _ => (:front_left, :front_right, chair.rails.front)
   :back           | _ => (:back_left, :back_right, chair.rails.back)

@@ -1,6 +1,113 @@
-import ./samples { square_stool }
+import vectors { vec2 }
+import ./model
+import ./samples { and_chairs, is_near, is_rounded, square_stool }
 
 fn lines(shown: Table) -> List<Text> { shown.rows.map(cells => cells.join(" | ")) }
+
+// Finds a cell as the maker would, by the names of its row and column.
+fn cell(shown: Table, row_name: Str, column_name: Str) -> Text {
+  cells = shown.rows.first_where(cells => cells[0] == row_name) else panic("no row {row_name}")
+  cells[shown.rows[0].find(column_name) else panic("no column {column_name}")]
+}
+
+fn figure(shown: Table, row_name: Str, column_name: Str) -> F64 {
+  printed = cell(shown, row_name, column_name)
+  printed.trim_suffix("°").to_float() else panic("{printed} isn't a figure")
+}
+
+test "each leg has its own column of drilling figures" {
+  var chair = square_stool
+  (chair.front.splay, chair.front.rake, chair.back.rake) = (45, 45, -30)
+
+  // The front holes leave 50 - 12 √2 underneath, and the back ones 50 - 12 / cos 30°.
+  expect lines(drilling_table(chair)) == [
+    "Drilling | Front L | Front R | Back L | Back R",
+    "Sight line | -45.0° | +45.0° | -180.0° | +180.0°",
+    "Crosses at | 250.0 | 250.0 | – | –",
+    "Tilt | 54.7° | 54.7° | 30.0° | 30.0°",
+    "Bevel | 35.3° | 35.3° | 60.0° | 60.0°",
+    "Wood to edge | 33.0 | 33.0 | 36.1 | 36.1",
+  ]
+}
+
+test "the printed drilling figures match the model's" (generated: Design, seed: Int) {
+  for chair in and_chairs(generated, seed) {
+    shown = drilling_table(chair)
+    for corner in Corner.all {
+      leg = model.leg(chair, corner)
+      (hole, lean) = (leg.start.xy(), leg.direction.xy())
+      bevel = (-leg.direction.z).atan2(lean.length()).to_degrees()
+      expect is_rounded(figure(shown, "Bevel", corner.title), bevel)
+      expect is_rounded(figure(shown, "Tilt", corner.title), 90.0 - bevel)
+
+      wood =
+        edges.Edge.all.map(edge => model.wall(chair, corner, edge)).min() else panic("it has edges")
+      expect is_rounded(figure(shown, "Wood to edge", corner.title), wood)
+
+      if lean == vec2(0.0, 0.0) {
+        expect cell(shown, "Sight line", corner.title) == blank
+      } else {
+        sight = figure(shown, "Sight line", corner.title).to_radians()
+        pointing = vec2(sight.sin(), sight.cos())
+        expect is_rounded(0.0, pointing.cross(lean).atan2(pointing.dot(lean)).to_degrees())
+      }
+
+      if lean.x == 0.0 {
+        expect cell(shown, "Crosses at", corner.title) == blank
+      } else {
+        on_centre_line = hole - lean * (hole.x / lean.x)
+        expect is_rounded(figure(shown, "Crosses at", corner.title), -on_centre_line.y)
+      }
+    }
+  }
+}
+
+test "each printed leg is the model's, plus each trim once" (generated: Design, seed: Int) {
+  for chair in and_chairs(generated, seed) {
+    shown = cut_table(chair)
+    for corner in Corner.all {
+      name = "{corner.title.cut(' ').0} legs ×2"
+      clear = model.leg(chair, corner).distance_until(point => model.above_floor(chair, point))
+      if clear < 0.05 {
+        expect cell(shown, name, "= Cut") == blank
+        continue
+      }
+
+      // The clear length, the tenon and the foot's slant are each rounded.
+      length = model.bare_leg(chair, corner) + F64(chair.stock.top_trim + chair.stock.foot_trim)
+      expect is_near(figure(shown, name, "= Cut"), length, 0.1501)
+      expect is_rounded(figure(shown, name, "Clear"), clear)
+    }
+  }
+}
+
+test "each printed rail is the model's, plus two tenons" (generated: Design, seed: Int) {
+  for chair in and_chairs(generated, seed) {
+    shown = cut_table(chair)
+    for rail in model.fitted(chair) {
+      name = if rail.place is :left | :right { "Side rails ×2" } else { rail.place.title }
+      expect is_rounded(figure(shown, name, "Clear"), rail.clear)
+      expect is_rounded(
+        figure(shown, name, "= Cut"),
+        (rail.ends[1].tip - rail.ends[0].tip).length(),
+      )
+    }
+  }
+}
+
+test "the printed footprint is where the model's feet are" (generated: Design, seed: Int) {
+  for chair in and_chairs(generated, seed) {
+    feet = Corner.all.map(corner => model.centre_at(chair, corner, 0.0))
+    for (name, across) in [
+      ("Front", feet[0] - feet[1]),
+      ("Back", feet[2] - feet[3]),
+      ("Depth", feet[0].mix(feet[1], 0.5) - feet[2].mix(feet[3], 0.5)),
+      ("Diagonal", feet[0] - feet[3]),
+    ] {
+      expect is_rounded(figure(footprint_table(chair), "Centres", name), across.length())
+    }
+  }
+}
 
 test "the cut list has each piece once, with a dash for one that has no room" {
   var chair = square_stool
@@ -21,6 +128,16 @@ test "each end of a rail has a hole" {
   chair.rails.left_diagonal = 120
   expect lines(mortise_table(chair))[1..]
     == ["Diagonal L | Front L | 280.0 | 90.0°", "Diagonal L | Back R | 280.0 | 90.0°"]
+}
+
+test "each rail hole is printed beside its own rail and leg" (generated: Design, seed: Int) {
+  for chair in and_chairs(generated, seed) {
+    expected = rails.fitted(chair).flat_map(rail => rail.ends.map(end => {
+      "{rail.place.title} | {end.corner.title} | {end.mark} | {end.angle}°"
+    }))
+
+    expect lines(mortise_table(chair)) == ["Rail holes | In leg | Down | Angle"] + expected
+  }
 }
 
 test "every printed cut is its clear length plus its joints" (chair: Design) {
