@@ -1,4 +1,6 @@
-import ./samples { square_stool }
+import vectors { vec3 }
+import ./model
+import ./samples { and_chairs, square_stool }
 
 fn messages(chair: Design) -> List<Text> { misfits(chair).map(misfit => misfit.message()) }
 
@@ -55,4 +57,62 @@ test "a piece that has no cut length is always flagged" (
   if Leg.new(chair, corner).cut is none { expect misfits(chair).has(:seat_on_floor) }
   is_fitted = rails.fitted(chair).any(rail => rail.place == place)
   expect misfits(chair).has(:no_room(place)) == (place.height(chair) is not none and not is_fitted)
+}
+
+// `spare` is the room that the model finds. An exact touch is left to the examples above.
+fn expect_flag_if_short(found: [Misfit], misfit: Misfit, spare: F64) {
+  if spare < -0.001 { expect found.has(misfit) }
+  if spare > 0.001 { expect not found.has(misfit) }
+}
+
+test "the seat and legs are flagged just when the model has no room for them" (
+  generated: Design,
+  seed: Int,
+) {
+  for chair in and_chairs(generated, seed) {
+    found = misfits(chair)
+    var lowest = F64.infinity()
+    for y in [0.0, -F64(chair.seat.depth)] {
+      lowest = min(lowest, model.above_floor(chair, vec3(0.0, y, -F64(chair.seat.thickness))))
+    }
+
+    for at, a in Corner.all {
+      clear = model.leg(chair, a).distance_until(point => model.above_floor(chair, point))
+      lowest = min(lowest, clear - 0.05)
+      for b in Corner.all[at + 1..] {
+        holes = model.gap(model.in_seat(chair, a), model.in_seat(chair, b))
+        shafts = model.gap(model.below_seat(chair, a), model.below_seat(chair, b))
+        spare = min(holes - F64(chair.stock.hole), shafts - F64(chair.stock.leg))
+        expect_flag_if_short(found, :legs_collide(a, b), spare)
+      }
+    }
+
+    expect_flag_if_short(found, :seat_on_floor, lowest)
+  }
+}
+
+test "a rail is flagged just when the model has no room for it" (generated: Design, seed: Int) {
+  for chair in and_chairs(generated, seed) {
+    (found, radius) = (misfits(chair), F64(chair.rails.diameter) / 2.0)
+    for rail in model.fitted(chair) {
+      [first, second] = rail.ends
+      expect_flag_if_short(
+        found,
+        :rail_on_floor(rail.place),
+        model.above_floor(chair, first.tip) - radius,
+      )
+
+      headroom = -F64(chair.seat.thickness) - max(first.tip.z, second.tip.z)
+      expect_flag_if_short(found, :rail_in_seat(rail.place), headroom - radius)
+
+      wood = min(model.wood_round_tenon(chair, first), model.wood_round_tenon(chair, second))
+      expect_flag_if_short(found, :tenon_breaks_out(rail.place), wood)
+
+      for other in Corner.all.filter(corner => corner != first.corner and corner != second.corner) {
+        gap = model.gap((first.drill.start, second.drill.start), model.below_seat(chair, other))
+        spare = gap - radius - F64(chair.stock.leg) / 2.0
+        expect_flag_if_short(found, :rail_hits_leg(rail.place, other), spare)
+      }
+    }
+  }
 }

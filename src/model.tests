@@ -109,6 +109,38 @@ pub fn bare_leg(chair: Design, corner: Corner) -> F64 {
   up + down
 }
 
+// The least distance between two segments. It has one trough, so thirds can be ruled out in turn.
+pub fn gap(a: (Point, Point), b: (Point, Point)) -> F64 {
+  var low = 0.0, high = 1.0
+  for _ in 0..60 {
+    third = (high - low) / 3.0
+    if gap_at(a.0.mix(a.1, low + third), b) < gap_at(a.0.mix(a.1, high - third), b) {
+      high -= third
+    } else {
+      low += third
+    }
+  }
+
+  gap_at(a.0.mix(a.1, low), b)
+}
+
+fn gap_at(point: Point, segment: (Point, Point)) -> F64 {
+  (from, to) = segment
+  if (point - from).dot(to - from) <= 0.0 { return (point - from).length() }
+  if (point - to).dot(from - to) <= 0.0 { return (point - to).length() }
+  Line { start: from, direction: (to - from).normalize_or_zero() }.distance_from(point)
+}
+
+// The centre line of a leg's hole.
+pub fn in_seat(chair: Design, corner: Corner) -> (Point, Point) {
+  axis = leg(chair, corner)
+  (axis.start, axis.at(axis.distance_until(point => point.z)))
+}
+
+pub fn below_seat(chair: Design, corner: Corner) -> (Point, Point) {
+  (leg(chair, corner).start, centre_at(chair, corner, 0.0))
+}
+
 table asked_for(place: Place, chair: Design) -> (Corner, Corner, Length?) {
   :front          | _ => (:front_left, :front_right, chair.rails.front)
   :back           | _ => (:back_left, :back_right, chair.rails.back)
@@ -188,4 +220,21 @@ fn outline(chair: Design, rail: Rail, radius: F64, margin: F64) -> List<Vec2<F64
     .map(tip => vec2(tip.x, tip.y * slope.cos() - tip.z * slope.sin()))
   left = (tips[1] - tips[0]).normalize_or_zero().perpendicular() * radius
   [tips[0] - left, tips[1] - left, tips[1] + left, tips[0] + left]
+}
+
+// The least wood round the corners of a square tenon, which is negative if one has come out. A
+// corner that stops short of the leg's middle can only come out at the side.
+pub fn wood_round_tenon(chair: Design, end: End) -> F64 {
+  (axis, radius) = (leg(chair, end.corner), F64(chair.rails.diameter) / 2.0)
+  sideways = axis.direction.cross(end.drill.direction).normalize_or_zero()
+  upward = sideways.cross(end.drill.direction)
+  var furthest = radius
+  for tipped in [upward, -upward] {
+    corner = end.tip + (sideways + tipped) * radius
+    distance = axis.distance_from(corner)
+    is_leaving = axis.distance_from(corner + end.drill.direction * 0.001) > distance
+    if is_leaving { furthest = max(furthest, distance) }
+  }
+
+  F64(chair.stock.leg) / 2.0 - furthest
 }
