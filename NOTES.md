@@ -25,6 +25,8 @@
   but its thickness is shown.
 - For flags, a rail is a square bar as wide as its diameter, from tip to tip. So a near miss at a
   tenon's corner can be flagged. Rails exactly one diameter apart in height don't collide.
+- For flags, a leg and its hole each run on to the long side of their slanted ends, and are rounded
+  off there. So a near miss between two steep legs can be flagged.
 - A piece with no room between its joints shows a dash for its lengths, and is flagged.
 - Lengths go up to 9999.9, leans to ±60° and the slope to ±25°, which keeps every leg pointing at
   the floor. A figure out of range, or with a second decimal place, is refused and never rounded.

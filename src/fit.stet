@@ -1,6 +1,7 @@
 // Parts that can't go together, so that the figures for them mean nothing.
-import ./design { Design }
+import ./design { Design, Length }
 import ./legs { Corner, Leg }
+import ./measure { Point }
 import ./rails { Mortise, Place, Rail }
 import ./seat
 import ./segment { Segment }
@@ -55,12 +56,29 @@ pub fn misfits(chair: Design) -> List<Misfit> {
 
 fn legs_collide(chair: Design, first: Corner, second: Corner) -> Bool {
   (a, b) = (Leg.new(chair, first), Leg.new(chair, second))
-  in_seat(a).distance(in_seat(b)) < F64(chair.stock.hole)
-    or below_seat(a).distance(below_seat(b)) < F64(chair.stock.leg)
+  in_seat(chair, a).distance(in_seat(chair, b)) < F64(chair.stock.hole)
+    or below_seat(chair, a).distance(below_seat(chair, b)) < F64(chair.stock.leg)
 }
 
-fn in_seat(leg: Leg) -> Segment { Segment { from: leg.top, to: leg.shoulder } }
-fn below_seat(leg: Leg) -> Segment { Segment { from: leg.shoulder, to: leg.foot } }
+fn in_seat(chair: Design, leg: Leg) -> Segment {
+  past_face = long_side(leg, chair.stock.hole, seat.turn(chair.seat, up))
+  Segment { from: leg.top - past_face, to: leg.shoulder + past_face }
+}
+
+fn below_seat(chair: Design, leg: Leg) -> Segment {
+  Segment {
+    from: leg.shoulder - long_side(leg, chair.stock.leg, seat.turn(chair.seat, up)),
+    to: leg.foot + long_side(leg, chair.stock.leg, up),
+  }
+}
+
+const up = Point { x: 0.0, y: 0.0, z: 1.0 }
+
+// Where a leg meets a face at a slant, one side goes this much further down the leg than its centre
+// line does, and can meet another leg there. `normal` is square to the face.
+fn long_side(leg: Leg, diameter: Length, normal: Point) -> Point {
+  leg.down * (F64(diameter) / 2.0 * leg.down.cross(normal).length() / -leg.down.dot(normal))
+}
 
 fn rail_misfits(chair: Design, rail: Rail) -> List<Misfit> {
   var found = List<Misfit>()
@@ -76,7 +94,7 @@ fn rail_misfits(chair: Design, rail: Rail) -> List<Misfit> {
 
   centre_line = Segment { from: rail.ends[0].entry, to: rail.ends[1].entry }
   for corner in Corner.all.filter(corner => rail.ends.all(end => end.corner != corner)) {
-    gap = centre_line.distance(below_seat(Leg.new(chair, corner)))
+    gap = centre_line.distance(below_seat(chair, Leg.new(chair, corner)))
     if gap < radius + F64(chair.stock.leg) / 2.0 { found.push(:rail_hits_leg(rail.place, corner)) }
   }
 

@@ -116,3 +116,25 @@ test "a rail is flagged just when the model has no room for it" (generated: Desi
     }
   }
 }
+
+test "slanted holes are flagged if they meet on top, where they're wider than the drill" {
+  var chair = square_stool
+  (chair.front.from_centre, chair.front.splay) = (100, 45)
+
+  // On top their centres are 200 - 2 × thickness apart, and each reaches 12 √2 toward the other.
+  chair.seat.thickness = 83.1
+  expect misfits(chair) == [:legs_collide(:front_left, :front_right)]
+  chair.seat.thickness = 79
+  expect misfits(chair).is_empty()
+}
+
+test "slanted feet are flagged if they meet on the floor, where they're wider than the legs" {
+  var chair = square_stool
+  chair.front.splay = -45
+
+  // Their centres are 400 - 2 × (height - 40) apart, and each reaches 20 √2 toward the other.
+  chair.seat.height = 211.8
+  expect misfits(chair) == [:legs_collide(:front_left, :front_right)]
+  chair.seat.height = 205
+  expect misfits(chair).is_empty()
+}

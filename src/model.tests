@@ -131,14 +131,28 @@ fn gap_at(point: Point, segment: (Point, Point)) -> F64 {
   Line { start: from, direction: (to - from).normalize_or_zero() }.distance_from(point)
 }
 
-// The centre line of a leg's hole.
+// The centre line of a leg's hole, for as far as any side of the hole goes.
 pub fn in_seat(chair: Design, corner: Corner) -> (Point, Point) {
-  axis = leg(chair, corner)
-  (axis.start, axis.at(axis.distance_until(point => point.z)))
+  (axis, diameter) = (leg(chair, corner), F64(chair.stock.hole))
+  (
+    axis.at(-axis.highest_around(diameter, line => -line.distance_until(point => point.z))),
+    axis.at(axis.highest_around(diameter, line => to_underside(chair, line))),
+  )
 }
 
+// The same for the rest of the leg.
 pub fn below_seat(chair: Design, corner: Corner) -> (Point, Point) {
-  (leg(chair, corner).start, centre_at(chair, corner, 0.0))
+  (axis, diameter) = (leg(chair, corner), F64(chair.stock.leg))
+  (
+    axis.at(-axis.highest_around(diameter, line => -to_underside(chair, line))),
+    axis.at(
+      axis.highest_around(diameter, line => line.distance_until(point => above_floor(chair, point)))
+    ),
+  )
+}
+
+fn to_underside(chair: Design, line: Line) -> F64 {
+  line.distance_until(point => point.z + F64(chair.seat.thickness))
 }
 
 table asked_for(place: Place, chair: Design) -> (Corner, Corner, Length?) {
