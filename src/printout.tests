@@ -1,0 +1,55 @@
+// Reads a bench sheet as the maker would: by where things are on the paper.
+import vectors { vec2 }
+import ./drawing { Spot }
+
+pub data Words { text: Text, at: Spot }
+pub data Line { spots: List<Spot>, is_red: Bool }
+
+pub fn attribute(element: Str, name: Str) -> Text {
+  (_, some(rest)) = element.cut_text(" {name}=\"") else panic("it has no {name}")
+  rest.cut('"').0
+}
+
+fn number(text: Str) -> F64 { text.to_float() else panic("{text} isn't a number") }
+
+pub fn height(page: Str) -> F64 { number(attribute(page, "height").trim_suffix("mm")) }
+
+pub fn words(page: Str) -> List<Words> {
+  page.lines().filter(line => line.starts_with("<text")).map(line => Words {
+    text: (line.cut('>').1 else panic("it's an element")).trim_suffix("</text>")
+      .replace("&#39;", "'"),
+    at: vec2(number(attribute(line, "x")), number(attribute(line, "y"))),
+  })
+}
+
+pub fn lines(page: Str) -> List<Line> {
+  page.lines().filter(line => line.starts_with("<polyline")).map(line => Line {
+    spots: attribute(line, "points").words().map(pair => {
+      (x, some(y)) = pair.cut(',') else panic("it's a pair")
+      vec2(number(x), number(y))
+    }),
+    is_red: attribute(line, "stroke") == "#c00000",
+  })
+}
+
+// The rows below the views, to the left of the tables.
+pub fn measurements(page: Str) -> List<Text> {
+  all = words(page)
+  corner = position(all, "Drilling")
+  rows(all.filter(each => each.at.y >= corner.y and each.at.x < corner.x))
+}
+
+fn position(all: [Words], text: Str) -> Spot {
+  all.first_where(each => each.text == text)?.at else panic("the sheet has no {text}")
+}
+
+// From top to bottom, and each from left to right.
+fn rows(all: [Words]) -> List<Text> {
+  var found = List<Text>(), y = -1.0
+  for each in all.sorted_by(each => (each.at.y, each.at.x)) {
+    if each.at.y == y { found[found.size - 1].add(" {each.text}") } else { found.push(each.text) }
+    y = each.at.y
+  }
+
+  found
+}
