@@ -30,6 +30,7 @@
 - A piece with no room between its joints shows a dash for its lengths, and is flagged.
 - Lengths go up to 9999.9, leans to ±60° and the slope to ±25°, which keeps every leg pointing at
   the floor. A figure out of range, or with a second decimal place, is refused and never rounded.
+- A row with a figure too wide for its column on the screen is written out as a line of text.
 - A comma is a decimal point.
 - Nothing is saved unasked. Changes that are left unsaved at the end, as after Ctrl-C or a signal,
   are printed on the terminal.

@@ -32,11 +32,25 @@ pub fn lines(page: Str) -> List<Line> {
   })
 }
 
+// The rows above the views, apart from the title's.
+pub fn flags(page: Str) -> List<Text> {
+  all = words(page)
+  views = position(all, "Top (front ↑)")
+  rows(all.filter(each => all[0].at.y < each.at.y < views.y))
+}
+
 // The rows below the views, to the left of the tables.
 pub fn measurements(page: Str) -> List<Text> {
   all = words(page)
   corner = position(all, "Drilling")
   rows(all.filter(each => each.at.y >= corner.y and each.at.x < corner.x))
+}
+
+// The tables' rows, and their keys.
+pub fn results(page: Str) -> List<Text> {
+  all = words(page)
+  corner = position(all, "Drilling")
+  rows(all.filter(each => each.at.y >= corner.y and each.at.x >= corner.x))
 }
 
 fn position(all: [Words], text: Str) -> Spot {

@@ -176,12 +176,17 @@ fn show_tables(all: [Table]) {
 }
 
 fn show_table(shown: Table) {
-  ui.column(
-    () => for at, cells in shown.rows {
-      ui.row(style: Style { bold: at == 0 }, () => {
-        ui.label(cells[0], width: :fill)
-        for cell in cells[1..] { ui.label(cell, align: :right, width: :fixed(figure_columns)) }
-      })
-    }
-  )
+  ui.column(() => for at, cells in shown.rows { show_row(cells, Style { bold: at == 0 }) })
+}
+
+fn show_row(cells: [Text], style: Style) {
+  // In its column, a figure this wide would run into its neighbour or lose its last digits.
+  if cells[1..].any(cell => cell.char_count() >= figure_columns) {
+    return ui.text(cells.join(" "), style: style)
+  }
+
+  ui.row(style: style, () => {
+    ui.label(cells[0], width: :fill)
+    for cell in cells[1..] { ui.label(cell, align: :right, width: :fixed(figure_columns)) }
+  })
 }

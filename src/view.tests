@@ -1,4 +1,7 @@
 // A Session runs the view with no terminal.
+import ./printout
+import ./samples { and_chairs }
+import ./sheet
 
 const up = "\x1b[A"
 const down = "\x1b[B"
@@ -155,4 +158,87 @@ test "q asks first only if there are unsaved changes" {
 
 test "nothing is saved while a figure is refused" {
   expect screen_after("4.55s").contains("Height takes")
+}
+
+// The rows of one panel, with each run of spaces as one. The form is 0, and the results are 1.
+fn panel_rows(screen: tui.Frame, panel: Int) -> List<Text> {
+  rows = screen.text()
+    .lines()
+    .filter_map(
+      line => line.split_text("│").get(2 * panel + 1).map(row => row.words().list().join(" "))
+    )
+  rows.filter(row => not row.is_empty())
+}
+
+// Types a figure, reads every page, saves, and compares all that was on the screen with the sheet.
+fn expect_sheet_to_match_screen(chair: Design, keys: Str) {
+  // It's tall enough that nothing scrolls.
+  var state = App.new(chair, "a.svg"), session = ui.Session.new((80, 200)), page = ""
+  var screens = List<tui.Frame>()
+  for pressed in [keys, "\t", "\t\t", "s"] {
+    session.send_keys(pressed)
+    screens.push(session.render((edit provider) => with ui.View = edit provider {
+      show(edit state, (saved, _) => {
+        page = sheet.svg(saved)
+        :saved
+      })
+    }))
+  }
+
+  [cuts, rail_holes, flagged, after_saving] = screens else panic("there are four")
+  expect panel_rows(after_saving, 0).map(row => row.trim_suffix(" mm").replace(" °", "°"))
+    == printout.measurements(page)
+
+  expect figures(panel_rows(cuts, 1) + panel_rows(rail_holes, 1)) == figures(printout.results(page))
+
+  warnings = printout.flags(page)
+  if warnings == ["No flags."] {
+    expect panel_rows(flagged, 1) == ["Nothing is flagged."] and cuts.text().contains("No flags")
+  } else {
+    expect panel_rows(flagged, 1).join(" ") == warnings[1..].join(" ")
+    expect cuts.text().contains("! {warnings.size - 1} flag")
+  }
+}
+
+// This leaves out the keys, which wrap differently.
+fn figures(rows: [Text]) -> Text {
+  rows.filter(row => row.chars.any(char => char.is_digit() or char == '–')).join(" ")
+}
+
+test "the sheet says what the screen said, even of a figure that was still being typed" (
+  generated: Design,
+  seed: Int,
+  field: Field,
+) {
+  for chair in and_chairs(generated, seed)[..3] {
+    expect_sheet_to_match_screen(chair, "{down.repeat(Int(field))}17.5")
+  }
+}
+
+test "a figure that's too wide for its column is shown whole" {
+  var chair = design.side_chair
+  (chair.back.splay, chair.back.rake, chair.back.from_centre) = (0.1, -60, each(160, 1100, 9999.9))
+  expect_sheet_to_match_screen(chair, "")
+}
+
+test "the screen draws this design's views, with its flags" (generated: Design, seed: Int) {
+  chair = and_chairs(generated, seed)[1]
+  raised = flags.all(chair)
+  var expected = tui.Frame.new((50, 19))
+  plot.draw_views(edit expected, drawing.top_view(chair, raised), drawing.side_view(chair, raised))
+
+  var state = App.new(chair, "a.svg"), session = ui.Session.new((80, 24))
+  session.send_keys("\t\t")
+  expect braille(render(edit session, edit state)) == braille(expected)
+}
+
+fn braille(frame: tui.Frame) -> List<(Char, Style)> {
+  var found = List<(Char, Style)>()
+  for run in frame.runs().flat_map(row => row) {
+    for char in run.text.chars {
+      if char is '⠁'..='⣿' { found.push((char, run.style)) }
+    }
+  }
+
+  found
 }
