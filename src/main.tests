@@ -51,6 +51,37 @@ test "two copies that save at once don't overwrite each other unasked" with scen
   })
 }
 
+test "however she saves, only y replaces another writer's file" with scenarios {
+  keys = each("s", "\x13", "qs")  // The second is Ctrl-S.
+  on_machine(() => {
+    program = start("")
+    write_file("chair.svg", "shopping list")
+    press(program, "500{keys}", "Replace it?")
+    program.type_text("s\rqdn \x1b[200~y\x1b[201~\x1b")
+    expect becomes_true(2s, () => not screen(program).contains("Replace it?"))
+    expect read_file("chair.svg") == "shopping list"
+
+    press(program, "sy", "Saved")
+    expect saved_height("chair.svg") == 500
+
+    // That answer doesn't cover the next time.
+    write_file("chair.svg", "a letter")
+    press(program, "600{keys}", "Replace it?")
+    expect read_file("chair.svg") == "a letter"
+  })
+}
+
+test "quitting without saving leaves the sheet as it was" with scenarios {
+  keys = each("q", "500qd")
+  on_machine(() => {
+    page = sheet.svg(design.side_chair) + "<!-- her own note -->"
+    write_file("chair.svg", page)
+    program = start("")
+    program.type_text(keys)
+    expect program.wait_for_exit(1s) == 0 and read_file("chair.svg") == page
+  })
+}
+
 test "Ctrl-C and SIGTERM save nothing, and print what was changed" with scenarios {
   is_signal = each(false, true)
   on_machine(() => {

@@ -2,6 +2,7 @@ import sim
 import system { FakeDisk, FakeLog }
 import ./design { side_chair }
 import ./samples { square_stool }
+import ./measure
 
 with Fs, Disk, FileInfo, FileControl = FakeDisk.new(), Log = FakeLog.new()
 
@@ -24,6 +25,54 @@ test "another writer's file is replaced only on request" {
   expect Fs.files["a.svg"] == "a letter"
   expect file.save("a.svg", square_stool, true) is :saved
   expect open("a.svg").1 == square_stool
+}
+
+type Writer = first | second
+
+// Few heights, so that two writers often save the same page, and always one of the same size.
+type Height = Int where 450 <= it <= 452
+type Step = save(Writer, Height) | replace(Writer, Height) | reopen(Writer) | write_letter | remove
+
+test "a save replaces only what its writer has seen, unless it's told to" (steps: [Step; 10]) {
+  var files = [opened(), opened()], seen: [List<u8>?; 2] = [none, none]
+  for step in steps {
+    before: List<u8>? = Fs.files.get("a.svg")
+    match step {
+      :save(writer, height) | :replace(writer, height) => {
+        var chair = square_stool
+        chair.seat.height =
+          design.Length.of(measure.Mm.units(height * 10)) else panic("it's in range")
+        page: List<u8>? = sheet.svg(chair).into_bytes()
+        outcome = files[Int(writer)].save("a.svg", chair, step is :replace(_, _))
+        if step is :replace(_, _) or [none, page, seen[Int(writer)]].has(before) {
+          expect outcome is :saved and Fs.files.get("a.svg") == page
+          seen[Int(writer)] = page
+        } else {
+          expect outcome is :changed_elsewhere and Fs.files.get("a.svg") == before
+        }
+      }
+      :reopen(writer) => if before != some(copy "a letter".bytes) {
+        (files[Int(writer)], seen[Int(writer)]) = (opened(), before)
+      }
+      :write_letter => Fs.files["a.svg"] = copy "a letter".bytes
+      :remove => io.remove("a.svg")
+    }
+  }
+}
+
+test "whatever fails, another writer's file is left alone" {
+  var file = opened()
+  Fs.files["a.svg"] = copy "a letter".bytes
+  simulate(() => { expect file.save("a.svg", square_stool, false) is not :saved })
+  expect Fs.files["a.svg"] == "a letter"
+}
+
+test "a sheet that can't be read isn't taken for a new one" {
+  Fs.files["a.svg"] = sheet.svg(square_stool).into_bytes()
+  simulate(() => {
+    (_, found) = open("a.svg") catch io.Error(_) { return }
+    expect found == square_stool
+  })
 }
 
 test "whatever fails, the file is the old sheet or the new one" {
