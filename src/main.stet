@@ -13,6 +13,9 @@ import ./sheet
 import ./sheet_file { SheetFile }
 import ./view
 
+claim never uses files except [sheet_file.open, SheetFile.save]
+claim never uses SheetFile.save except [show]
+
 // A chair maker's worksheet for drilling angles and lengths to cut.
 data Options {
   sheet: cli.File?,  // the bench sheet to open and save, which is chair.svg unless you name one
@@ -25,15 +28,23 @@ const time_to_stop = 5s
 
 type State { app: App, file: SheetFile }
 
+// One pass of the view.
+fn show(path: Path, edit state: State) {
+  // A file that she hasn't seen is replaced only when she presses y.
+  claim before SheetFile.save(_, written, _, replaces) {
+    written == path and (not replaces or last ui.is_pressed(key: :char('y')) returned true)
+  }
+
+  view.show(edit state.app, (chair, replaces) => state.file.save(path, chair, replaces))
+}
+
 // Takes over the terminal, runs the view until it ends, and then puts the terminal back.
 fn run_on_screen(path: Path, edit state: State) -> ui.Ending {
   (ending, received) = terminal.full_screen(time_to_stop, screen => with ScreenIo = screen.io() {
     ui.run(
       edit state,
       ui.Options { uses_mouse: false },
-      (edit draft, edit provider) => with ui.View = edit provider {
-        view.show(edit draft.app, (chair, replaces) => draft.file.save(path, chair, replaces))
-      },
+      (edit draft, edit provider) => with ui.View = edit provider { show(path, edit draft) },
     )
   })
 

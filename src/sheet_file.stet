@@ -12,6 +12,8 @@ type ChangedElsewhere {}
 
 // The design is none if there's no such file yet.
 pub fn open(path: Path) -> (SheetFile, Design?) {
+  claim never uses files except [files.read]
+
   contents = io.read(path) catch io.Error { reason: :missing, .. } {
     return (SheetFile { seen: none }, none)
   }
@@ -22,8 +24,19 @@ pub fn open(path: Path) -> (SheetFile, Design?) {
 
 // Leaves a file that something else has written since, unless `replaces_anything`.
 pub fn SheetFile.save(edit self, path: Path, chair: Design, replaces_anything: Bool) -> Outcome {
+  claim never uses files except [io.update]
+  claim before io.update(written, _, _, _) { written == path }
+  claim if result is :saved {
+    io.update returned _ and @seen is some(seen) and seen == sheet.svg(chair).bytes
+  } else {
+    @seen == old @seen
+  }
+
   page = sheet.svg(chair).into_bytes()
   io.update(path, on_disk => {
+    claim succeeds == (replaces_anything or loses_nothing(on_disk, @seen, page))
+    claim if succeeds { result == page }
+
     // The file already holds this page if an earlier save failed only at its last step.
     if on_disk is some(found) and not replaces_anything and found != page and not @has_seen(found) {
       fail ChangedElsewhere {}
@@ -39,6 +52,11 @@ pub fn SheetFile.save(edit self, path: Path, chair: Design, replaces_anything: B
 
   @seen = page
   :saved
+}
+
+spec fn loses_nothing(on_disk: [u8]?, seen: List<u8>?, page: [u8]) -> Bool {
+  found = on_disk else return true
+  found == page or (seen is some(known) and found == known)
 }
 
 fn SheetFile.has_seen(self, contents: [u8]) -> Bool { @seen is some(seen) and seen == contents }
