@@ -81,6 +81,11 @@ pub fn Field.read(self, chair: Design) -> Figure? {
   })
 }
 
+// So the form and the sheet leave no figure out, and undo always finds the field that changed.
+pub proof fn every_figure_has_a_field(a: Design, b: Design) {
+  claim if a != b { Field.all.any(field => field.read(a) != field.read(b)) }
+}
+
 pub fn Field.text(self, chair: Design) -> Text {
   @read(chair).map(figure => figure.text()) else "none"
 }

@@ -30,6 +30,17 @@ pub fn Misfit.message(self) -> Text {
 }
 
 pub fn misfits(chair: Design) -> List<Misfit> {
+  // A piece that has no length to cut is always flagged.
+  claim every corner: Corner {
+    if Leg.new(chair, corner).cut is none { result.has(:seat_on_floor) }
+  }
+
+  claim every place: Place {
+    if place.height(chair) is some(height) and Rail.between_legs(chair, place, height) is none {
+      result.has(:no_room(place))
+    }
+  }
+
   var found = List<Misfit>()
   is_seat_down = seat.corners(chair.seat, :underside).any(corner => corner.z <= 0.0)
   if is_seat_down or Corner.all.any(corner => Leg.new(chair, corner).cut is none) {

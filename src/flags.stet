@@ -27,9 +27,36 @@ pub fn all(chair: Design) -> List<Flag> {
     }
   }
 
+  // No rail that was asked for escapes: it either has no room, or is tried against all the others.
+  claim every place: Place {
+    if place.height(chair) is some(height) and Rail.between_legs(chair, place, height) is none {
+      result.has(:misfit(:no_room(place)))
+    }
+  }
+
+  claim every first: Place {
+    every second: Place {
+      if Int(first) < Int(second) and places_collide(chair, first, second) {
+        result.has(:rails_collide(first, second))
+      }
+    }
+  }
+
+  claim if fit.misfits(chair) returns found {
+    every misfit in found { result.has(:misfit(misfit)) }
+  }
+
   var found = broken_edges(chair, :front) + broken_edges(chair, :back)
   found += collisions(rails.fitted(chair), chair.rails.diameter)
   found + misfits(chair)
+}
+
+spec fn places_collide(chair: Design, first: Place, second: Place) -> Bool {
+  first.height(chair) is some(a_height)
+    and second.height(chair) is some(b_height)
+    and Rail.between_legs(chair, first, a_height) is some(a)
+    and Rail.between_legs(chair, second, b_height) is some(b)
+    and rails.collide(a, b, chair.rails.diameter)
 }
 
 // Whether rail i is flagged with each later rail, up to `end`, that it collides with.
@@ -80,6 +107,9 @@ fn collisions(fitted: [Rail], diameter: Length) -> List<Flag> {
 
 fn misfits(chair: Design) -> List<Flag> {
   claim every flag in result { flag is :misfit(_) }
+  claim if fit.misfits(chair) returns found {
+    every misfit in found { result.has(:misfit(misfit)) }
+  }
 
   fit.misfits(chair).map(misfit => :misfit(misfit))
 }

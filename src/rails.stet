@@ -85,6 +85,17 @@ fn mortise(chair: Design, corner: Corner, height: Length, outward: Point) -> Mor
 
 // The rails that the design asks for, apart from any that have no room.
 pub fn fitted(chair: Design) -> List<Rail> {
+  claim every place: Place {
+    if place.height(chair) is some(height)
+        and Rail.between_legs(chair, place, height) is some(rail) {
+      any listed in result { identical(listed, rail) }
+    }
+  }
+
+  claim every i in 0..result.size {
+    every j in i + 1..result.size { Int(result[i].place) < Int(result[j].place) }
+  }
+
   Place.all.filter_map(place => Rail.between_legs(chair, place, try place.height(chair)))
 }
 

@@ -77,6 +77,13 @@ pub fn footprint_table(chair: Design) -> Table {
 }
 
 fn cut_row(title: Str, piece: Cut?) -> List<Text> {
+  claim if piece is some(cut) {
+    result.size == 4
+      and result[1] == cut.clear.text()
+      and result[2] == (cut.joints.0 + cut.joints.1).text()
+      and result[3] == (cut.clear + cut.joints.0 + cut.joints.1).text()
+  }
+
   shown = piece else return [title, blank, blank, blank]
   [title, shown.clear.text(), shown.allowance().text(), shown.length().text()]
 }
