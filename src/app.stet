@@ -48,7 +48,9 @@ fn read_figure(typed: Str) -> Figure? {
 // Once a number is begun every character goes into it, so that "1/2" is refused and isn't read as
 // 12.
 pub fn App.type_char(edit self, char: Char) {
-  if not @draft.is_empty() or char is '0'..='9' | '-' | '.' | ',' { @draft.push_char(char) }
+  // A figure that's pasted from a book or a web page may have a printer's minus.
+  typed: Char = if char is '−' | '–' { '-' } else { char }
+  if not @draft.is_empty() or typed is '0'..='9' | '-' | '.' | ',' { @draft.push_char(typed) }
 }
 
 pub fn App.backspace(edit self) { _ = @draft.pop() }

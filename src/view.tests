@@ -69,6 +69,12 @@ test "Enter keeps a number and goes on to the next field" {
   expect chair_after(each("470.", "470.0", "\x1b[200~470\n\x1b[201~")).seat.height == 470
 }
 
+test "a printed minus sign isn't dropped, which would lean the leg the other way" {
+  typed = "{each("−", "–")}5"
+  expect chair_after("{down.repeat(9)}{each(typed, "\x1b[200~{typed}\x1b[201~")}\r").front.rake
+    == -5
+}
+
 test "what a field can't take is refused, and stays to be corrected" {
   typed = each("0", "-4", "10000", "4.55", "1/2", "45 0", "4e2", ".", "-", "1.2.3", "4-", "1,000")
   expect chair_after("{typed}\r") == design.side_chair
@@ -80,6 +86,7 @@ test "what a field can't take is refused, and stays to be corrected" {
 test "the arrows adjust a field, as far as its range goes" {
   seat = chair_after("{right}{shift_right}{down}{left}").seat
   expect seat.height == 461 and seat.slope == 2.5
+  expect chair_after("\x1b[1;2D").seat.height == 440
   expect chair_after("{down}25{right}").seat.slope == 25
   expect screen_after("{down}25{right}").contains("Slope takes -25.0 to 25.0.")
 }
