@@ -7,6 +7,9 @@
   lean is entered once for its pair. Three-legged and lopsided chairs can't be entered.
 - **Which rails?** Level ones from leg to leg: front, back, sides and two diagonals. The middle rail
   of an H runs between rails and not legs, so it's left out.
+- **Where is a rail hole's Down measured?** Along the leg's centre line, as its Clear is. On a leaning
+  leg that isn't what a rule shows if it's laid on the leg and pushed up to the seat: on the starting
+  design's back legs, the two differ by up to 8 mm. Would the maker rather have that figure?
 - **Which units and which seat?** Millimetres and degrees, to a tenth. The seat is a flat slab with
   four straight, square edges, and may be narrower at one end.
 

@@ -59,8 +59,8 @@ pub fn mortise_table(chair: Design) -> Table {
 
   Table {
     rows,
-    key: "Down is along the leg, from the seat's underside to where the drill enters. Angle is "
-      + "between the drill and the leg above it.",
+    key: "Down is along the leg's centre line, from the seat's underside. Square it round the leg to "
+      + "where the drill enters. Angle is between the drill and the leg above it.",
   }
 }
 
