@@ -1,3 +1,4 @@
+import ./model
 import ./samples { is_near, square_stool }
 
 fn spots_of(view: Drawing, part: Part) -> List<List<Spot>> {
@@ -20,6 +21,31 @@ test "from above, a sight line runs on from its leg" {
     leg = spots_of(view, :leg)[at]
     turn = (leg[1] - leg[0]).normalize_or_zero().cross((line[1] - line[0]).normalize_or_zero())
     expect line[0] == leg[0] and is_near(turn, 0.0, 0.001)
+  }
+}
+
+// The ends of each leg, and then of each rail from the lowest up, in the model's space.
+fn model_lines(chair: Design) -> List<[Point; 2]> {
+  Corner.all.map(corner => [model.leg(chair, corner).start, model.centre_at(chair, corner, 0.0)])
+    + model.fitted(chair)
+      .sorted_by(rail => rail.height)
+      .map(rail => [rail.ends[0].drill.start, rail.ends[1].drill.start])
+}
+
+test "both views have the legs and rails where the model does" (generated: Design, seed: Int) {
+  for chair in samples.and_chairs(generated, seed) {
+    (top, side) = (top_view(chair, []), side_view(chair, []))
+    from_above = spots_of(top, :leg) + spots_of(top, :rail)
+    beside = spots_of(side, :leg) + spots_of(side, :rail)
+    expected = model_lines(chair)
+    expect from_above.size == expected.size and beside.size == expected.size
+    for at, ends in expected {
+      for end, point in ends {
+        plan = model.on_plan(chair, point)
+        expect (from_above[at][end] - plan).length() < 0.001
+        expect (beside[at][end] - vec2(plan.y, model.above_floor(chair, point))).length() < 0.001
+      }
+    }
   }
 }
 

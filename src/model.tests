@@ -92,6 +92,12 @@ pub fn above_floor(chair: Design, point: Point) -> F64 {
   F64(chair.seat.height) + point.y * slope.sin() + point.z * slope.cos()
 }
 
+// The spot on the floor that's below a point.
+pub fn on_plan(chair: Design, point: Point) -> Vec2<F64> {
+  slope = F64(chair.seat.slope).to_radians()
+  vec2(point.x, point.y * slope.cos() - point.z * slope.sin())
+}
+
 // The point of a leg's centre line that's this far above the floor.
 pub fn centre_at(chair: Design, corner: Corner, height: F64) -> Point {
   axis = leg(chair, corner)
@@ -228,10 +234,7 @@ fn holds_outline(chair: Design, a: Rail, b: Rail, radius: F64, margin: F64) -> B
 
 // A bar's corners on the floor's plan, anticlockwise.
 fn outline(chair: Design, rail: Rail, radius: F64, margin: F64) -> List<Vec2<F64>> {
-  slope = F64(chair.seat.slope).to_radians()
-  tips = rail.ends
-    .map(end => end.drill.at(F64(chair.rails.tenon) + margin))
-    .map(tip => vec2(tip.x, tip.y * slope.cos() - tip.z * slope.sin()))
+  tips = rail.ends.map(end => on_plan(chair, end.drill.at(F64(chair.rails.tenon) + margin)))
   left = (tips[1] - tips[0]).normalize_or_zero().perpendicular() * radius
   [tips[0] - left, tips[1] - left, tips[1] + left, tips[0] + left]
 }
