@@ -40,18 +40,32 @@ Strength and tipping aren't judged.
 
 ## How sure it is
 **Proved**, wherever the calculation finishes:
-- Mirrored legs have the same cut, tilt and crossing, and opposite sight lines.
-- A cut is its clear length plus the allowance at each end. Each trim lengthens a leg by exactly
-  itself. A rail is its clear length plus exactly two tenons, and the tenon doesn't affect the clear
-  length.
-- A hole is flagged exactly when the wood that was worked out between it and an edge is 0 or less,
-  and every two rails that were found to collide are flagged. Working out that wood, laying out the
-  rails and finding their collisions are only tested.
-- A field accepts exactly the figures in its range, and changes no other field.
+- Mirrored legs have the same cut, tilt and crossing, and opposite sight lines. Putting those in the
+  right columns is only tested.
+- A cut is its clear length plus the allowance at each end, and a row of the cut list prints just
+  that. Each trim lengthens a leg by exactly itself. A rail is its clear length plus exactly two
+  tenons, and the tenon doesn't affect the clear length. Working out the clear lengths, a leg's tenon
+  and slant, and which piece goes in which row are only tested.
+- A hole is flagged exactly when the wood that was worked out between it and an edge is 0 or less.
+  Working out that wood is only tested.
+- Each rail that's asked for is either flagged as having no room, or is tried against every other
+  rail that has room, and each collision that's found is flagged. A leg with no length to cut is
+  flagged, as is every other misfit that's found. Laying out the rails, and finding the collisions and
+  misfits, are only tested.
+- A field accepts exactly the figures in its range, and changes no other field. Every figure in a
+  design has a field. Reading what's typed as a figure is only tested.
+- A save replaces a file only if it holds what was last seen there, or already holds the new sheet, or
+  you've just pressed `y`. Nothing but a save changes a file. The proof stops at the library's call
+  that locks, reads and replaces the file, which can miss another program's write in the last instant.
+  Remembering what the file held when it was opened, and showing the question, are only tested.
 
-**Only tested:** all of the trigonometry, including the tenon and the slant in a leg's allowances.
-The tests rebuild chairs from the printed figures, and compare the edge and collision flags with a
-point-by-point search. The other flags, the keys, the tables, the drawings and the sheet are tested
-too, and so is saving through crashes and from two copies at once.
+**Only tested:**
+- All of the trigonometry. Every figure in the tables, the flags, and the legs and rails in the views
+  are compared with a slow model that shares no geometry with the program (src/model.tests). That's
+  done on chairs from a doll's to a giant's with every measurement varied, and at the ends of the
+  ranges. The tests also rebuild chairs from the rounded figures, and search round rails for shared wood.
+- That the sheet says what the screen said. The tests read both as text, and compare the
+  measurements, the tables' figures and the flags. Nothing checks how a browser draws the sheet.
+- The keys, undo, and saving through crashes, failing disks and from two copies at once.
 
 **Checked as it runs:** the range of every figure in an opened sheet, and that each result is finite.

@@ -25,6 +25,7 @@ pub fn open(path: Path) -> (SheetFile, Design?) {
 // Leaves a file that something else has written since, unless `replaces_anything`.
 pub fn SheetFile.save(edit self, path: Path, chair: Design, replaces_anything: Bool) -> Outcome {
   claim never uses files except [io.update]
+  claim io.update.calls.size <= 1
   claim before io.update(written, _, _, _) { written == path }
   claim if result is :saved {
     io.update returned _ and @seen is some(seen) and seen == sheet.svg(chair).bytes
