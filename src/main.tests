@@ -124,3 +124,21 @@ test "it says so if there's no terminal" with scenarios {
     expect result.exit_code == 1 and result.stderr.contains("can't use the terminal")
   })
 }
+
+test "a file with more than a sheet in it is replaced only after y" with scenarios {
+  page = sheet.svg(design.side_chair)
+  hers = each(
+    page.replace("</svg>", "<text>For Mrs Ash, in oak</text></svg>"),
+    "<html><h1>My workshop book</h1>{page}<p>Ten years of notes</p></html>",
+  )
+
+  on_machine(() => {
+    write_file("chair.svg", hers)
+    program = start("")
+    press(program, "500s", "Replace it?")
+    expect read_file("chair.svg") == hers
+
+    press(program, "y", "Saved")
+    expect saved_height("chair.svg") == 500
+  })
+}
