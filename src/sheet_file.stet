@@ -14,6 +14,11 @@ type ChangedElsewhere {}
 pub fn open(path: Path) -> (SheetFile, Design?) {
   claim never uses files except [files.read]
 
+  // A save may replace what's been seen, so that holds nothing which her design can't make again.
+  claim if succeeds {
+    if result.0.seen is some(seen) { result.1 is some(chair) and seen == sheet.svg(chair).bytes }
+  }
+
   contents = io.read(path) catch io.Error { reason: :missing, .. } {
     return (SheetFile { seen: none }, none)
   }
