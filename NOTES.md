@@ -38,4 +38,6 @@
 - Nothing is saved unasked. Changes that are left unsaved at the end, as after Ctrl-C or a signal,
   are printed on the terminal.
 - A flagged design can be saved. Its sheet lists every flag at the top, and grows past A4 if it has to.
-- A save asks first if something else has written the file since it was opened or last saved.
+- A save asks first if something else has written the file since it was opened or last saved. So
+  does the first save of a file that isn't exactly what this program would write: a sheet with a note
+  added, a page with a sheet in it, or a sheet that another version drew differently.

@@ -55,9 +55,10 @@ Strength and tipping aren't judged.
 - A field accepts exactly the figures in its range, and changes no other field. Every figure in a
   design has a field. Reading what's typed as a figure is only tested.
 - A save replaces a file only if it holds what was last seen there, or already holds the new sheet, or
-  you've just pressed `y`. Nothing but a save changes a file. The proof stops at the library's call
-  that locks, reads and replaces the file, which can miss another program's write in the last instant.
-  Remembering what the file held when it was opened, and showing the question, are only tested.
+  you've just pressed `y`. An opened file counts as seen only if it's exactly the sheet of its design,
+  with nothing added. Nothing but a save changes a file. The proof stops at the library's call that
+  locks, reads and replaces the file, which can miss another program's write in the last instant.
+  That a save succeeds when it should, and that the question is shown, are only tested.
 
 **Only tested:**
 - All of the trigonometry. Every figure in the tables, the flags, and the legs and rails in the views

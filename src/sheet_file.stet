@@ -3,7 +3,8 @@ import io
 import ./design { Design }
 import ./sheet
 
-// `seen` is what the file held when this program last read or wrote it, or none if it was missing.
+// `seen` is what the file held when this program last read or wrote it. It's none if the file was
+// missing, or wasn't just the sheet of its design.
 pub type SheetFile { seen: List<u8>? }
 
 pub type Outcome = saved | changed_elsewhere | failed(Text)
@@ -24,7 +25,8 @@ pub fn open(path: Path) -> (SheetFile, Design?) {
   }
 
   chair = sheet.read_design(contents)
-  (SheetFile { seen: contents }, chair)
+  is_as_saved = contents == sheet.svg(chair).bytes
+  (SheetFile { seen: if is_as_saved { contents } else { none } }, chair)
 }
 
 // Leaves a file that something else has written since, unless `replaces_anything`.
