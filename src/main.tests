@@ -1,4 +1,5 @@
 // These tests run the real main on a simulated machine, and type into its terminal.
+import sim
 import extra/tui
 import server/scenarios {
   CommandResult, HostProcess, becomes_true, read_file, run_command, start_command, write_file,
@@ -141,4 +142,31 @@ test "a file with more than a sheet in it is replaced only after y" with scenari
     press(program, "y", "Saved")
     expect saved_height("chair.svg") == 500
   })
+}
+
+test "a copy that's stuck partway through a save doesn't freeze another" with scenarios {
+  operation = each(1..=30)
+  on_machine(() => {
+    stuck = start("")
+    (_, answered) = sim.pause_at_file_operation(
+      operation,
+      1m,
+      () => {
+        stuck.type_text("500s")
+        expect becomes_true(20s, () => has_answered(stuck))
+      },
+      _ => {
+        other = start("")
+        other.type_text("600s")
+        becomes_true(5s, () => has_answered(other))
+      },
+    )
+
+    expect answered != false
+    if operation == 30 { expect answered is none }  // So no operation was left out.
+  })
+}
+
+fn has_answered(program: HostProcess) -> Bool {
+  ["Saved", "Not saved", "Replace it?"].any(answer => screen(program).contains(answer))
 }
