@@ -11,6 +11,9 @@ pub type Outcome = saved | changed_elsewhere | failed(Text)
 
 type ChangedElsewhere {}
 
+// How long a save waits for another copy's to finish. No key works meanwhile, not even Ctrl-C.
+const time_to_wait = 3s
+
 // The design is none if there's no such file yet.
 pub fn open(path: Path) -> (SheetFile, Design?) {
   claim never uses files except [files.read]
@@ -41,7 +44,7 @@ pub fn SheetFile.save(edit self, path: Path, chair: Design, replaces_anything: B
   }
 
   page = sheet.svg(chair).into_bytes()
-  io.update(path, on_disk => {
+  io.update(path, wait: time_to_wait, on_disk => {
     claim succeeds == (replaces_anything or loses_nothing(on_disk, @seen, page))
     claim if succeeds { result == page }
 
