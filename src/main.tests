@@ -103,6 +103,11 @@ test "a save that fails says so, and doesn't quit" with scenarios {
   })
 }
 
+test "a save that fails says why, however long the file's name is" with scenarios {
+  folder = "windsor/".repeat(each(1, 5, 40))
+  on_machine(() => press(start("{folder}comb-back.svg"), "s", "no such file or folder"))
+}
+
 test "a file that isn't a sound sheet is left alone" with scenarios {
   on_machine(() => {
     write_file("chair.svg", "shopping list")
