@@ -57,7 +57,7 @@ pub fn SheetFile.save(edit self, path: Path, chair: Design, replaces_anything: B
   }) catch e {
     return match e {
       ChangedElsewhere(_) => :changed_elsewhere
-      io.Error(problem) => :failed("{problem}")
+      io.Error(problem) => :failed("{problem.reason}")
     }
   }
 
