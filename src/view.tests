@@ -75,6 +75,12 @@ test "a printed minus sign isn't dropped, which would lean the leg the other way
     == -5
 }
 
+test "any other dash is refused, and not dropped" {
+  typed = "{each("—", "‐", "‑", "‒", "－", "_")}5"
+  expect chair_after("{down.repeat(9)}{each(typed, "\x1b[200~{typed}\x1b[201~")}\r")
+    == design.side_chair
+}
+
 test "what a field can't take is refused, and stays to be corrected" {
   typed = each("0", "-4", "10000", "4.55", "1/2", "45 0", "4e2", ".", "-", "1.2.3", "4-", "1,000")
   expect chair_after("{typed}\r") == design.side_chair
