@@ -81,6 +81,36 @@ test "any other dash is refused, and not dropped" {
     == design.side_chair
 }
 
+// What a lean of 5 means with this character before it or after it, or none if it's no figure.
+table five_with(char: Char, is_before: Bool) -> design.Lean? {
+  '-' or '−' or '–' | true => -5
+  '+'               | true => 5
+  '.' or ','        | true => 0.5
+  '.' or ',' or ' ' | _    => 5
+  _                 | _    => none
+}
+
+fn expect_read_or_refused(char: Char) {
+  if char.is_digit() or char < ' ' { return }
+  for (text, is_before) in [("{char}5", true), ("5{char}", false)] {
+    var state = App.new(design.side_chair, "a.svg"), session = ui.Session.new((80, 24))
+    state.move(Int(Field.front_rake))
+    session.send_event(:paste(text))
+    _ = render(edit session, edit state)
+    entered = if state.enter_draft() { state.chair().front.rake } else { none }
+    expect entered == five_with(char, is_before)
+  }
+}
+
+test "a figure with any character beside it is read whole or refused" (char: Char, byte: u8) {
+  expect_read_or_refused(char)
+  expect_read_or_refused(Char(byte))
+}
+
+test "a figure can have a plus sign, or a space before it" {
+  expect chair_after("\r{each("+.5", "+0,5", " .5")}\r").seat.slope == 0.5
+}
+
 test "what a field can't take is refused, and stays to be corrected" {
   typed = each("0", "-4", "10000", "4.55", "1/2", "45 0", "4e2", ".", "-", "1.2.3", "4-", "1,000")
   expect chair_after("{typed}\r") == design.side_chair
