@@ -34,7 +34,8 @@
 - Lengths go up to 9999.9, leans to ±60° and the slope to ±25°, which keeps every leg pointing at
   the floor. A figure out of range, or with a second decimal place, is refused and never rounded.
 - A row with a figure too wide for its column on the screen is written out as a line of text.
-- A comma is a decimal point, and − and – are minus signs.
+- A comma is a decimal point, and − and – are minus signs. Any other stray character, even before
+  the digits, stays in the field and has the figure refused.
 - Nothing is saved unasked. Changes that are left unsaved at the end, as after Ctrl-C or a signal,
   are printed on the terminal.
 - A flagged design can be saved. Its sheet lists every flag at the top, and grows past A4 if it has to.

@@ -41,16 +41,15 @@ fn read_figure(typed: Str) -> Figure? {
   tenths = after_point else ""
   if tenths.size > 1 or not typed.chars.any(char => char.is_digit()) { return none }
 
-  units = if whole is "" | "-" { "{whole}0" } else { whole }
+  units = if whole is "" | "-" | "+" { "{whole}0" } else { whole }
   Figure.read("{units}.{tenths.pad_end(1, '0')}")
 }
 
-// Once a number is begun every character goes into it, so that "1/2" is refused and isn't read as
-// 12.
+// Only a space before the figure is dropped, so "1/2" and "~12" are refused and aren't read as 12.
 pub fn App.type_char(edit self, char: Char) {
   // A figure that's pasted from a book or a web page may have a printer's minus.
   typed: Char = if char is '−' | '–' { '-' } else { char }
-  if not @draft.is_empty() or typed is '0'..='9' | '-' | '.' | ',' { @draft.push_char(typed) }
+  if not @draft.is_empty() or typed != ' ' { @draft.push_char(typed) }
 }
 
 pub fn App.backspace(edit self) { _ = @draft.pop() }
