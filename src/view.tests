@@ -61,6 +61,12 @@ test "the results follow a number while it's typed, and Esc takes it back" {
   expect screen_after("{down.repeat(8)}0{escape}") == screen_after(down.repeat(8))
 }
 
+test "the screen says so if the results aren't for the figure that's being typed" {
+  screen = screen_after("{down.repeat(8)}25.25")
+  expect screen.contains("Splay 25.25_") and screen.contains("Tilt 12.7°")
+  expect screen.contains("Results are still for Splay 10.0.")
+}
+
 test "Enter keeps a number and goes on to the next field" {
   seat = chair_after("4655\x7f\r-2.5\r").seat
   expect seat.height == 465 and seat.slope == -2.5
