@@ -65,6 +65,7 @@ test "the screen says so if the results aren't for the figure that's being typed
   screen = screen_after("{down.repeat(8)}25.25")
   expect screen.contains("Splay 25.25_") and screen.contains("Tilt 12.7°")
   expect screen.contains("Results are still for Splay 10.0.")
+  expect not screen_after("{down.repeat(8)}25.2").contains("Results are still")
 }
 
 test "Enter keeps a number and goes on to the next field" {
@@ -217,6 +218,24 @@ fn panel_rows(screen: tui.Frame, panel: Int) -> List<Text> {
       line => line.split_text("│").get(2 * panel + 1).map(row => row.words().list().join(" "))
     )
   rows.filter(row => not row.is_empty())
+}
+
+test "after any keys, the results are for the figure in the form, or the screen says not" (
+  chair: Design,
+  presses: [Press; 12],
+) {
+  var state = App.new(chair, "a.svg"), session = ui.Session.new((80, 24))
+  for press in presses {
+    session.send_keys(press.keys)
+    screen = render(edit session, edit state).text()
+    used = state.field.text(state.chair())
+    is_warned = screen.contains("Results are still for {state.field.title} {used}.")
+    if state.draft.is_empty() {
+      expect not is_warned
+    } else if state.draft.to_float() is none or state.draft.to_float() != used.to_float() {
+      expect is_warned
+    }
+  }
 }
 
 // Types a figure, reads every page, saves, and compares all that was on the screen with the sheet.
