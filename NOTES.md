@@ -33,6 +33,8 @@
 - A piece with no room between its joints shows a dash for its lengths, and is flagged.
 - Lengths go up to 9999.9, leans to ±60° and the slope to ±25°, which keeps every leg pointing at
   the floor. A figure out of range, or with a second decimal place, is refused and never rounded.
+- While what's typed is unfinished or refused, the results and flags are for the field's last figure,
+  and the screen says so. Quitting drops such typing without asking.
 - A row with a figure too wide for its column on the screen is written out as a line of text.
 - A comma is a decimal point, and − and – are minus signs. Any other stray character, even before
   the digits, stays in the field and has the figure refused.

@@ -31,6 +31,9 @@ pub fn App.new(chair: Design, file_name: Str) -> App {
 // The design on the screen, which follows a number while it's being typed.
 pub fn App.chair(self) -> Design { @drafted() else @entered }
 
+// Whether what's been typed is unfinished or refused, so that the design doesn't follow it.
+pub fn App.is_draft_unused(self) -> Bool { not @draft.is_empty() and @drafted() is none }
+
 fn App.drafted(self) -> Design? { @field.with_figure(@entered, try read_figure(@draft)) }
 
 // People also write ".5", "5." and "5,5". A second decimal place is refused even if it's 0, or

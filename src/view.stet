@@ -16,6 +16,7 @@ const wide_columns = 110  // enough to keep the views beside every page
 const figure_columns = 9
 const key_help = "↑↓ field  0-9 type  ←→ adjust (Shift ×10)  Tab page  u undo  s save  q quit"
 const alarm = Style { color: :red, bold: true }
+const caution = Style { color: :yellow, bold: true }
 const muted = Style { dim: true }
 
 // This runs again after every key, so the state changes only inside a handler.
@@ -32,11 +33,19 @@ pub fn show(edit state: App, write: fn(Design, Bool) -> Outcome) {
     }
   }))
 
-  flag_line(raised)
+  ui.row(gap: 1, () => {
+    if state.is_draft_unused() {
+      used = "{state.field.title} {state.field.text(chair)}"
+      ui.label("Results are still for {used}.", style: caution, width: :fit)
+    }
+
+    ui.column(width: :fill, () => flag_line(raised))
+  })
+
   if state.notice.is_empty() {
     ui.label(fields.hint(state.field))
   } else {
-    ui.label(state.notice, style: Style { color: :yellow, bold: true })
+    ui.label(state.notice, style: caution)
   }
 
   ui.label(key_help, style: muted)
