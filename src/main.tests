@@ -95,6 +95,14 @@ test "Ctrl-C and SIGTERM save nothing, and print what was changed" with scenario
   })
 }
 
+test "Esc and the next key both count if they arrive together, as over a slow link" with scenarios {
+  (keys, height) = each(("600s", 600.0), ("s", 450.0), ("\rs", 450.0), ("\x1b[Cs", 451.0))
+  on_machine(() => {
+    press(start(""), "45\x1b{keys}", "Saved")
+    expect saved_height("chair.svg").map(saved => F64(saved)) == height
+  })
+}
+
 test "a save that fails says so, and doesn't quit" with scenarios {
   on_machine(() => {
     program = start("no/such.svg")
