@@ -43,7 +43,7 @@ fn run_on_screen(path: Path, edit state: State) -> ui.Ending {
   (ending, received) = terminal.full_screen(time_to_stop, screen => with ScreenIo = screen.io() {
     ui.run(
       edit state,
-      ui.Options { uses_mouse: false },
+      ui.Options { uses_mouse: false, uses_alt: false },
       (edit draft, edit provider) => with ui.View = edit provider { show(path, edit draft) },
     )
   })
