@@ -49,6 +49,16 @@ test "both views have the legs and rails where the model does" (generated: Desig
   }
 }
 
+test "a sound hole near the front of a sloped seat is drawn behind the front edge" {
+  var chair = design.side_chair
+  (chair.seat.slope, chair.front.from_front) = (15, 22)
+  expect flags.all(chair).is_empty()
+
+  view = top_view(chair, [])
+  front_edge = spots_of(view, :seat)[0][0].y
+  expect spots_of(view, :hole)[0].all(spot => spot.y < front_edge)
+}
+
 test "flagged holes and rails are marked" {
   var chair = design.side_chair
   (chair.back.from_front, chair.rails.front) = (395, 170)
