@@ -49,6 +49,48 @@ test "both views have the legs and rails where the model does" (generated: Desig
   }
 }
 
+// The point of the underside that's above this spot on the floor.
+fn on_underside(chair: Design, spot: Spot) -> Point {
+  line = model.Line {
+    start: vec3(spot.x, 0.0, -F64(chair.seat.thickness)),
+    direction: vec3(0.0, 1.0, 0.0),
+  }
+
+  line.at(line.distance_until(point => model.on_plan(chair, point).y - spot.y))
+}
+
+test "the top view's outline, holes and sight lines are all the underside's" (
+  generated: Design,
+  seed: Int,
+) {
+  for chair in samples.and_chairs(generated, seed) {
+    view = top_view(chair, [])
+    (front, back) = (F64(chair.seat.front_width) / 2.0, F64(chair.seat.back_width) / 2.0)
+    rear = -F64(chair.seat.depth)
+    for at, corner in [vec2(-front, 0.0), vec2(front, 0.0), vec2(back, rear), vec2(-back, rear)] {
+      expect (on_underside(chair, spots_of(view, :seat)[0][at]).xy() - corner).length() < 0.001
+    }
+
+    axes = Corner.all.map(corner => model.leg(chair, corner))
+    for at, axis in axes {
+      for spot in spots_of(view, :hole)[at] {
+        radius = (on_underside(chair, spot) - axis.start).length()
+        expect is_near(radius, F64(chair.stock.hole) / 2.0, 0.001)
+      }
+    }
+
+    for at, axis in axes.filter(axis => axis.direction.xy() != vec2(0.0, 0.0)) {
+      line = spots_of(view, :sight_line)[at].map(spot => on_underside(chair, spot))
+      expect (line[0] - axis.start).length() < 0.001
+
+      // It's drawn from a crossing or an angle that's rounded to a tenth.
+      run = (line[1] - line[0]).xy()
+      astray = run.cross(axis.direction.xy().normalize_or_zero())
+      expect is_near(astray, 0.0, 0.0501 * max(1.0, run.length().to_radians()))
+    }
+  }
+}
+
 test "a sound hole near the front of a sloped seat is drawn behind the front edge" {
   var chair = design.side_chair
   (chair.seat.slope, chair.front.from_front) = (15, 22)
