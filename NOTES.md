@@ -30,6 +30,8 @@
   tenon's corner can be flagged. Rails exactly one diameter apart in height don't collide.
 - For flags, a leg and its hole each run on to the long side of their slanted ends, and are rounded
   off there. So a near miss between two steep legs can be flagged.
+- The top view shows the seat's underside, with each hole as a circle of the drill's size. So a
+  slanted hole that breaks through is red, but may be drawn inside the outline.
 - A piece with no room between its joints shows a dash for its lengths, and is flagged.
 - Lengths go up to 9999.9, leans to ±60° and the slope to ±25°, which keeps every leg pointing at
   the floor. A figure out of range, or with a second decimal place, is refused and never rounded.

@@ -17,11 +17,12 @@ pub data Stroke { part: Part, spots: List<Spot>, width: F64 = 0.0, is_flagged: B
 // Later strokes cover earlier ones.
 pub data Drawing { title: Text, strokes: List<Stroke> }
 
+// The seat is drawn by its underside, where the holes are marked. On a slope, its top is elsewhere.
 pub fn top_view(chair: Design, raised: [Flag]) -> Drawing {
   var strokes = undercarriage(chair, raised, point => point.xy())
   strokes.push(Stroke {
     part: :seat,
-    spots: closed(seat.corners(chair.seat, :top).map(corner => corner.xy())),
+    spots: closed(seat.corners(chair.seat, :underside).map(corner => corner.xy())),
   })
 
   for corner in Corner.all {
@@ -29,7 +30,7 @@ pub fn top_view(chair: Design, raised: [Flag]) -> Drawing {
     if sight_line(chair, leg) is some(spots) { strokes.push(Stroke { part: :sight_line, spots }) }
     strokes.push(Stroke {
       part: :hole,
-      spots: circle(leg.shoulder.xy(), F64(chair.stock.hole) / 2.0),
+      spots: hole_mark(chair, leg),
       is_flagged: breaks_edge(raised, corner.pair),
     })
   }
@@ -101,10 +102,12 @@ fn collides(raised: [Flag], place: Place) -> Bool {
 
 fn closed(corners: [Spot]) -> List<Spot> { corners + [corners[0]] }
 
-fn circle(centre: Spot, radius: F64) -> List<Spot> {
+// A circle of the drill's size on the underside, seen from above.
+fn hole_mark(chair: Design, leg: Leg) -> List<Spot> {
   closed(List.filled_by(24, at => {
     angle = tau * F64(at) / 24.0
-    centre + vec2(angle.cos(), angle.sin()) * radius
+    spoke = seat.turn(chair.seat, vec3(angle.cos(), angle.sin(), 0.0))
+    (leg.shoulder + spoke * (F64(chair.stock.hole) / 2.0)).xy()
   }))
 }
 
