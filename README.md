@@ -27,7 +27,7 @@ the seat, and holes are placed on its underside.
 
 1. Mark each hole. Mark the centre line at **Crosses at** behind the front edge, and join the two.
    That's the sight line. If that mark is off the seat, use the **Sight line** angle, which goes from
-   straight ahead to the way that the foot points.
+   straight ahead to the way that the foot points, and is positive to the sitter's right.
 2. Drill from the underside, leaning along the line toward where the foot will be, by **Tilt** from
    square. **Bevel** is the same angle, from the seat's face.
 3. Cut each piece to **Cut**, and add nothing. A rail's **Joints** are its two tenons. A leg's are

@@ -24,8 +24,9 @@ pub fn drilling_table(chair: Design) -> Table {
       row("Wood to edge", Corner.all.map(corner => edges.thinnest_wall(chair, corner.pair).text())),
     ],
     key: "Mark and drill from the underside. A sight line is measured from straight ahead to the "
-      + "way the foot points, and crosses the centre line this far behind the front edge. Tilt the "
-      + "drill that way from square, or set a bevel from the seat's face.",
+      + "way the foot points, + to the sitter's right, and crosses the centre line this far behind "
+      + "the front edge. Tilt the drill toward the foot from square, or set a bevel from the seat's "
+      + "face.",
   }
 }
 
