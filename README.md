@@ -61,11 +61,10 @@ Strength and tipping aren't judged.
   That a save succeeds when it should, and that the question is shown, are only tested.
 
 **Only tested:**
-- All of the trigonometry. Every figure in the tables, the flags, the top view, and the side view's
-  legs and rails are compared with a slow model that shares no geometry with the program
-  (src/model.tests). That's done on chairs from a doll's to a giant's with every measurement varied,
-  and at the ends of the ranges. The tests also rebuild chairs from the rounded figures, and search
-  round rails for shared wood.
+- All of the trigonometry. Every figure in the tables, the flags, and the lines of both views are
+  compared with a slow model that shares no geometry with the program (src/model.tests). That's done
+  on chairs from a doll's to a giant's with every measurement varied, and at the ends of the ranges.
+  The tests also rebuild chairs from the rounded figures, and search round rails for shared wood.
 - That the sheet says what the screen said. The tests read both as text, and compare the
   measurements, the tables' figures and the flags. Nothing checks how a browser draws the sheet.
 - The keys, undo, and saving through crashes, failing disks and from two copies at once.

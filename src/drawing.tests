@@ -91,6 +91,34 @@ test "the top view's outline, holes and sight lines are all the underside's" (
   }
 }
 
+fn are_beside(chair: Design, spots: [Spot], points: [Point]) -> Bool {
+  expected =
+    points.map(point => vec2(model.on_plan(chair, point).y, model.above_floor(chair, point)))
+  if spots.size != expected.size { return false }
+  for at, spot in spots {
+    if (spot - expected[at]).length() > 0.001 { return false }
+  }
+
+  true
+}
+
+test "the side view has the seat and its holes where the model does" (
+  generated: Design,
+  seed: Int,
+) {
+  for chair in samples.and_chairs(generated, seed) {
+    view = side_view(chair, [])
+    (rear, under) = (-F64(chair.seat.depth), -F64(chair.seat.thickness))
+    outline = [(0.0, 0.0), (rear, 0.0), (rear, under), (0.0, under), (0.0, 0.0)]
+    expect are_beside(chair, spots_of(view, :seat)[0], outline.map(((y, z)) => vec3(0.0, y, z)))
+    for at, corner in [Corner.front_right, :back_right] {
+      axis = model.leg(chair, corner)
+      on_top = axis.at(axis.distance_until(point => point.z))
+      expect are_beside(chair, spots_of(view, :hole)[at], [axis.start, on_top])
+    }
+  }
+}
+
 test "a sound hole near the front of a sloped seat is drawn behind the front edge" {
   var chair = design.side_chair
   (chair.seat.slope, chair.front.from_front) = (15, 22)
@@ -106,6 +134,9 @@ test "flagged holes and rails are marked" {
   (chair.back.from_front, chair.rails.front) = (395, 170)
   marked = top_view(chair, flags.all(chair)).strokes.filter(stroke => stroke.is_flagged)
   expect marked.map(stroke => stroke.part) == [:rail, :rail, :rail, :hole, :hole]
+
+  beside = side_view(chair, flags.all(chair)).strokes.filter(stroke => stroke.part is :hole)
+  expect beside.map(stroke => stroke.is_flagged) == [false, true]
 }
 
 test "any design's views fit their box" (chair: Design) {

@@ -53,6 +53,7 @@ test "every page shows that there are flags, and the last lists them" {
   expect screen_after("").contains("No flags")
   expect screen_after("\t".repeat(each(0..Page.all.size)), chair).contains("! 2 flags: Front holes")
   expect screen_after("\x1b[Z", chair).contains("! Back holes break")
+  expect screen_after("4.55", chair).contains("! 2 flags: Front holes")
 }
 
 test "the results follow a number while it's typed, and Esc takes it back" {
