@@ -10,6 +10,19 @@
 - **Where is a rail hole's Down measured?** Along the leg's centre line, as its Clear is. On a leaning
   leg that isn't what a rule shows if it's laid on the leg and pushed up to the seat: on the starting
   design's back legs, the two differ by up to 8 mm. Would the maker rather have that figure?
+- **Should a leg's Joints be split into top and foot?** Only their sum is printed. So the sheet doesn't
+  say where the seat's underside falls on the blank, which she needs to turn the tenon, or to mark
+  Down before the legs are in.
+- **Should a near miss be flagged?** It can be, since the flags use larger shapes than the parts (see
+  Other rules). Two 16 mm rails can be said to collide with 5 mm between them, and two holes at 45°
+  with 7 mm. A rail's tenons also count as being as thick as the rail. Exact shapes would pass those
+  designs, and also ones with a hair of wood left.
+- **Should a chair that tips over be flagged?** It isn't. The starting design with its back rake at
+  +20° in place of -20° has its back feet under the middle of the seat, and says "No flags".
+- **Should a long sheet shrink to A4?** It grows instead, so it may not print on one page. With all
+  six rails, five flags take it to 302 mm.
+- **Should unsaved changes outlive a closed terminal?** They don't: they're only printed there. Keeping
+  them would take a second file, written unasked.
 - **Which units and which seat?** Millimetres and degrees, to a tenth. The seat is a flat slab with
   four straight, square edges, and may be narrower at one end.
 
@@ -45,4 +58,6 @@
 - A flagged design can be saved. Its sheet lists every flag at the top, and grows past A4 if it has to.
 - A save asks first if something else has written the file since it was opened or last saved. So
   does the first save of a file that isn't exactly what this program would write: a sheet with a note
-  added, a page with a sheet in it, or a sheet that another version drew differently.
+  added, a page with a sheet in it, or a sheet that another version drew differently. After `y` the
+  worksheet stays open, even if she was saving to quit.
+- A save fails, and says so, if another copy's save hasn't finished within three seconds.
