@@ -75,9 +75,11 @@ test "a sheet that can't be read isn't taken for a new one" {
   })
 }
 
+// It's drawn just once, which leaves the simulation time for every fault.
+const old_sheet = sheet.svg(side_chair)
+
 test "whatever fails, the file is the old sheet or the new one" {
-  var first = opened()
-  expect first.save("a.svg", side_chair, false) is :saved
+  io.save("a.svg", old_sheet)
 
   simulate(() => sim.with_crashes(() => {
     var file = opened() catch _ { return }
@@ -85,6 +87,6 @@ test "whatever fails, the file is the old sheet or the new one" {
   }))
 
   Disk.restart(Sim.below(9))
-  kept = open("a.svg").1
+  kept = sheet.read_design(io.read("a.svg"))
   expect kept == square_stool or (kept == side_chair and not Log.lines.has("saved"))
 }
