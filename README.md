@@ -58,7 +58,8 @@ Strength and tipping aren't judged.
   you've just pressed `y`. An opened file counts as seen only if it's exactly the sheet of its design,
   with nothing added. Nothing but a save changes a file. The proof stops at the library's call that
   locks, reads and replaces the file, which can miss another program's write in the last instant.
-  That a save succeeds when it should, and that the question is shown, are only tested.
+  Remembering what the file held when it was opened, that a save succeeds when it should, and showing
+  the question are only tested.
 
 **Only tested:**
 - All of the trigonometry. Every figure in the tables, the flags, and the lines of both views are
