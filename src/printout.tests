@@ -3,7 +3,12 @@ import vectors { vec2 }
 import ./drawing { Spot }
 
 pub data Words { text: Text, at: Spot }
-pub data Line { spots: List<Spot>, is_red: Bool }
+
+// A line with plain ends, or a disc, which has one spot.
+pub data Shape { spots: List<Spot>, width: F64, color: Text }
+
+pub fn Shape.is_disc(self) -> Bool { @spots.size == 1 }
+pub fn Shape.is_red(self) -> Bool { @color == "#c00000" }
 
 pub fn attribute(element: Str, name: Str) -> Text {
   (_, some(rest)) = element.cut_text(" {name}=\"") else panic("it has no {name}")
@@ -22,14 +27,32 @@ pub fn words(page: Str) -> List<Words> {
   })
 }
 
-pub fn lines(page: Str) -> List<Line> {
-  page.lines().filter(line => line.starts_with("<polyline")).map(line => Line {
-    spots: attribute(line, "points").words().map(pair => {
+// In the order that they're painted.
+pub fn shapes(page: Str) -> List<Shape> {
+  page.lines().filter_map(element => match element.cut(' ').0 {
+    "<polyline" => some(line(element))
+    "<circle" => some(disc(element))
+    else => none
+  })
+}
+
+fn line(element: Str) -> Shape {
+  Shape {
+    spots: attribute(element, "points").words().map(pair => {
       (x, some(y)) = pair.cut(',') else panic("it's a pair")
       vec2(number(x), number(y))
     }),
-    is_red: attribute(line, "stroke") == "#c00000",
-  })
+    width: number(attribute(element, "stroke-width")),
+    color: attribute(element, "stroke"),
+  }
+}
+
+fn disc(element: Str) -> Shape {
+  Shape {
+    spots: [vec2(number(attribute(element, "cx")), number(attribute(element, "cy")))],
+    width: 2.0 * number(attribute(element, "r")),
+    color: attribute(element, "fill"),
+  }
 }
 
 // The rows above the views, apart from the title's.

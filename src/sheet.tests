@@ -71,7 +71,7 @@ test "the views are of this design, at one scale, with what's flagged in red" (
   seed: Int,
 ) {
   for chair in and_chairs(generated, seed) {
-    (raised, drawn) = (flags.all(chair), printout.lines(svg(chair)))
+    (raised, drawn) = (flags.all(chair), printout.shapes(svg(chair)))
     views = [drawing.top_view(chair, raised), drawing.side_view(chair, raised)]
 
     // Each view has a box of 83 by 72 mm, and they're drawn before anything else.
@@ -82,13 +82,27 @@ test "the views are of this design, at one scale, with what's flagged in red" (
       for stroke in view.strokes {
         line = drawn[next]
         next += 1
-        expect line.is_red == stroke.is_flagged and line.spots.size == stroke.spots.size
+        expect line.is_red() == stroke.is_flagged and line.spots.size == stroke.spots.size
         for at, spot in stroke.spots {
           expected = on_paper + (spot - origin).times(vec2(scale, -scale))
           expect is_near((line.spots[at] - expected).max_abs_component(), 0.0, 0.0101)
         }
       }
     }
+  }
+}
+
+test "the starting design's front and back rails are discs in the side view" {
+  drawn = printout.shapes(svg(design.side_chair))
+  discs = drawn.filter(shape => shape.is_disc())
+  expect discs.size == 2
+
+  // The seat's outline starts at the top of its front edge, 450 mm up, and goes 400 mm back.
+  outline = drawn.last_where(shape => shape.spots.size == 5)?.spots else panic("it has a seat")
+  scale = (outline[1] - outline[0]).length() / 400.0
+  for disc in discs {
+    expect is_near(disc.width / scale, 16.0, 0.1) and not disc.is_red()
+    expect is_near(450.0 - (disc.spots[0].y - outline[0].y) / scale, 210.0, 0.1)
   }
 }
 
