@@ -9,6 +9,21 @@ pub data Shape { spots: List<Spot>, width: F64, color: Text }
 
 pub fn Shape.is_disc(self) -> Bool { @spots.size == 1 }
 pub fn Shape.is_red(self) -> Bool { @color == "#c00000" }
+pub fn Shape.middle(self) -> Spot { @spots[0].mix(@spots[@spots.size - 1], 0.5) }
+
+// How far its ink goes from end to end.
+pub fn Shape.length(self) -> F64 {
+  if @is_disc() { @width } else { (@spots[@spots.size - 1] - @spots[0]).length() }
+}
+
+// An outline hides nothing, since its fill can be seen through.
+pub fn Shape.hides(self, spot: Spot) -> Bool {
+  offset = spot - @middle()
+  if @is_disc() { return offset.length() < @width / 2.0 }
+  [from, to] = @spots else return false
+  along = (to - from).normalize() else return false
+  offset.dot(along).abs() < @length() / 2.0 and offset.cross(along).abs() < @width / 2.0
+}
 
 pub fn attribute(element: Str, name: Str) -> Text {
   (_, some(rest)) = element.cut_text(" {name}=\"") else panic("it has no {name}")

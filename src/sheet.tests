@@ -1,4 +1,8 @@
-import ./printout
+import ./drawing { Spot }
+import ./legs { Corner }
+import ./measure { Point }
+import ./model
+import ./printout { Shape }
 import ./samples { and_chairs, is_near }
 
 // The words on a sheet, in the order that they were written.
@@ -66,6 +70,12 @@ test "each measurement is printed as it was entered, beside its own name" {
       + "Side height 324.0, Diagonal L none, Diagonal R 75.5"
 }
 
+// Each view has a box of 83 by 72 mm.
+fn view_scale(chair: Design) -> F64 {
+  box = vec2(83.0, 72.0)
+  min(drawing.top_view(chair, []).scale_to_fit(box), drawing.side_view(chair, []).scale_to_fit(box))
+}
+
 test "the views are of this design, at one scale, with what's flagged in red" (
   generated: Design,
   seed: Int,
@@ -73,9 +83,9 @@ test "the views are of this design, at one scale, with what's flagged in red" (
   for chair in and_chairs(generated, seed) {
     (raised, drawn) = (flags.all(chair), printout.shapes(svg(chair)))
     views = [drawing.top_view(chair, raised), drawing.side_view(chair, raised)]
+    scale = view_scale(chair)
 
-    // Each view has a box of 83 by 72 mm, and they're drawn before anything else.
-    scale = min(views[0].scale_to_fit(vec2(83.0, 72.0)), views[1].scale_to_fit(vec2(83.0, 72.0)))
+    // They're drawn before anything else.
     var next = 0
     for view in views {
       (origin, on_paper) = (view.strokes[0].spots[0], drawn[next].spots[0])
@@ -104,6 +114,94 @@ test "the starting design's front and back rails are discs in the side view" {
     expect is_near(disc.width / scale, 16.0, 0.1) and not disc.is_red()
     expect is_near(450.0 - (disc.spots[0].y - outline[0].y) / scale, 210.0, 0.1)
   }
+}
+
+const leg_color = "#c9a877"
+const rail_color = "#8a9a72"
+
+// A leg or a rail, with its ends in the model's space.
+data Rod { from: Point, to: Point, diameter: design.Length, color: Text }
+
+fn model_rods(chair: Design) -> List<Rod> {
+  legs = Corner.all.map(corner => Rod {
+    from: model.leg(chair, corner).start,
+    to: model.centre_at(chair, corner, 0.0),
+    diameter: chair.stock.leg,
+    color: leg_color,
+  })
+
+  raised = flags.all(chair)
+  legs.filter(leg => (leg.to - leg.from).length() > 0.05) + model.fitted(chair).map(rail => {
+    collides = raised.any(flag => flag is :rails_collide(a, b) and [a, b].has(rail.place))
+    Rod {
+      from: rail.ends[0].drill.start,
+      to: rail.ends[1].drill.start,
+      diameter: chair.rails.diameter,
+      color: if collides { "#c00000" } else { rail_color },
+    }
+  })
+}
+
+// Nothing is drawn finer than 0.25 mm, and places on the paper are rounded to 0.01 mm.
+fn shows(shape: Shape, rod: Rod, scale: F64, on_paper: fn(Point) -> Spot) -> Bool {
+  (from, to) = (on_paper(rod.from), on_paper(rod.to))
+  share_seen = (to - from).length() / scale / (rod.to - rod.from).length()
+  shape.color == rod.color
+    and (shape.middle() - from.mix(to, 0.5)).max_abs_component() < 0.0101
+    and is_near(shape.width, max(F64(rod.diameter) * scale, 0.25), 0.0101)
+    and shape.length() > 0.235
+    and if shape.is_disc() { share_seen < 0.101 } else { share_seen > 1e-9 }
+}
+
+fn expect_every_rod_to_show(chair: Design) {
+  drawn = printout.shapes(svg(chair))
+  scale = view_scale(chair)
+
+  // Each view is found on the paper by the first corner of the seat's outline.
+  [above, beside] = drawn.filter(shape => shape.spots.size == 5) else panic("there are two views")
+  front_left = Point {
+    x: -F64(chair.seat.front_width) / 2.0,
+    y: 0.0,
+    z: -F64(chair.seat.thickness),
+  }
+
+  for rod in model_rods(chair) {
+    expect drawn.any(shape => shows(shape, rod, scale, point => {
+      offset = model.on_plan(chair, point) - model.on_plan(chair, front_left)
+      above.spots[0] + offset.times(vec2(scale, -scale))
+    }))
+
+    expect drawn.any(shape => shows(shape, rod, scale, point => {
+      drop = F64(chair.seat.height) - model.above_floor(chair, point)
+      beside.spots[0] + vec2(model.on_plan(chair, point).y, drop) * scale
+    }))
+  }
+
+  for disc in drawn.filter(shape => shape.is_disc() and shape.color != leg_color) {
+    uppermost = drawn.last_where(shape => shape.hides(disc.middle())) else panic("the disc does")
+    expect uppermost.is_disc() and (uppermost.color == disc.color or uppermost.is_red())
+  }
+}
+
+test "every leg and rail shows in both views, as a disc if it's end on" (
+  generated: Design,
+  seed: Int,
+) {
+  for chair in and_chairs(generated, seed) {
+    expect_every_rod_to_show(chair)
+
+    // With all four legs in a row, every rail is end on from the side.
+    var in_a_row = copy chair
+    (in_a_row.back.from_front, in_a_row.back.rake) = (chair.front.from_front, chair.front.rake)
+    expect_every_rod_to_show(in_a_row)
+  }
+}
+
+test "a rail shows if it's very short, very thick or inside the seat" {
+  var chair = samples.square_stool
+  (chair.rails.front, chair.rails.sides) = (each(150, 420), 150)
+  (chair.back.from_front, chair.rails.diameter) = each((90.1, 16), (350, 60))
+  expect_every_rod_to_show(chair)
 }
 
 test "all of the words are on the paper, however many flags there are" (
