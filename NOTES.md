@@ -45,6 +45,9 @@
   off there. So a near miss between two steep legs can be flagged.
 - The top view shows the seat's underside, with each hole as a circle of the drill's size. So a
   slanted hole that breaks through is red, but may be drawn inside the outline.
+- On the sheet, a rail or a leg that's seen end on is a disc of its diameter. It's end on if its ends
+  look less than a tenth of its diameter and of its length apart. Only another rail's disc can cover a
+  rail's, and red ones are uppermost. No part is drawn shorter or thinner than 0.25 mm.
 - A piece with no room between its joints shows a dash for its lengths, and is flagged.
 - Lengths go up to 9999.9, leans to ±60° and the slope to ±25°, which keeps every leg pointing at
   the floor. A figure out of range, or with a second decimal place, is refused and never rounded.

@@ -1,7 +1,7 @@
 // The top and side views as lines in millimetres, for the screen and the bench sheet to draw.
 import math { tau }
 import vectors { Vec2, vec2, vec3 }
-import ./design { Design, Pair }
+import ./design { Design, Length, Pair }
 import ./flags { Flag }
 import ./legs { Corner, Leg }
 import ./measure { Point, radians }
@@ -12,7 +12,13 @@ pub type Spot = Vec2<F64>
 pub type Part = leg | rail | seat | hole | sight_line | floor
 
 // A line through some spots. Legs and rails are centre lines, and have a width.
-pub data Stroke { part: Part, spots: List<Spot>, width: F64 = 0.0, is_flagged: Bool = false }
+pub data Stroke {
+  part: Part,
+  spots: List<Spot>,
+  width: F64 = 0.0,
+  is_end_on: Bool = false,  // it points at the viewer, so it looks like a disc
+  is_flagged: Bool = false,
+}
 
 // Later strokes cover earlier ones.
 pub data Drawing { title: Text, strokes: List<Stroke> }
@@ -64,18 +70,21 @@ pub fn side_view(chair: Design, raised: [Flag]) -> Drawing {
 fn from_side(point: Point) -> Spot { vec2(point.y, point.z) }
 
 fn undercarriage(chair: Design, raised: [Flag], project: fn(Point) -> Spot) -> List<Stroke> {
-  legs = Corner.all.map(corner => Leg.new(chair, corner)).map(leg => Stroke {
-    part: :leg,
-    spots: [project(leg.shoulder), project(leg.foot)],
-    width: F64(chair.stock.leg),
-  })
+  legs = Corner.all
+    .map(corner => Leg.new(chair, corner))
+    .map(leg => rod(:leg, [leg.shoulder, leg.foot], chair.stock.leg, project))
 
   legs + rails.fitted(chair).sorted_by(rail => rail.height).map(rail => Stroke {
-    part: :rail,
-    spots: rail.ends.map(end => project(end.entry)),
-    width: F64(chair.rails.diameter),
+    ..rod(:rail, [rail.ends[0].entry, rail.ends[1].entry], chair.rails.diameter, project),
     is_flagged: collides(raised, rail.place),
   })
+}
+
+// It's end on if its ends look close together, for both its length and its thickness.
+fn rod(part: Part, ends: [Point; 2], diameter: Length, project: fn(Point) -> Spot) -> Stroke {
+  (from, to, width) = (project(ends[0]), project(ends[1]), F64(diameter))
+  is_end_on = (to - from).length() < min((ends[1] - ends[0]).length(), width) / 10.0
+  Stroke { part, spots: [from, to], width, is_end_on }
 }
 
 // From the hole to the seat's centre line. If they'd meet off the seat, it's a short line that

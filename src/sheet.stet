@@ -5,7 +5,7 @@ import markup
 import vectors { vec2 }
 import unicode/wrapping
 import ./design { Design }
-import ./drawing { Part, Stroke }
+import ./drawing { Part, Spot, Stroke }
 import ./fields { Field, Group }
 import ./flags { Flag }
 import ./tables { Table }
@@ -16,6 +16,7 @@ const margin = 14.0
 const right_edge = page_width - margin
 const line_height = 4.2
 const view_height = 72.0
+const finest_line = 0.25
 const red = "#c00000"
 
 // Each section is added at `y`, and moves it down.
@@ -80,10 +81,17 @@ fn Pen.add_views(edit self, chair: Design, raised: [Flag]) {
   for at, view in views {
     middle = margin + half * (F64(at) + 0.5)
     @write(view.title, middle, Font { weight: "bold", anchor: "middle" })
-    for stroke in view.placed(vec2(middle, @y + 3.0 + view_height / 2.0), scale) { @draw(stroke) }
+    strokes = view.placed(vec2(middle, @y + 3.0 + view_height / 2.0), scale)
+    for stroke in strokes.sorted_by(layer) { @draw(stroke) }
   }
 
   @y += view_height + 12.0
+}
+
+// A rail's disc is small enough for another part to hide, so those go on top, with red ones last.
+fn layer(stroke: Stroke) -> (Bool, Bool) {
+  is_rail_end = stroke.part is :rail and stroke.is_end_on
+  (is_rail_end, is_rail_end and stroke.is_flagged)
 }
 
 fn Pen.add_measurements(edit self, chair: Design, left: F64, right: F64) {
@@ -169,12 +177,29 @@ table ink(part: Part) -> Ink {
 }
 
 fn Pen.draw(edit self, stroke: Stroke) {
-  points = stroke.spots.map(spot => "{number(spot.x)},{number(spot.y)}").join(" ")
   look = if stroke.is_flagged { Ink { color: red, fill: red } } else { ink(stroke.part) }
+  width = max(stroke.width, finest_line)
+  if stroke.is_end_on {
+    centre = stroke.spots[0].mix(stroke.spots[1], 0.5)
+    return @elements.push("""
+      <circle cx="{number(centre.x)}" cy="{number(centre.y)}" r="{number(width / 2.0)}" fill="{look.color}"/>
+
+      """)
+  }
+
+  points = long_enough(stroke.spots).map(spot => "{number(spot.x)},{number(spot.y)}").join(" ")
   @elements.push("""
-    <polyline points="{points}" stroke="{look.color}" stroke-width="{number(max(stroke.width, 0.25))}" stroke-dasharray="{look.dashes}" fill="{look.fill}" fill-opacity="0.6"/>
+    <polyline points="{points}" stroke="{look.color}" stroke-width="{number(width)}" stroke-dasharray="{look.dashes}" fill="{look.fill}" fill-opacity="0.6"/>
 
     """)
+}
+
+// A line's ink stops at its ends, so one that's too short to see is stretched.
+fn long_enough(spots: [Spot]) -> List<Spot> {
+  [from, to] = spots else return spots
+  if (to - from).length() >= finest_line { return spots }
+  (centre, reach) = (from.mix(to, 0.5), (to - from).normalize_or_zero() * (finest_line / 2.0))
+  [centre - reach, centre + reach]
 }
 
 fn number(value: F64) -> Text { value.to_fixed(2) }

@@ -85,21 +85,32 @@ test "the views are of this design, at one scale, with what's flagged in red" (
     views = [drawing.top_view(chair, raised), drawing.side_view(chair, raised)]
     scale = view_scale(chair)
 
-    // They're drawn before anything else.
+    // They're drawn before anything else, and each is found by its seat's outline.
     var next = 0
     for view in views {
-      (origin, on_paper) = (view.strokes[0].spots[0], drawn[next].spots[0])
-      for stroke in view.strokes {
-        line = drawn[next]
+      strokes = view.strokes.sorted_by(layer)
+      outline = strokes.find_where(stroke => stroke.part is :seat) else panic("it has a seat")
+      (origin, on_paper) = (strokes[outline].spots[0], drawn[next + outline].spots[0])
+      for stroke in strokes {
+        shape = drawn[next]
         next += 1
-        expect line.is_red() == stroke.is_flagged and line.spots.size == stroke.spots.size
-        for at, spot in stroke.spots {
-          expected = on_paper + (spot - origin).times(vec2(scale, -scale))
-          expect is_near((line.spots[at] - expected).max_abs_component(), 0.0, 0.0101)
+        ends = stroke.spots.map(spot => on_paper + (spot - origin).times(vec2(scale, -scale)))
+        expected = as_drawn(ends, stroke.is_end_on)
+        expect shape.is_red() == stroke.is_flagged and shape.spots.size == expected.size
+        for at, spot in expected {
+          expect is_near((shape.spots[at] - spot).max_abs_component(), 0.0, 0.0101)
         }
       }
     }
   }
+}
+
+// A disc has just its centre, and a line is at least 0.25 mm long.
+fn as_drawn(spots: [Spot], is_disc: Bool) -> List<Spot> {
+  [from, to] = spots else return spots
+  if is_disc { return [(from + to) / 2.0] }
+  extra = (to - from).normalize_or_zero() * (max(0.25 - (to - from).length(), 0.0) / 2.0)
+  [from - extra, to + extra]
 }
 
 test "the starting design's front and back rails are discs in the side view" {
