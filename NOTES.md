@@ -1,30 +1,7 @@
 # Notes
 
 ## Open questions
-- **What is a lean measured from?** From square to the seat, as in chair makers' tables, and not
-  from plumb. So sloping the seat changes the lengths and the footprint, and never the drilling.
-- **Does every leg have a mirror image?** Yes. A chair has a front pair and a back pair, and each
-  lean is entered once for its pair. Three-legged and lopsided chairs can't be entered.
-- **Which rails?** Level ones from leg to leg: front, back, sides and two diagonals. The middle rail
-  of an H runs between rails and not legs, so it's left out.
-- **Where is a rail hole's Down measured?** Along the leg's centre line, as its Clear is. On a leaning
-  leg that isn't what a rule shows if it's laid on the leg and pushed up to the seat: on the starting
-  design's back legs, the two differ by up to 8 mm. Would the maker rather have that figure?
-- **Should a leg's Joints be split into top and foot?** Only their sum is printed. So the sheet doesn't
-  say where the seat's underside falls on the blank, which she needs to turn the tenon, or to mark
-  Down before the legs are in.
-- **Should a near miss be flagged?** It can be, since the flags use larger shapes than the parts (see
-  Other rules). Two 16 mm rails can be said to collide with 5 mm between them, and two holes at 45°
-  with 7 mm. A rail's tenons also count as being as thick as the rail. Exact shapes would pass those
-  designs, and also ones with a hair of wood left.
-- **Should a chair that tips over be flagged?** It isn't. The starting design with its back rake at
-  +20° in place of -20° has its back feet under the middle of the seat, and says "No flags".
-- **Should a long sheet shrink to A4?** It grows instead, so it may not print on one page. With all
-  six rails, five flags take it to 302 mm.
-- **Should unsaved changes outlive a closed terminal?** They don't: they're only printed there. Keeping
-  them would take a second file, written unasked.
-- **Which units and which seat?** Millimetres and degrees, to a tenth. The seat is a flat slab with
-  four straight, square edges, and may be narrower at one end.
+None.
 
 ## Rules that must always hold
 1. Mirrored legs have identical lengths and opposite sideways angles.
@@ -35,8 +12,18 @@
 5. If two rails collide, even inside a leg, I'm told.
 6. The bench sheet says what the screen said, flags included.
 7. Saving never destroys a file that I didn't mean to replace.
+8. A leg's printed Top, Clear and Foot add up to exactly its Cut.
+9. If the feet fall short by README.md's tipping rule, I'm told, on the screen and the sheet.
+10. Every figure, flag and rail of a sheet shows within one A4 page.
 
 ## Other rules
+- Leans are from square to the seat, so its slope changes the lengths and the footprint, and never
+  the drilling.
+- A chair has two mirrored pairs of legs, and level rails that run from leg to leg. So a three-legged
+  or lopsided chair can't be entered, and nor can the middle rail of an H.
+- The seat is a flat slab with four straight, square edges, and may be narrower at one end.
+- A rail hole's Down is along the leg's centre line. On a leaning leg, that isn't what a rule shows
+  if it's laid on the leg and pushed up to the seat.
 - A hole that leaves under 0.05 mm of wood counts as breaking through. A thin wall isn't flagged,
   but its thickness is shown.
 - For flags, a rail is a square bar as wide as its diameter, from tip to tip. So a near miss at a
@@ -58,7 +45,9 @@
   the digits, stays in the field and has the figure refused.
 - Nothing is saved unasked. Changes that are left unsaved at the end, as after Ctrl-C or a signal,
   are printed on the terminal.
-- A flagged design can be saved. Its sheet lists every flag at the top, and grows past A4 if it has to.
+- A flagged design can be saved. Its sheet lists every flag at the top.
+- A sheet that would be longer than A4 is shrunk evenly, just enough to fit, and is centred across
+  the page. Its print can be as small as that takes.
 - A save asks first if something else has written the file since it was opened or last saved. So
   does the first save of a file that isn't exactly what this program would write: a sheet with a note
   added, a page with a sheet in it, or a sheet that another version drew differently. After `y` the
