@@ -7,9 +7,9 @@ cut, and flags what won't go together. It saves an A4 bench sheet with top and s
     stet build
     tmp/main stool.svg
 
-The sheet is an SVG file, which a browser can print. It also holds the design, so name it again to
-carry on. With no name, it's chair.svg. The screen needs 80 by 24, and from 110 columns it keeps the
-views beside the figures.
+The sheet is an SVG file, which a browser can print. It's always 210 by 297 mm: one that would be
+longer is shrunk evenly to fit. It also holds the design, so name it again to carry on. With no name,
+it's chair.svg. The screen needs 80 by 24, and from 110 columns it keeps the views beside the figures.
 
 | Key | |
 |-|-|

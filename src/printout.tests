@@ -32,7 +32,17 @@ pub fn attribute(element: Str, name: Str) -> Text {
 
 fn number(text: Str) -> F64 { text.to_float() else panic("{text} isn't a number") }
 
-pub fn height(page: Str) -> F64 { number(attribute(page, "height").trim_suffix("mm")) }
+// The paper's size in millimetres, and the box of the picture that fills it.
+pub data Paper { size: Spot, corner: Spot, box: Spot }
+
+pub fn paper(page: Str) -> Paper {
+  size = ["width", "height"].map(name => number(attribute(page, name).trim_suffix("mm")))
+  box = attribute(page, "viewBox").words().map(number)
+  Paper { size: vec2(size[0], size[1]), corner: vec2(box[0], box[1]), box: vec2(box[2], box[3]) }
+}
+
+// Where a spot of the picture is printed, in millimetres from the paper's top left corner.
+pub fn Paper.place(self, spot: Spot) -> Spot { (spot - @corner).over(@box).times(@size) }
 
 pub fn words(page: Str) -> List<Words> {
   page.lines().filter(line => line.starts_with("<text")).map(line => Words {

@@ -1,5 +1,5 @@
-// The bench sheet: an SVG picture of an A4 page. Its units are millimetres of paper. It also
-// carries the design, so that it can be opened again.
+// The bench sheet: an SVG picture of an A4 page. Its units are millimetres of paper, unless it's
+// shrunk to fit. It also carries the design, so that it can be opened again.
 import json
 import markup
 import vectors { vec2 }
@@ -41,12 +41,14 @@ pub fn svg(chair: Design) -> Text {
   left_end = replace(edit pen.y, top)
   pen.add_results(chair, 76.0)
 
-  // A long list of flags makes the page longer, so that nothing is cut off.
-  (width, height) = (number(page_width), number(max(page_height, max(left_end, pen.y) + 5.0)))
+  // The page shows a box of its own shape round all that's written, so a long sheet shrinks evenly.
+  height = max(page_height, max(left_end, pen.y) + 5.0)
+  width = page_width * (height / page_height)
+  left = (page_width - width) / 2.0
   page: Html = """
-    <svg xmlns="http://www.w3.org/2000/svg" width="{width}mm" height="{height}mm" viewBox="0 0 {width} {height}" font-family="Helvetica, Arial, sans-serif">
+    <svg xmlns="http://www.w3.org/2000/svg" width="{number(page_width)}mm" height="{number(page_height)}mm" viewBox="{number(left)} 0 {number(width)} {number(height)}" font-family="Helvetica, Arial, sans-serif">
     <desc id="chair-design">{json.encode(chair)}</desc>
-    <rect width="100%" height="100%" fill="white"/>
+    <rect x="{number(left)}" width="100%" height="100%" fill="white"/>
     {pen.elements}</svg>
 
     """

@@ -215,15 +215,43 @@ test "a rail shows if it's very short, very thick or inside the seat" {
   expect_every_rod_to_show(chair)
 }
 
-test "all of the words are on the paper, however many flags there are" (
-  generated: Design,
-  seed: Int,
-) {
-  for chair in and_chairs(generated, seed) {
-    page = svg(chair)
-    bottom = printout.height(page) - 5.0
-    expect printout.words(page).all(each => 5.0 < each.at.x < 205.0 and 5.0 < each.at.y < bottom)
+fn expect_one_a4_page(page: Str) {
+  paper = printout.paper(page)
+  expect paper.size == vec2(210.0, 297.0)
+  expect is_near(paper.box.x, paper.box.y * 210.0 / 297.0, 0.0101)
+  expect is_near(paper.place(vec2(105.0, 0.0)).x, 105.0, 0.0101)
+
+  var inked = printout.words(page).map(each => each.at)
+  for shape in printout.shapes(page) {
+    reach = vec2(shape.width, shape.width) / 2.0
+    for spot in shape.spots { inked += [spot - reach, spot + reach] }
   }
+
+  printed = inked.map(spot => paper.place(spot))
+  expect printed.all(spot => 5.0 < spot.x < 205.0 and 5.0 < spot.y < 292.0)
+
+  // It's never enlarged, and it's shrunk only until its last line is at the foot of the page.
+  expect paper.box == paper.size or (paper.box.y > 297.0 and printed.any(spot => spot.y > 285.0))
+}
+
+test "everything is on one A4 page, however many flags there are" (generated: Design, seed: Int) {
+  for chair in and_chairs(generated, seed) { expect_one_a4_page(svg(chair)) }
+}
+
+test "the starting design's sheet isn't shrunk" {
+  a4 = vec2(210.0, 297.0)
+  expect printout.paper(svg(design.side_chair))
+    == printout.Paper { size: a4, corner: vec2(0.0, 0.0), box: a4 }
+}
+
+test "six rails at one height give 13 collisions and two red discs, on one page" {
+  var chair = design.side_chair
+  (chair.rails.sides, chair.rails.left_diagonal, chair.rails.right_diagonal) = (210, 210, 210)
+  page = svg(chair)
+  expect printout.flags(page).count(row => row.contains(" collides with ")) == 13
+  discs = printout.shapes(page).filter(shape => shape.is_disc())
+  expect discs.map(disc => disc.is_red()) == [true, true]
+  expect_one_a4_page(page)
 }
 
 test "a sheet gives back its design" (chair: Design) { expect read_design(svg(chair)) == chair }

@@ -48,7 +48,10 @@ for length, lean, slope in [("9999.9", "60", "25"), ("9999.9", "-60", "-25"), ("
     assert design["back"]["rake"] == float(lean), design
     assert design["rails"]["right_diagonal"] == float(length), design
 
-    height = float(sheet.get("viewBox").split()[3])
+    assert (sheet.get("width"), sheet.get("height")) == ("210.00mm", "297.00mm")
+    left, top, width, height = map(float, sheet.get("viewBox").split())
+    assert abs(width - height * 210 / 297) < 0.01
     texts = sheet.findall(SVG + "text")
     assert any(text.text.startswith("FLAGGED") for text in texts)
-    assert all(0 < float(text.get("y")) < height for text in texts)
+    assert all(left < float(text.get("x")) < left + width for text in texts)
+    assert all(top < float(text.get("y")) < top + height for text in texts)
