@@ -32,6 +32,10 @@ the seat, and holes are placed on its underside.
    square. **Bevel** is the same angle, from the seat's face.
 3. Cut each piece to **Cut**, and add nothing. A rail's **Joints** are its two tenons. A leg's are
    its tenon through the seat, the long side of each slanted end, and the two trims.
+4. On a leg's blank, mark the seat's underside at **Top** from the top end, along the centre line.
+   Top is the tenon, its slant and the top trim, and **Foot** is the foot's slant and the foot trim.
+   They're the two parts of Joints, so both are already in Cut. Mark a rail's hole at Top plus
+   **Down** from the same end.
 
 A design is flagged if a hole breaks through an edge on either face, or two rails collide, even
 inside a leg. It's also flagged if legs collide or are thinner than their holes, the seat or a rail

@@ -113,6 +113,7 @@ fn Pen.add_measurements(edit self, chair: Design, left: F64, right: F64) {
 fn Pen.add_results(edit self, chair: Design, left: F64) {
   @add_table(tables.drilling_table(chair), left)
   @add_table(tables.cut_table(chair), left)
+  @add_table(tables.leg_table(chair), left)
   @add_table(tables.footprint_table(chair), left)
   holes = tables.mortise_table(chair)
   if holes.rows.size > 1 { @add_table(holes, left) }

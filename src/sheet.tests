@@ -23,6 +23,7 @@ test "the sheet has every table and every flag that the screen has" (chair: Desi
   for shown in [
     tables.drilling_table(chair),
     tables.cut_table(chair),
+    tables.leg_table(chair),
     tables.footprint_table(chair),
   ] {
     expect written.join("|").contains(shown.rows.map(cells => cells.join("|")).join("|"))
@@ -35,6 +36,12 @@ test "the sheet has every table and every flag that the screen has" (chair: Desi
   expect written.filter(text => text.starts_with("! "))
     == flags.all(chair).map(flag => "! {flag.message()}")
   expect written.has("No flags.") == flags.all(chair).is_empty()
+}
+
+test "the keys say that Top and Foot are in Cut, and how to mark a rail's hole on the blank" {
+  written = words(svg(design.side_chair)).join(" ")
+  expect written.contains("Top and Foot are a leg's Joints, and are already in Cut.")
+  expect written.contains("Top plus Down is the mark from the blank's top end.")
 }
 
 test "each measurement is printed as it was entered, beside its own name" {

@@ -50,6 +50,19 @@ pub fn cut_table(chair: Design) -> Table {
   }
 }
 
+// The cut list's legs again, with their joints split between the two ends.
+pub fn leg_table(chair: Design) -> Table {
+  Table {
+    rows: [
+      ["Leg blanks", "Top", "+ Clear", "+ Foot", "= Cut"],
+      leg_row("Front legs", Leg.new(chair, :front_right).cut),
+      leg_row("Back legs", Leg.new(chair, :back_right).cut),
+    ],
+    key: "Top and Foot are a leg's Joints, and are already in Cut. Top is along the centre line, "
+      + "from the blank's top end to the seat's underside. Foot is the foot's slant and trim.",
+  }
+}
+
 pub fn mortise_table(chair: Design) -> Table {
   var rows: List<List<Text>> = [["Rail holes", "In leg", "Down", "Angle"]]
   for rail in rails.fitted(chair) {
@@ -60,8 +73,9 @@ pub fn mortise_table(chair: Design) -> Table {
 
   Table {
     rows,
-    key: "Down is along the leg's centre line, from the seat's underside. Square it round the leg to "
-      + "where the drill enters. Angle is between the drill and the leg above it.",
+    key: "Down is along the leg's centre line, from the seat's underside. Top plus Down is the mark "
+      + "from the blank's top end. Square it round the leg to where the drill enters. Angle is "
+      + "between the drill and the leg above it.",
   }
 }
 
@@ -87,6 +101,20 @@ fn cut_row(title: Str, piece: Cut?) -> List<Text> {
 
   shown = piece else return [title, blank, blank, blank]
   [title, shown.clear.text(), shown.allowance().text(), shown.length().text()]
+}
+
+fn leg_row(title: Str, leg: Cut?) -> List<Text> {
+  claim if leg is some(cut) {
+    result.size == 5
+      and result[1] == cut.joints.0.text()
+      and result[2] == cut.clear.text()
+      and result[3] == cut.joints.1.text()
+      and result[4] == (cut.joints.0 + cut.clear + cut.joints.1).text()
+  }
+
+  shown = leg else return [title, blank, blank, blank, blank]
+  (top, foot) = shown.joints
+  [title, top.text(), shown.clear.text(), foot.text(), shown.length().text()]
 }
 
 fn row(title: Str, cells: [Text]) -> List<Text> {

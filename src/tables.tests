@@ -149,3 +149,47 @@ test "every printed cut is its clear length plus its joints" (chair: Design) {
     }
   }
 }
+
+test "a leg's blank has its Top and Foot, and each trim goes on its own end" {
+  var chair = design.side_chair
+  expect lines(leg_table(chair)) == [
+    "Leg blanks | Top | + Clear | + Foot | = Cut",
+    "Front legs | 54.9 | 415.1 | 19.7 | 489.7",
+    "Back legs | 60.1 | 413.5 | 21.7 | 495.3",
+  ]
+
+  chair.stock.top_trim = 10
+  expect lines(leg_table(chair))[1..]
+    == ["Front legs | 58.9 | 415.1 | 19.7 | 493.7", "Back legs | 64.1 | 413.5 | 21.7 | 499.3"]
+
+  chair.stock.foot_trim = 20
+  expect lines(leg_table(chair))[1..]
+    == ["Front legs | 58.9 | 415.1 | 24.7 | 498.7", "Back legs | 64.1 | 413.5 | 26.7 | 504.3"]
+}
+
+test "a leg with no length to cut has dashes for its Top and Foot" {
+  var chair = design.side_chair
+  chair.seat.height = 60
+  shown = leg_table(chair)
+  expect cell(shown, "Front legs", "Top") == "54.9"
+    and cell(shown, "Front legs", "+ Foot") == "19.7"
+  expect lines(shown)[2] == "Back legs | – | – | – | –"
+}
+
+test "a printed Top, Clear and Foot add up to exactly the cut list's Cut" (
+  generated: Design,
+  seed: Int,
+) {
+  for chair in and_chairs(generated, seed) {
+    listed = cut_table(chair)
+    for cells in leg_table(chair).rows[1..] {
+      expect cells[4] == cell(listed, "{cells[0]} ×2", "= Cut")
+      if cells[1..].filter_map(cell => measure.Mm.read(cell)) is [top, clear, foot, length] {
+        expect top + clear + foot == length
+        expect (top + foot).text() == cell(listed, "{cells[0]} ×2", "+ Joints")
+      } else {
+        expect cells[1..] == [blank, blank, blank, blank]
+      }
+    }
+  }
+}

@@ -145,14 +145,13 @@ fn field_line(state: App, chair: Design, field: Field) {
 fn results(chair: Design, raised: [Flag], page: Page, width: ui.Length) {
   tabs = Page.all.map(each => if each == page { "[{each.title}]" } else { "{each.title}" })
   ui.panel(tabs.join("  "), width: width, height: :fill, () => match page {
-    :cuts => scrolling(page, () => {
-      show_tables([
-        tables.drilling_table(chair),
-        tables.cut_table(chair),
-        tables.footprint_table(chair),
-      ])
-    })
-    :rail_holes => scrolling(page, () => show_tables([tables.mortise_table(chair)]))
+    :cuts => show_tables(page, [
+      tables.drilling_table(chair),
+      tables.cut_table(chair),
+      tables.leg_table(chair),
+      tables.footprint_table(chair),
+    ])
+    :rail_holes => show_tables(page, [tables.mortise_table(chair)])
     :views => views(chair, raised)
     :flags => scrolling(page, () => {
       if raised.is_empty() { ui.label("Nothing is flagged.") }
@@ -178,10 +177,14 @@ fn flag_line(raised: [Flag]) {
   ui.label("! {raised.size.with_noun("flag", "flags")}: {first.message()}", style: alarm)
 }
 
-// The keys come last, so that all of the figures fit on a small screen.
-fn show_tables(all: [Table]) {
-  for shown in all { show_table(shown) }
-  for shown in all { ui.text(shown.key, style: muted) }
+// So that all of the figures fit on a small screen, the keys come last, and the tables close up.
+fn show_tables(page: Page, all: [Table]) {
+  rows_with_gaps = all.sum(shown => shown.rows.size) + all.size - 1
+  ui.with_size((_, rows) => scrolling(page, () => {
+    gap = if rows >= rows_with_gaps { 1 } else { 0 }
+    ui.column(gap: gap, () => for shown in all { show_table(shown) })
+    for shown in all { ui.text(shown.key, style: muted) }
+  }))
 }
 
 fn show_table(shown: Table) {

@@ -42,6 +42,16 @@ test "the screen shows the legs' lengths and the footprint" {
   expect screen_after("").contains("Centres 462.8 412.0 456.2 632.0")
 }
 
+test "the smallest screen has each leg's Top and Foot, and still has the footprint" {
+  var chair = design.side_chair
+  (chair.rails.left_diagonal, chair.rails.right_diagonal) = each((none, none), (100, 130))
+  screen = screen_after("", chair)
+  expect screen.contains("Leg blanks Top + Clear + Foot = Cut")
+  expect screen.contains("Front legs 54.9 415.1 19.7 489.7")
+  expect screen.contains("Back legs 60.1 413.5 21.7 495.3")
+  expect screen.contains("Centres 462.8 412.0 456.2 632.0")
+}
+
 test "Tab turns to the rails' holes, and Shift-Tab turns back" {
   expect screen_after("\t").contains("Front rail Front L")
   expect screen_after("\t\x1b[Z").contains("[Cuts]")
