@@ -49,20 +49,20 @@ spec fn are_opposite(a: Degrees?, b: Degrees?) -> Bool {
   if a is some(angle) { b is some(other) and angle + other == 0 } else { b is none }
 }
 
-// Compared with the same leg untrimmed, each trim lengthens the cut by exactly itself.
+// Compared with the same leg untrimmed, each trim lengthens its own end by exactly itself.
 pub proof fn trims_count_once(chair: Design, corner: Corner) {
   spec untrimmed = Design { ..chair, stock: Stock { ..chair.stock, top_trim: 0, foot_trim: 0 } }
   claim if Leg.new(chair, corner) returns leg {
     if Leg.new(untrimmed, corner) returns bare {
-      is_longer_by(leg.cut, bare.cut, chair.stock.top_trim + chair.stock.foot_trim)
+      is_longer_by(leg.cut, bare.cut, chair.stock.top_trim, chair.stock.foot_trim)
     }
   }
 }
 
-spec fn is_longer_by(longer: Cut?, shorter: Cut?, extra: Mm) -> Bool {
+spec fn is_longer_by(longer: Cut?, shorter: Cut?, top: Mm, foot: Mm) -> Bool {
   match (longer, shorter) {
     (some(a), some(b)) => {
-      a.clear == b.clear and a.joints.0 + a.joints.1 == b.joints.0 + b.joints.1 + extra
+      a.clear == b.clear and a.joints.0 == b.joints.0 + top and a.joints.1 == b.joints.1 + foot
     }
     (none, none) => true
     else => false

@@ -105,14 +105,17 @@ pub fn centre_at(chair: Design, corner: Corner, height: F64) -> Point {
 }
 
 // The shortest square-ended blank that fills the hole and stands flat on the floor, without trims.
-pub fn bare_leg(chair: Design, corner: Corner) -> F64 {
+// Its ends are measured along the centre line, from the seat's underside.
+pub data Blank { up: F64, down: F64 }
+
+pub fn bare_leg(chair: Design, corner: Corner) -> Blank {
   axis = leg(chair, corner)
   up = axis.highest_around(F64(chair.stock.hole), line => -line.distance_until(point => point.z))
   down = axis.highest_around(F64(chair.stock.leg), line => {
     line.distance_until(point => above_floor(chair, point))
   })
 
-  up + down
+  Blank { up, down }
 }
 
 // The least distance between two segments. It has one trough, so thirds can be ruled out in turn.

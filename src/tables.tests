@@ -74,9 +74,32 @@ test "each printed leg is the model's, plus each trim once" (generated: Design, 
       }
 
       // The clear length, the tenon and the foot's slant are each rounded.
-      length = model.bare_leg(chair, corner) + F64(chair.stock.top_trim + chair.stock.foot_trim)
+      bare = model.bare_leg(chair, corner)
+      length = bare.up + bare.down + F64(chair.stock.top_trim + chair.stock.foot_trim)
       expect is_near(figure(shown, name, "= Cut"), length, 0.1501)
       expect is_rounded(figure(shown, name, "Clear"), clear)
+    }
+  }
+}
+
+test "each printed Top and Foot is that end of the model's leg, plus its own trim" (
+  generated: Design,
+  seed: Int,
+) {
+  for chair in and_chairs(generated, seed) {
+    shown = leg_table(chair)
+    for corner in Corner.all {
+      name = "{corner.title.cut(' ').0} legs"
+      clear = model.leg(chair, corner).distance_until(point => model.above_floor(chair, point))
+      if clear < 0.05 {
+        expect cell(shown, name, "Top") == blank and cell(shown, name, "+ Foot") == blank
+        continue
+      }
+
+      bare = model.bare_leg(chair, corner)
+      (top, foot) = (figure(shown, name, "Top"), figure(shown, name, "+ Foot"))
+      expect is_rounded(top, bare.up + F64(chair.stock.top_trim))
+      expect is_rounded(foot, bare.down - clear + F64(chair.stock.foot_trim))
     }
   }
 }
