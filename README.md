@@ -40,7 +40,18 @@ the seat, and holes are placed on its underside.
 A design is flagged if a hole breaks through an edge on either face, or two rails collide, even
 inside a leg. It's also flagged if legs collide or are thinner than their holes, the seat or a rail
 reaches the floor, a rail has no room or runs into the seat or another leg, or a tenon breaks out.
-Strength and tipping aren't judged.
+Strength isn't judged.
+
+Tipping is judged by one rule, that the feet reach past the middle half of the seat. Take two points
+on the centre line of the seat's top, a quarter and three quarters of Depth from its front edge, and
+look from above. The chair may tip:
+- **forward**, unless the front feet's centres are at least 0.05 mm ahead of the first point
+- **backward**, unless the back feet's centres are at least 0.05 mm behind the second
+- **sideways**, unless the footprint's printed Front plus Back is more than half of Front width plus
+  Back width.
+
+Each is flagged separately, in that order, after the other flags. None is if a leg has no length to
+cut. The rule knows nothing of weight or a backrest, so **an unflagged chair can still tip**.
 
 ## How sure it is
 **Proved**, wherever the calculation finishes:

@@ -77,7 +77,7 @@ test "the seat and legs are flagged just when the model has no room for them" (
     }
 
     for at, a in Corner.all {
-      clear = model.leg(chair, a).distance_until(point => model.above_floor(chair, point))
+      clear = model.clear(chair, a)
       lowest = min(lowest, clear - 0.05)
       for b in Corner.all[at + 1..] {
         holes = model.gap(model.in_seat(chair, a), model.in_seat(chair, b))

@@ -3,14 +3,20 @@ import ./design { Design, Length, Pair }
 import ./edges { Edge }
 import ./fit { Misfit }
 import ./rails { Place, Rail }
+import ./tipping { Direction }
 
-pub type Flag = breaks_edge(Pair, Edge) | rails_collide(Place, Place) | misfit(Misfit)
+pub type Flag =
+  | breaks_edge(Pair, Edge)
+  | rails_collide(Place, Place)
+  | misfit(Misfit)
+  | may_tip(Direction)
 
 pub fn Flag.message(self) -> Text {
   match self {
     :breaks_edge(pair, edge) => "{pair.title} holes break through the seat's {edge.title} edge"
     :rails_collide(a, b) => "{a.title} collides with {b.title}"
     :misfit(misfit) => misfit.message()
+    :may_tip(direction) => "The chair may tip {direction.name}"
   }
 }
 
@@ -46,9 +52,13 @@ pub fn all(chair: Design) -> List<Flag> {
     every misfit in found { result.has(:misfit(misfit)) }
   }
 
+  claim every direction: Direction {
+    result.has(:may_tip(direction)) == tipping.may_tip(chair, direction)
+  }
+
   var found = broken_edges(chair, :front) + broken_edges(chair, :back)
   found += collisions(rails.fitted(chair), chair.rails.diameter)
-  found + misfits(chair)
+  found + misfits(chair) + ways_to_tip(chair)
 }
 
 spec fn places_collide(chair: Design, first: Place, second: Place) -> Bool {
@@ -112,4 +122,18 @@ fn misfits(chair: Design) -> List<Flag> {
   }
 
   fit.misfits(chair).map(misfit => :misfit(misfit))
+}
+
+fn ways_to_tip(chair: Design) -> List<Flag> {
+  claim every flag in result { flag is :may_tip(_) }
+  claim every direction: Direction {
+    result.has(:may_tip(direction)) == tipping.may_tip(chair, direction)
+  }
+
+  var found = List<Flag>()
+  for direction in Direction.all {
+    if tipping.may_tip(chair, direction) { found.push(:may_tip(direction)) }
+  }
+
+  found
 }

@@ -25,7 +25,7 @@ test "a hole that's sound underneath can break out on top" {
   chair.front.rake = 45
   expect all(chair).is_empty()
   chair.front.rake = -45  // 50 - 40 - 12 √2
-  expect all(chair) == [:breaks_edge(:front, :front)]
+  expect all(chair) == [:breaks_edge(:front, :front), :may_tip(:forward)]
   expect edges.thinnest_wall(chair, :front) == -7
 }
 
@@ -239,7 +239,7 @@ test "a back hole can break out on top of a thick seat, and not of a thin one" {
 
   // 50 - thickness × tan 30° - 12 / cos 30°
   chair.seat.thickness = 62.5
-  expect all(chair).is_empty()
+  expect all(chair) == [:may_tip(:backward)]
   chair.seat.thickness = 62.6
-  expect all(chair) == [:breaks_edge(:back, :back)]
+  expect all(chair) == [:breaks_edge(:back, :back), :may_tip(:backward)]
 }

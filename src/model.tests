@@ -104,6 +104,11 @@ pub fn centre_at(chair: Design, corner: Corner, height: F64) -> Point {
   axis.at(axis.distance_until(point => above_floor(chair, point) - height))
 }
 
+// Along a leg's centre line, from the seat's underside to the floor.
+pub fn clear(chair: Design, corner: Corner) -> F64 {
+  leg(chair, corner).distance_until(point => above_floor(chair, point))
+}
+
 // The shortest square-ended blank that fills the hole and stands flat on the floor, without trims.
 // Its ends are measured along the centre line, from the seat's underside.
 pub data Blank { up: F64, down: F64 }

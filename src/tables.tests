@@ -67,7 +67,7 @@ test "each printed leg is the model's, plus each trim once" (generated: Design, 
     shown = cut_table(chair)
     for corner in Corner.all {
       name = "{corner.title.cut(' ').0} legs ×2"
-      clear = model.leg(chair, corner).distance_until(point => model.above_floor(chair, point))
+      clear = model.clear(chair, corner)
       if clear < 0.05 {
         expect cell(shown, name, "= Cut") == blank
         continue
@@ -90,7 +90,7 @@ test "each printed Top and Foot is that end of the model's leg, plus its own tri
     shown = leg_table(chair)
     for corner in Corner.all {
       name = "{corner.title.cut(' ').0} legs"
-      clear = model.leg(chair, corner).distance_until(point => model.above_floor(chair, point))
+      clear = model.clear(chair, corner)
       if clear < 0.05 {
         expect cell(shown, name, "Top") == blank and cell(shown, name, "+ Foot") == blank
         continue

@@ -294,6 +294,12 @@ test "the sheet says what the screen said, even of a figure that was still being
   }
 }
 
+test "a back rake with its minus left off is flagged, on the screen and the sheet" {
+  keys = "{down.repeat(Int(Field.back_rake))}20"
+  expect screen_after(keys).contains("! 1 flag: The chair may tip backward")
+  expect_sheet_to_match_screen(design.side_chair, keys)
+}
+
 test "a figure that's too wide for its column is shown whole" {
   var chair = design.side_chair
   (chair.back.splay, chair.back.rake, chair.back.from_centre) = (0.1, -60, each(160, 1100, 9999.9))
