@@ -183,3 +183,17 @@ test "a copy that's stuck partway through a save doesn't freeze another" with sc
 fn has_answered(program: HostProcess) -> Bool {
   ["Saved", "Not saved", "Replace it?"].any(answer => screen(program).contains(answer))
 }
+
+// The starting design, as it was saved by the version that had no Top, Foot or discs.
+const earlier_sheet: [u8] = embed "golden/earlier_sheet.svg"
+
+test "an earlier version's sheet opens, and is replaced after y" with scenarios {
+  expect sheet.read_design(earlier_sheet) == design.side_chair
+  on_machine(() => {
+    write_file("chair.svg", earlier_sheet)
+    program = start("")
+    press(program, "s", "Replace it?")
+    press(program, "y", "Saved")
+    expect read_file("chair.svg") == sheet.svg(design.side_chair)
+  })
+}
