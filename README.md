@@ -58,16 +58,19 @@ cut. The rule knows nothing of weight or a backrest, so **an unflagged chair can
 - Mirrored legs have the same cut, tilt and crossing, and opposite sight lines. Putting those in the
   right columns is only tested.
 - A cut is its clear length plus the allowance at each end, and a row of the cut list prints just
-  that. Each trim lengthens a leg by exactly itself. A rail is its clear length plus exactly two
-  tenons, and the tenon doesn't affect the clear length. Working out the clear lengths, a leg's tenon
-  and slant, and which piece goes in which row are only tested.
+  that. A leg's row of Leg blanks prints the two allowances, the clear length and exactly their sum.
+  Each trim lengthens its own end of a leg by exactly itself. A rail is its clear length plus exactly
+  two tenons, and the tenon doesn't affect the clear length. Working out the clear lengths, a leg's
+  tenon and slants, and which piece goes in which row are only tested.
 - A hole is flagged exactly when the wood that was worked out between it and an edge is 0 or less.
   Working out that wood is only tested.
 - Each rail that's asked for is either flagged as having no room, or is tried against every other
   rail that has room, and each collision that's found is flagged. A leg with no length to cut is
   flagged, as is every other misfit that's found. Laying out the rails, and finding the collisions and
   misfits, are only tested.
-- A field accepts exactly the figures in its range, and changes no other field. Every figure in a
+- Each way of tipping is flagged exactly when it's found, and none is if a leg has no length to cut.
+  Finding that the feet fall short is only tested.
+ exactly the figures in its range, and changes no other field. Every figure in a
   design has a field. Reading what's typed as a figure is only tested.
 - A save replaces a file only if it holds what was last seen there, or already holds the new sheet, or
   you've just pressed `y`. An opened file counts as seen only if it's exactly the sheet of its design,
@@ -83,6 +86,8 @@ cut. The rule knows nothing of weight or a backrest, so **an unflagged chair can
   The tests also rebuild chairs from the rounded figures, and search round rails for shared wood.
 - That the sheet says what the screen said. The tests read both as text, and compare the
   measurements, the tables' figures and the flags. Nothing checks how a browser draws the sheet.
+- That every leg and rail leaves ink in both of the sheet's views, and that each word and shape is
+  placed within one A4 page. The tests don't measure the letters' widths.
 - The keys, undo, and saving through crashes, failing disks and from two copies at once.
 
 **Checked as it runs:** the range of every figure in an opened sheet, and that each result is finite.
