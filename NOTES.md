@@ -1,7 +1,9 @@
 # Notes
 
 ## Open questions
-None.
+- If the side rails run nearly straight across the chair, the middle rail's Mark can be off the end
+  of their blanks, with no leg in the way. It can't fit, but none of the ticket's flags applies. For
+  now it's flagged as "Middle rail's tenon breaks out of its side rail". Should it have its own words?
 
 ## Rules that must always hold
 1. Mirrored legs have identical lengths and opposite sideways angles.
@@ -15,27 +17,42 @@ None.
 8. A leg's printed Top, Clear and Foot add up to exactly its Cut.
 9. If the feet fall short by README.md's tipping rule, I'm told, on the screen and the sheet.
 10. Every figure, flag and rail of a sheet shows within one A4 page.
+11. A middle rail cut and drilled to my figures fits its side rails, with each tenon counted exactly
+    once.
+12. If I ask for a middle rail that has no room, or that hits another rail or a leg, I'm told.
+13. Holes drilled at my Mark, Turn and Angle point along their rails, in every leg.
 
 ## Other rules
 - Leans are from square to the seat, so its slope changes the lengths and the footprint, and never
   the drilling.
-- A chair has two mirrored pairs of legs, and level rails that run from leg to leg. So a three-legged
-  or lopsided chair can't be entered, and nor can the middle rail of an H.
+- A chair has two mirrored pairs of legs, and level rails that run from leg to leg, apart from one
+  middle rail between the side rails. So a three-legged or lopsided chair can't be entered.
+- A side rail's front end is the one in the front leg, even if that leg is behind the back one.
+- Middle size and Middle tenon start at 10, and Middle at as none. A sheet that was saved without them
+  opens with those values.
 - The seat is a flat slab with four straight, square edges, and may be narrower at one end.
 - A rail hole's Down is along the leg's centre line. On a leaning leg, that isn't what a rule shows
   if it's laid on the leg and pushed up to the seat.
+- A Turn that would print as -180.0° is a half turn, so it's +180.0°, and its Round goes that way too.
 - A hole that leaves under 0.05 mm of wood counts as breaking through. A thin wall isn't flagged,
   but its thickness is shown.
 - For flags, a rail is a square bar as wide as its diameter, from tip to tip. So a near miss at a
-  tenon's corner can be flagged. Rails exactly one diameter apart in height don't collide.
+  tenon's corner can be flagged. Rails whose heights differ by at least half the sum of their
+  diameters don't collide, and nor does the middle rail with the two that it joins.
+- The middle rail is tried against all four legs, from tip to tip, and is rounded off past each tip.
+  So a near miss there can be flagged.
 - For flags, a leg and its hole each run on to the long side of their slanted ends, and are rounded
   off there. So a near miss between two steep legs can be flagged.
 - The top view shows the seat's underside, with each hole as a circle of the drill's size. So a
   slanted hole that breaks through is red, but may be drawn inside the outline.
 - On the sheet, a rail or a leg that's seen end on is a disc of its diameter. It's end on if its ends
   look less than a tenth of its diameter and of its length apart. Only another rail's disc can cover a
-  rail's, and red ones are uppermost. No part is drawn shorter or thinner than 0.25 mm.
-- A piece with no room between its joints shows a dash for its lengths, and is flagged.
+  rail's. The middle rail's is uppermost, and then red ones. No part is drawn shorter or thinner than
+  0.25 mm.
+- The middle rail has a colour of its own. In the side view, its disc on the sheet has a white rim, and
+  on the screen it's a tick across the side rail. So it shows even if both are red.
+- A piece with no room between its joints shows a dash for its lengths, and is flagged. So does a
+  middle rail with no side rails to join. Either way, a rail then has no holes, drawing or other flag.
 - Lengths go up to 9999.9, leans to ±60° and the slope to ±25°, which keeps every leg pointing at
   the floor. A figure out of range, or with a second decimal place, is refused and never rounded.
 - While what's typed is unfinished or refused, the results and flags are for the field's last figure,
@@ -47,7 +64,8 @@ None.
   are printed on the terminal.
 - A flagged design can be saved. Its sheet lists every flag at the top.
 - A sheet that would be longer than A4 is shrunk evenly, just enough to fit, and is centred across
-  the page. Its print can be as small as that takes.
+  the page. Its print can be as small as that takes, but the starting design's is at least 90%, with
+  or without a middle rail.
 - A save asks first if something else has written the file since it was opened or last saved. So
   does the first save of a file that isn't exactly what this program would write: a sheet with a note
   added, a page with a sheet in it, or a sheet that another version drew differently. After `y` the
