@@ -70,7 +70,7 @@ cut. The rule knows nothing of weight or a backrest, so **an unflagged chair can
   misfits, are only tested.
 - Each way of tipping is flagged exactly when it's found, and none is if a leg has no length to cut.
   Finding that the feet fall short is only tested.
- exactly the figures in its range, and changes no other field. Every figure in a
+- A field accepts exactly the figures in its range, and changes no other field. Every figure in a
   design has a field. Reading what's typed as a figure is only tested.
 - A save replaces a file only if it holds what was last seen there, or already holds the new sheet, or
   you've just pressed `y`. An opened file counts as seen only if it's exactly the sheet of its design,
