@@ -38,6 +38,16 @@ pub fn Line.highest_around(self, diameter: F64, measure: fn(Line) -> F64) -> F64
 
 pub fn Line.distance_from(self, point: Point) -> F64 { (point - @start).cross(@direction).length() }
 
+// A unit vector square to the line, this many radians clockwise from `point` as seen from its
+// start.
+pub fn Line.spoke_clockwise(self, point: Point, turn: F64) -> Point {
+  twelve = (point - @at((point - @start).dot(@direction))).normalize_or_zero()
+
+  // Looking down on a clock whose 12 is forward (+y), its 3 is to the right (+x), and -z × y is x.
+  three = @direction.cross(twelve)
+  twelve * turn.cos() + three * turn.sin()
+}
+
 // How far along the line it is until `level` is 0. That has to change evenly along the line.
 pub fn Line.distance_until(self, level: fn(Point) -> F64) -> F64 {
   (here, ahead) = (level(@start), level(@at(1000.0)))
@@ -197,6 +207,12 @@ pub fn fitted(chair: Design) -> List<Rail> {
     clear = (ends[1].drill.start - ends[0].drill.start).dot(along)
     if clear > 0.05 { Rail { place, height, ends, clear } } else { none }
   })
+}
+
+// In the order of their rails.
+pub fn drills_in_leg(chair: Design, corner: Corner) -> List<Line> {
+  fitted(chair)
+    .flat_map(rail => rail.ends.filter(end => end.corner == corner).map(end => end.drill))
 }
 
 // Follows a rail from the leg's centre line until it comes out of the wood.

@@ -19,6 +19,16 @@ pub const square_stool = Design {
   rails: Rails { diameter: 16, tenon: 25 },
 }
 
+// The starting design with four upright legs side by side, so its side rails run straight across.
+pub fn legs_in_a_row() -> Design {
+  Design {
+    ..design.side_chair,
+    seat: Seat { ..design.side_chair.seat, slope: 0 },
+    front: LegPair { from_centre: 180, from_front: 200, splay: 0, rake: 0 },
+    back: LegPair { from_centre: 80, from_front: 200, splay: 0, rake: 0 },
+  }
+}
+
 pub fn is_near(a: F64, b: F64, tolerance: F64) -> Bool { (a - b).abs() <= tolerance }
 
 // Whether a figure is this value, rounded to a tenth. The rest allows for the floats' own error.

@@ -120,12 +120,13 @@ fn Pen.add_results(edit self, chair: Design, left: F64) {
 }
 
 fn Pen.add_table(edit self, shown: Table, left: F64) {
+  pitch = min(22.0, 100.0 / F64(shown.rows[0].size - 1))
   @rule(left, right_edge)
   for row, cells in shown.rows {
     font = Font { weight: if row == 0 { "bold" } else { "normal" } }
     @write(cells[0], left, font)
     for column in 1..cells.size {
-      @write(cells[column], right_edge - 22.0 * F64(cells.size - 1 - column), Font {
+      @write(cells[column], right_edge - pitch * F64(cells.size - 1 - column), Font {
         ..font,
         anchor: "end",
       })

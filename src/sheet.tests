@@ -41,7 +41,9 @@ test "the sheet has every table and every flag that the screen has" (chair: Desi
 test "the keys say that Top and Foot are in Cut, and how to mark a rail's hole on the blank" {
   written = words(svg(design.side_chair)).join(" ")
   expect written.contains("Top and Foot are a leg's Joints, and are already in Cut.")
-  expect written.contains("Top plus Down is the mark from the blank's top end.")
+  expect written.contains("Top plus Down is the Mark from the blank's top end.")
+  expect written.contains("Turn is from the first hole listed for that leg, + clockwise")
+  expect written.contains("Round is that turn in mm round its surface.")
 }
 
 test "each measurement is printed as it was entered, beside its own name" {

@@ -2,13 +2,19 @@
 import ./cut { Cut }
 import ./design { Design }
 import ./edges
+import ./leg_holes { Hole }
 import ./legs { Corner, Footprint, Leg }
-import ./measure { Degrees }
+import ./measure { Degrees, Mm }
 import ./rails { Place, Rail }
 
 // The first row is the heading, and the first column names each row. The key says how to use the
 // figures.
-pub data Table { rows: List<List<Text>>, key: Text }
+pub data Table {
+  rows: List<List<Text>>,
+  key: Text,
+  // If it has many columns, the characters that each after the first can close up to, with its gap.
+  least_widths: List<Int>? = none,
+}
 
 const blank = "–"
 
@@ -64,18 +70,18 @@ pub fn leg_table(chair: Design) -> Table {
 }
 
 pub fn mortise_table(chair: Design) -> Table {
-  var rows: List<List<Text>> = [["Rail holes", "In leg", "Down", "Angle"]]
-  for rail in rails.fitted(chair) {
-    for end in rail.ends {
-      rows.push([rail.place.title, end.corner.title, end.mark.text(), "{end.angle}°"])
-    }
+  var rows: List<List<Text>> = [["Rail holes", "In leg", "Down", "Angle", "Mark", "Turn", "Round"]]
+  for hole in leg_holes.all(chair) {
+    rows.push(hole_row(hole, Leg.new(chair, hole.mortise.corner).cut))
   }
 
   Table {
     rows,
-    key: "Down is along the leg's centre line, from the seat's underside. Top plus Down is the mark "
+    key: "Down is along the leg's centre line, from the seat's underside. Top plus Down is the Mark "
       + "from the blank's top end. Square it round the leg to where the drill enters. Angle is "
-      + "between the drill and the leg above it.",
+      + "between the drill and the leg above it. Turn is from the first hole listed for that leg, + "
+      + "clockwise looking down the leg from its top end. Round is that turn in mm round its surface.",
+    least_widths: [8, 6, 7, 6, 8, 6],
   }
 }
 
@@ -117,6 +123,25 @@ fn leg_row(title: Str, leg: Cut?) -> List<Text> {
   [title, top.text(), shown.clear.text(), foot.text(), shown.length().text()]
 }
 
+fn hole_row(hole: Hole, leg: Cut?) -> List<Text> {
+  claim result.size == 7 and result[2] == hole.mortise.mark.text()
+  claim match leg {
+    some(cut) => result[4] == (cut.joints.0 + hole.mortise.mark).text()
+    none => result[4] == blank
+  }
+
+  down = hole.mortise.mark
+  [
+    hole.place.title,
+    hole.mortise.corner.title,
+    down.text(),
+    "{hole.mortise.angle}°",
+    if leg is some(cut) { (cut.joints.0 + down).text() } else { blank },
+    signed_angle(hole.turn),
+    signed_length(hole.round),
+  ]
+}
+
 fn row(title: Str, cells: [Text]) -> List<Text> {
   var all: List<Text> = [title]
   all.extend(cells)
@@ -126,4 +151,8 @@ fn row(title: Str, cells: [Text]) -> List<Text> {
 fn signed_angle(angle: Degrees?) -> Text {
   shown = angle else return blank
   if shown > 0 { "+{shown}°" } else { "{shown}°" }
+}
+
+fn signed_length(length: Mm) -> Text {
+  if length > 0 { "+{length}" } else { length.text() }
 }

@@ -11,8 +11,7 @@ fn cell(shown: Table, row_name: Str, column_name: Str) -> Text {
 }
 
 fn figure(shown: Table, row_name: Str, column_name: Str) -> F64 {
-  printed = cell(shown, row_name, column_name)
-  printed.trim_suffix("°").to_float() else panic("{printed} isn't a figure")
+  number(cell(shown, row_name, column_name))
 }
 
 test "each leg has its own column of drilling figures" {
@@ -149,8 +148,11 @@ test "the cut list has each piece once, with a dash for one that has no room" {
 test "each end of a rail has a hole" {
   var chair = square_stool
   chair.rails.left_diagonal = 120
-  expect lines(mortise_table(chair))[1..]
-    == ["Diagonal L | Front L | 280.0 | 90.0°", "Diagonal L | Back R | 280.0 | 90.0°"]
+  expect lines(mortise_table(chair)) == [
+    "Rail holes | In leg | Down | Angle | Mark | Turn | Round",
+    "Diagonal L | Front L | 280.0 | 90.0° | 325.0 | 0.0° | 0.0",
+    "Diagonal L | Back R | 280.0 | 90.0° | 325.0 | 0.0° | 0.0",
+  ]
 }
 
 test "each rail hole is printed beside its own rail and leg" (generated: Design, seed: Int) {
@@ -159,7 +161,8 @@ test "each rail hole is printed beside its own rail and leg" (generated: Design,
       "{rail.place.title} | {end.corner.title} | {end.mark} | {end.angle}°"
     }))
 
-    expect lines(mortise_table(chair)) == ["Rail holes | In leg | Down | Angle"] + expected
+    expect mortise_table(chair).rows.map(cells => cells[..4].join(" | "))
+      == ["Rail holes | In leg | Down | Angle"] + expected
   }
 }
 
@@ -212,6 +215,104 @@ test "a printed Top, Clear and Foot add up to exactly the cut list's Cut" (
         expect (top + foot).text() == cell(listed, "{cells[0]} ×2", "+ Joints")
       } else {
         expect cells[1..] == [blank, blank, blank, blank]
+      }
+    }
+  }
+}
+
+// Each hole's rail and leg, and then its Mark, Turn and Round.
+fn places_on_legs(chair: Design) -> List<Text> {
+  mortise_table(chair).rows[1..].map(cells => "{cells[0]} in {cells[1]}: {cells[4..].join(" ")}")
+}
+
+test "the starting design's holes each have a Mark, a Turn and a Round" {
+  expect places_on_legs(design.side_chair) == [
+    "Front rail in Front L: 249.7 0.0° 0.0",
+    "Front rail in Front R: 249.7 0.0° 0.0",
+    "Back rail in Back L: 246.1 0.0° 0.0",
+    "Back rail in Back R: 246.1 0.0° 0.0",
+    "Left rail in Front L: 290.5 +87.2° +27.4",
+    "Left rail in Back L: 287.3 -98.2° -30.9",
+    "Right rail in Front R: 290.5 -87.2° -27.4",
+    "Right rail in Back R: 287.3 +98.2° +30.9",
+  ]
+}
+
+test "each Turn is from its own leg's first hole" {
+  var chair = design.side_chair
+  (chair.rails.front, chair.rails.left_diagonal) = (none, 130)
+  holes = places_on_legs(chair)
+  expect holes.has("Left rail in Front L: 290.5 0.0° 0.0")
+  expect holes.has("Diagonal L in Front L: 330.8 -41.0° -12.9")
+  expect holes.has("Right rail in Back R: 287.3 +98.2° +30.9")
+  expect holes.has("Diagonal L in Back R: 328.5 +46.3° +14.6")
+}
+
+test "a half turn is positive in both legs" {
+  expect places_on_legs(samples.legs_in_a_row())[4..] == [
+    "Left rail in Front L: 286.0 0.0° 0.0",
+    "Left rail in Back L: 286.0 +180.0° +56.5",
+    "Right rail in Front R: 286.0 0.0° 0.0",
+    "Right rail in Back R: 286.0 +180.0° +56.5",
+  ]
+}
+
+test "a turn that rounds to a half is positive, and its Round still reaches the hole" {
+  var chair = samples.legs_in_a_row()
+  (chair.front.from_centre, chair.back.from_front) = (280, 200.1)
+
+  // The holes are 0.1 in 200 to either side of a half turn, which is 56.549 mm round.
+  holes = places_on_legs(chair)
+  expect holes[5] == "Left rail in Back L: 286.0 +180.0° +56.6"
+  expect holes[7] == "Right rail in Back R: 286.0 +180.0° +56.5"
+}
+
+test "a Mark is the printed Top plus the printed Down, or a dash if Top is" (
+  generated: Design,
+  seed: Int,
+) {
+  var low = design.side_chair
+  low.seat.height = 60  // so that only the back legs have no Top
+  for chair in and_chairs(generated, seed) + [low] {
+    for cells in mortise_table(chair).rows[1..] {
+      top = Mm.read(cell(leg_table(chair), "{cells[1].cut(' ').0} legs", "Top"))
+      down = Mm.read(cells[2]) else panic("Down is a figure")
+      expect cells[4] == (top.map(length => (length + down).text()) else blank)
+    }
+  }
+}
+
+fn number(printed: Str) -> F64 {
+  printed.trim_suffix("°").to_float() else panic("{printed} isn't a figure")
+}
+
+test "holes drilled at the printed figures point along the model's rails, in every leg" (
+  generated: Design,
+  seed: Int,
+) {
+  for chair in and_chairs(generated, seed) {
+    (shown, radius) = (mortise_table(chair), F64(chair.stock.leg) / 2.0)
+    for corner in Corner.all {
+      rows = shown.rows.filter(cells => cells[1] == corner.title)
+      drills = model.drills_in_leg(chair, corner)
+      expect rows.size == drills.size
+
+      leg = model.leg(chair, corner)
+      top_end = leg.at(-model.bare_leg(chair, corner).up - F64(chair.stock.top_trim))
+      for at, cells in rows {
+        (angle, turn, round) = (number(cells[3]), number(cells[5]), number(cells[6]))
+        expect -180.0 < turn <= 180.0 and turn * round >= 0.0
+
+        // Turn and Angle are each within 0.05°, and Top and Down within 0.05 mm.
+        spoke = leg.spoke_clockwise(drills[0].start, turn.to_radians())
+        aim = leg.direction * angle.to_radians().cos() - spoke * angle.to_radians().sin()
+        expect (aim - drills[at].direction).length() < 0.071.to_radians()
+        if cells[4] != blank {
+          expect is_near(number(cells[4]), (drills[at].start - top_end).dot(leg.direction), 0.1001)
+        }
+
+        taped = leg.spoke_clockwise(drills[0].start, round / radius)
+        expect (taped - leg.spoke_clockwise(drills[at].start, 0.0)).length() * radius < 0.0501
       }
     }
   }

@@ -10,10 +10,11 @@ import ./plot
 import ./sheet_file { Outcome }
 import ./tables { Table }
 
-const form_columns = 28
-const results_columns = 52
+const form_columns = 26
+const results_columns = 54
 const wide_columns = 110  // enough to keep the views beside every page
 const figure_columns = 9
+const name_columns = 10  // for a rail's name, in a table that has closed up
 const key_help = "↑↓ field  0-9 type  ←→ adjust (Shift ×10)  Tab page  u undo  s save  q quit"
 const alarm = Style { color: :red, bold: true }
 const caution = Style { color: :yellow, bold: true }
@@ -180,25 +181,35 @@ fn flag_line(raised: [Flag]) {
 // So that all of the figures fit on a small screen, the keys come last, and the tables close up.
 fn show_tables(page: Page, all: [Table]) {
   rows_with_gaps = all.sum(shown => shown.rows.size) + all.size - 1
-  ui.with_size((_, rows) => scrolling(page, () => {
+  ui.with_size((columns, rows) => scrolling(page, () => {
     gap = if rows >= rows_with_gaps { 1 } else { 0 }
-    ui.column(gap: gap, () => for shown in all { show_table(shown) })
+
+    // less the scroll bar
+    ui.column(gap: gap, () => for shown in all { show_table(shown, columns - 1) })
     for shown in all { ui.text(shown.key, style: muted) }
   }))
 }
 
-fn show_table(shown: Table) {
-  ui.column(() => for at, cells in shown.rows { show_row(cells, Style { bold: at == 0 }) })
+fn show_table(shown: Table, columns: Int) {
+  widths = figure_widths(shown, columns)
+  ui.column(() => for at, cells in shown.rows { show_row(cells, widths, Style { bold: at == 0 }) })
 }
 
-fn show_row(cells: [Text], style: Style) {
+// A table that can close up does so only as far as the screen needs.
+fn figure_widths(shown: Table, columns: Int) -> List<Int> {
+  least = shown.least_widths else return List.filled(shown.rows[0].size - 1, figure_columns)
+  spare = max(columns - name_columns - least.sum(), 0) / least.size
+  least.map(width => min(width + spare, figure_columns))
+}
+
+fn show_row(cells: [Text], widths: [Int], style: Style) {
   // In its column, a figure this wide would run into its neighbour or lose its last digits.
-  if cells[1..].any(cell => cell.char_count() >= figure_columns) {
-    return ui.text(cells.join(" "), style: style)
+  for at, cell in cells[1..] {
+    if cell.char_count() >= widths[at] { return ui.text(cells.join(" "), style: style) }
   }
 
   ui.row(style: style, () => {
     ui.label(cells[0], width: :fill)
-    for cell in cells[1..] { ui.label(cell, align: :right, width: :fixed(figure_columns)) }
+    for at, cell in cells[1..] { ui.label(cell, align: :right, width: :fixed(widths[at])) }
   })
 }

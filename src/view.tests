@@ -57,6 +57,30 @@ test "Tab turns to the rails' holes, and Shift-Tab turns back" {
   expect screen_after("\t\x1b[Z").contains("[Cuts]")
 }
 
+fn holes_page(chair: Design, columns: Int = 80) -> Text {
+  var state = App.new(chair, "a.svg"), session = ui.Session.new((columns, 24))
+  session.send_keys("\t")
+  render(edit session, edit state).text()
+}
+
+test "the holes' figures are in columns, which open up if there's room" {
+  small = holes_page(design.side_chair, each(80, 120))
+  expect small.contains("│Rail holes  In leg  Down  Angle  Mark    Turn Round")
+  expect small.contains("│Left rail  Front L 235.6  78.4° 290.5  +87.2° +27.4")
+  expect holes_page(samples.legs_in_a_row())
+    .contains("│Right rail  Back R 235.0  90.0° 286.0 +180.0° +56.5")
+  expect holes_page(design.side_chair, 100)
+    .contains("Front L    235.6    78.4°    290.5   +87.2°    +27.4")
+}
+
+test "the smallest screen has the whole key to the starting design's holes" {
+  var state = App.new(design.side_chair, "a.svg"), session = ui.Session.new((80, 24))
+  session.send_keys("\t")
+  expect panel_rows(render(edit session, edit state), 1)
+    .join(" ")
+    .contains(tables.mortise_table(design.side_chair).key)
+}
+
 test "every page shows that there are flags, and the last lists them" {
   var chair = design.side_chair
   (chair.front.from_front, chair.back.from_front) = (5, 395)
@@ -309,7 +333,7 @@ test "a figure that's too wide for its column is shown whole" {
 test "the screen draws this design's views, with its flags" (generated: Design, seed: Int) {
   chair = and_chairs(generated, seed)[1]
   raised = flags.all(chair)
-  var expected = tui.Frame.new((50, 19))
+  var expected = tui.Frame.new((52, 19))
   plot.draw_views(edit expected, drawing.top_view(chair, raised), drawing.side_view(chair, raised))
 
   var state = App.new(chair, "a.svg"), session = ui.Session.new((80, 24))
