@@ -75,7 +75,7 @@ fn undercarriage(chair: Design, raised: [Flag], project: fn(Point) -> Spot) -> L
     .map(leg => rod(:leg, [leg.shoulder, leg.foot], chair.stock.leg, project))
 
   legs + rails.fitted(chair).sorted_by(rail => rail.height).map(rail => Stroke {
-    ..rod(:rail, [rail.ends[0].entry, rail.ends[1].entry], chair.rails.diameter, project),
+    ..rod(:rail, [rail.ends[0].entry, rail.ends[1].entry], rail.diameter, project),
     is_flagged: collides(raised, rail.place),
   })
 }

@@ -2,7 +2,7 @@
 import ./design { Design, Length }
 import ./legs { Corner, Leg }
 import ./measure { Point }
-import ./rails { Mortise, Place, Rail }
+import ./rails { Host, Place, Rail }
 import ./seat
 import ./segment { Segment }
 
@@ -93,18 +93,16 @@ fn long_side(leg: Leg, diameter: Length, normal: Point) -> Point {
 
 fn rail_misfits(chair: Design, rail: Rail) -> List<Misfit> {
   var found = List<Misfit>()
-  radius = F64(chair.rails.diameter) / 2.0
+  radius = F64(rail.diameter) / 2.0
   if F64(rail.height) <= radius { found.push(:rail_on_floor(rail.place)) }
   if rail.ends.any(end => seat.headroom(chair.seat, end.tip) < radius) {
     found.push(:rail_in_seat(rail.place))
   }
 
-  if rail.ends.any(end => breaks_out(chair, rail, end)) {
-    found.push(:tenon_breaks_out(rail.place))
-  }
+  if rail.ends.any(end => breaks_out(rail, end.host)) { found.push(:tenon_breaks_out(rail.place)) }
 
   centre_line = Segment { from: rail.ends[0].entry, to: rail.ends[1].entry }
-  for corner in Corner.all.filter(corner => rail.ends.all(end => end.corner != corner)) {
+  for corner in Corner.all.filter(corner => rail.ends.all(end => end.host.corner != corner)) {
     gap = centre_line.distance(below_seat(chair, Leg.new(chair, corner)))
     if gap < radius + F64(chair.stock.leg) / 2.0 { found.push(:rail_hits_leg(rail.place, corner)) }
   }
@@ -112,12 +110,11 @@ fn rail_misfits(chair: Design, rail: Rail) -> List<Misfit> {
   found
 }
 
-// Whether the tenon comes out at the back or the sides of the leg. As for collisions, it counts as
+// Whether the tenon comes out at the back or the sides of its host. As for collisions, it counts as
 // a square bar.
-fn breaks_out(chair: Design, rail: Rail, end: Mortise) -> Bool {
-  down = Leg.new(chair, end.corner).down
-  (sin, cos) = (rail.along.cross(down).length(), rail.along.dot(down).abs())
-  (rail_radius, leg_radius) = (F64(chair.rails.diameter) / 2.0, F64(chair.stock.leg) / 2.0)
-  past_centre = max(F64(chair.rails.tenon) * sin + rail_radius * cos - leg_radius, 0.0)
-  past_centre.hypot(rail_radius) >= leg_radius
+fn breaks_out(rail: Rail, host: Host) -> Bool {
+  (sin, cos) = (rail.along.cross(host.along).length(), rail.along.dot(host.along).abs())
+  (rail_radius, host_radius) = (F64(rail.diameter) / 2.0, F64(host.diameter) / 2.0)
+  past_centre = max(F64(rail.tenon) * sin + rail_radius * cos - host_radius, 0.0)
+  past_centre.hypot(rail_radius) >= host_radius
 }

@@ -1,5 +1,5 @@
 // What would spoil the chair if it were built as entered.
-import ./design { Design, Length, Pair }
+import ./design { Design, Pair }
 import ./edges { Edge }
 import ./fit { Misfit }
 import ./rails { Place, Rail }
@@ -28,9 +28,7 @@ pub fn all(chair: Design) -> List<Flag> {
   }
 
   claim if rails.fitted(chair) returns fitted {
-    every i in 0..fitted.size {
-      lists_collisions(result, fitted, i, fitted.size, chair.rails.diameter)
-    }
+    every i in 0..fitted.size { lists_collisions(result, fitted, i, fitted.size) }
   }
 
   // No rail that was asked for escapes: it either has no room, or is tried against all the others.
@@ -57,7 +55,7 @@ pub fn all(chair: Design) -> List<Flag> {
   }
 
   var found = broken_edges(chair, :front) + broken_edges(chair, :back)
-  found += collisions(rails.fitted(chair), chair.rails.diameter)
+  found += collisions(rails.fitted(chair))
   found + misfits(chair) + ways_to_tip(chair)
 }
 
@@ -66,21 +64,15 @@ spec fn places_collide(chair: Design, first: Place, second: Place) -> Bool {
     and second.height(chair) is some(b_height)
     and Rail.between_legs(chair, first, a_height) is some(a)
     and Rail.between_legs(chair, second, b_height) is some(b)
-    and rails.collide(a, b, chair.rails.diameter)
+    and rails.collide(a, b)
 }
 
 // Whether rail i is flagged with each later rail, up to `end`, that it collides with.
-spec fn lists_collisions(
-  raised: [Flag],
-  fitted: [Rail],
-  i: Int,
-  end: Int,
-  diameter: Length,
-) -> Bool {
+spec fn lists_collisions(raised: [Flag], fitted: [Rail], i: Int, end: Int) -> Bool {
   require 0 <= i < fitted.size, end <= fitted.size
 
   every j in i + 1..end {
-    if rails.collide(fitted[i], fitted[j], diameter) {
+    if rails.collide(fitted[i], fitted[j]) {
       raised.has(:rails_collide(fitted[i].place, fitted[j].place))
     }
   }
@@ -100,15 +92,15 @@ fn broken_edges(chair: Design, pair: Pair) -> List<Flag> {
   found
 }
 
-fn collisions(fitted: [Rail], diameter: Length) -> List<Flag> {
+fn collisions(fitted: [Rail]) -> List<Flag> {
   claim every flag in result { flag is :rails_collide(_, _) }
-  claim every i in 0..fitted.size { lists_collisions(result, fitted, i, fitted.size, diameter) }
+  claim every i in 0..fitted.size { lists_collisions(result, fitted, i, fitted.size) }
 
   var found = List<Flag>()
   for at, a in fitted {
     for later in at + 1..fitted.size {
       b = fitted[later]
-      if rails.collide(a, b, diameter) { found.push(:rails_collide(a.place, b.place)) }
+      if rails.collide(a, b) { found.push(:rails_collide(a.place, b.place)) }
     }
   }
 

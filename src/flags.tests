@@ -1,5 +1,5 @@
 import vectors { vec3 }
-import ./design { LegPair }
+import ./design { LegPair, Length }
 import ./legs
 import ./measure { Mm, Point, radians }
 import ./model

@@ -26,18 +26,29 @@ pub fn Place.height(self, chair: Design) -> Length? {
   }
 }
 
-// Where one end of a rail goes into a leg. The points are on the rail's centre line.
-pub data Mortise {
+// The round piece that one end of a rail goes into. The points are on its centre line.
+pub data Host {
   corner: Corner,
-  entry: Point,    // at the leg's surface
+  diameter: Length,
+  origin: Point,    // where its marks are measured from
+  along: Point,     // a unit vector, the way that they're measured
+  crossing: Point,  // where the rail's centre line meets it
+}
+
+// Where one end of a rail goes into its host. The points are on the rail's centre line.
+pub data Mortise {
+  host: Host,
+  entry: Point,    // at the host's surface
   tip: Point,      // at the end of the tenon
-  mark: Mm,        // down the leg, from the seat's underside to the entry
-  angle: Degrees,  // between the rail and the part of the leg above it
+  mark: Mm,        // along the host, from its origin to the entry
+  angle: Degrees,  // between the rail and the part of the host that's toward its origin
 }
 
 pub data Rail {
   place: Place,
   height: Length,
+  diameter: Length,
+  tenon: Length,
   along: Point,  // a unit vector, from the first end to the second
   ends: [Mortise; 2],
   cut: Cut,
@@ -51,12 +62,36 @@ pub fn Rail.between_legs(chair: Design, place: Place, height: Length) -> Rail? {
       and rail.cut.length() == rail.cut.clear + chair.rails.tenon * 2
   }
 
-  (from, to) = (Leg.new(chair, place.from), Leg.new(chair, place.to))
-  along = try (to.centre_at(height) - from.centre_at(height)).normalize()
-  ends = [mortise(chair, place.from, height, along), mortise(chair, place.to, height, -along)]
+  hosts = (leg_host(chair, place.from, height), leg_host(chair, place.to, height))
+  Rail.joining(hosts, place, height, chair.rails.diameter, chair.rails.tenon)
+}
+
+// A leg's marks go down from the seat's underside.
+fn leg_host(chair: Design, corner: Corner, height: Length) -> Host {
+  leg = Leg.new(chair, corner)
+  Host {
+    corner,
+    diameter: chair.stock.leg,
+    origin: leg.shoulder,
+    along: leg.down,
+    crossing: leg.centre_at(height),
+  }
+}
+
+// Returns none if the hosts leave no room between them.
+fn Rail.joining(
+  hosts: (Host, Host),
+  place: Place,
+  height: Length,
+  diameter: Length,
+  tenon: Length,
+) -> Rail? {
+  (from, to) = hosts
+  along = try (to.crossing - from.crossing).normalize()
+  ends = [mortise(from, along, tenon), mortise(to, -along, tenon)]
   clear = round_mm((ends[1].entry - ends[0].entry).dot(along))
-  cut = try Cut.between(clear, (chair.rails.tenon, chair.rails.tenon))
-  Rail { place, height, along, ends, cut }
+  cut = try Cut.between(clear, (tenon, tenon))
+  Rail { place, height, diameter, tenon, along, ends, cut }
 }
 
 // The tenons aren't also hidden in the clear length.
@@ -67,18 +102,16 @@ pub proof fn clear_ignores_tenons(chair: Design, place: Place, height: Length, t
   }
 }
 
-// `outward` is the way that the rail leaves the leg.
-fn mortise(chair: Design, corner: Corner, height: Length, outward: Point) -> Mortise {
-  leg = Leg.new(chair, corner)
-
+// `outward` is the way that the rail leaves the host.
+fn mortise(host: Host, outward: Point, tenon: Length) -> Mortise {
   // No leg is level, so the sine is never 0.
-  (sin, cos) = (outward.cross(leg.down).length(), -outward.dot(leg.down))
-  entry = leg.centre_at(height) + outward * (F64(chair.stock.leg) / 2.0 / sin)
+  (sin, cos) = (outward.cross(host.along).length(), -outward.dot(host.along))
+  entry = host.crossing + outward * (F64(host.diameter) / 2.0 / sin)
   Mortise {
-    corner,
+    host,
     entry,
-    tip: entry - outward * F64(chair.rails.tenon),
-    mark: round_mm((entry - leg.shoulder).dot(leg.down)),
+    tip: entry - outward * F64(tenon),
+    mark: round_mm((entry - host.origin).dot(host.along)),
     angle: round_degrees(sin.atan2(cos)),
   }
 }
@@ -101,23 +134,25 @@ pub fn fitted(chair: Design) -> List<Rail> {
 
 // Each rail counts as a square bar around its round one, from tip to tip. So no collision is
 // missed, and a near miss is only caught if it's within the bars' corners.
-pub fn collide(a: Rail, b: Rail, diameter: Length) -> Bool {
-  claim if a.height - b.height >= diameter or b.height - a.height >= diameter { not result }
+pub fn collide(a: Rail, b: Rail) -> Bool {
+  claim if max(a.height - b.height, b.height - a.height) * 2 >= a.diameter + b.diameter {
+    not result
+  }
 
-  (a.height - b.height).abs() < diameter and overlap_from_above(a, b, F64(diameter) / 2.0)
+  (a.height - b.height).abs() * 2 < a.diameter + b.diameter and overlap_from_above(a, b)
 }
 
 // Two rectangles are apart only if there's a gap along one of their sides' directions.
-fn overlap_from_above(a: Rail, b: Rail, radius: F64) -> Bool {
+fn overlap_from_above(a: Rail, b: Rail) -> Bool {
   (along_a, along_b) = (a.along.xy(), b.along.xy())
   [along_a, along_a.perpendicular(), along_b, along_b.perpendicular()].all(axis => {
-    ((low_a, high_a), (low_b, high_b)) = (a.extent(axis, radius), b.extent(axis, radius))
+    ((low_a, high_a), (low_b, high_b)) = (a.extent(axis), b.extent(axis))
     low_a <= high_b and low_b <= high_a
   })
 }
 
-fn Rail.extent(self, axis: Vec2<F64>, radius: F64) -> (F64, F64) {
+fn Rail.extent(self, axis: Vec2<F64>) -> (F64, F64) {
   (first, second) = (@ends[0].tip.xy().dot(axis), @ends[1].tip.xy().dot(axis))
-  width = radius * @along.xy().cross(axis).abs()
+  width = F64(@diameter) / 2.0 * @along.xy().cross(axis).abs()
   (min(first, second) - width, max(first, second) + width)
 }

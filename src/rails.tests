@@ -54,7 +54,7 @@ test "every rail's length and holes match the model's" (generated: Design, seed:
       expect is_rounded(F64(rail.cut.clear), expected[at].clear)
       for side, end in expected[at].ends {
         (hole, leg) = (rail.ends[side], model.leg(chair, end.corner))
-        expect hole.corner == end.corner
+        expect hole.host.corner == end.corner
         expect is_rounded(F64(hole.mark), (end.drill.start - leg.start).dot(leg.direction))
         expect is_rounded(
           F64(hole.angle),
@@ -94,7 +94,7 @@ test "a rail is level, meets its legs' surfaces and is as long as it's cut" (
   rail = Rail.between_legs(chair, place, height) else return
   expect is_near((rail.ends[1].tip - rail.ends[0].tip).length(), F64(rail.cut.length()), 0.0501)
   for end in rail.ends {
-    leg = Leg.new(chair, end.corner)
+    leg = Leg.new(chair, end.host.corner)
     from_centre_line = (end.entry - leg.foot).cross(leg.down).length()
     expect is_near(from_centre_line, F64(chair.stock.leg) / 2.0, 1e-6)
     expect end.entry.z == F64(height) and end.tip.z == F64(height)

@@ -71,9 +71,7 @@ pub fn leg_table(chair: Design) -> Table {
 
 pub fn mortise_table(chair: Design) -> Table {
   var rows: List<List<Text>> = [["Rail holes", "In leg", "Down", "Angle", "Mark", "Turn", "Round"]]
-  for hole in leg_holes.all(chair) {
-    rows.push(hole_row(hole, Leg.new(chair, hole.mortise.corner).cut))
-  }
+  for hole in leg_holes.all(chair) { rows.push(hole_row(hole, Leg.new(chair, hole.corner).cut)) }
 
   Table {
     rows,
@@ -133,7 +131,7 @@ fn hole_row(hole: Hole, leg: Cut?) -> List<Text> {
   down = hole.mortise.mark
   [
     hole.place.title,
-    hole.mortise.corner.title,
+    hole.corner.title,
     down.text(),
     "{hole.mortise.angle}°",
     if leg is some(cut) { (cut.joints.0 + down).text() } else { blank },

@@ -158,7 +158,7 @@ test "each end of a rail has a hole" {
 test "each rail hole is printed beside its own rail and leg" (generated: Design, seed: Int) {
   for chair in and_chairs(generated, seed) {
     expected = rails.fitted(chair).flat_map(rail => rail.ends.map(end => {
-      "{rail.place.title} | {end.corner.title} | {end.mark} | {end.angle}°"
+      "{rail.place.title} | {end.host.corner.title} | {end.mark} | {end.angle}°"
     }))
 
     expect mortise_table(chair).rows.map(cells => cells[..4].join(" | "))

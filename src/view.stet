@@ -184,7 +184,7 @@ fn show_tables(page: Page, all: [Table]) {
   ui.with_size((columns, rows) => scrolling(page, () => {
     gap = if rows >= rows_with_gaps { 1 } else { 0 }
 
-    // less the scroll bar
+    // The scroll bar takes one column.
     ui.column(gap: gap, () => for shown in all { show_table(shown, columns - 1) })
     for shown in all { ui.text(shown.key, style: muted) }
   }))
