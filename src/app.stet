@@ -90,7 +90,8 @@ pub fn App.move(edit self, step: Int) {
 pub fn App.nudge(edit self, steps: Int) {
   if not @enter_draft() { return }
   figure = @field.read(@entered) else {
-    @notice = "Type a height to add this rail."
+    wanted = if @field.kind is :rail_share { "percentage" } else { "height" }
+    @notice = "Type a {wanted} to add this rail."
     return
   }
 

@@ -1,9 +1,10 @@
 // What the maker enters. The ranges are far wider than any chair needs.
 import json { Json }
-import ./measure { Degrees, Mm }
+import ./measure { Degrees, Mm, Share }
 
 pub type Length = Mm where 0.1 <= it <= 9999.9
 pub type Distance = Mm where 0 <= it <= 9999.9
+pub type Percent = Share where 0 <= it <= 100
 
 // Together these stay under 90°, so every leg points down to the floor.
 pub type Lean = Degrees where -60 <= it <= 60
@@ -49,6 +50,10 @@ pub data Rails {
   sides: Length? = none,
   left_diagonal: Length? = none,
   right_diagonal: Length? = none,
+  // The middle rail of an H is this far along the side rails' clear length, from the front legs.
+  middle_at: Percent? = none,
+  middle_diameter: Length = 10,
+  middle_tenon: Length = 10,  // how far each end goes into its side rail
 }
 
 pub data Design { seat: Seat, front: LegPair, back: LegPair, stock: Stock, rails: Rails }

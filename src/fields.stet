@@ -1,15 +1,16 @@
 // The form's fields, and how each one reads and changes a design.
-import ./design { Design, Distance, Lean, Length, Slope }
-import ./measure { Degrees, Mm }
+import ./design { Design, Distance, Lean, Length, Percent, Slope }
+import ./measure { Degrees, Mm, Share }
 
 // A number on the form, in its field's unit.
 pub type Figure = Decimal(1)
 
-// `step` is how far an arrow key moves the figure. Only a rail's height can be left out.
+// `step` is how far an arrow key moves the figure. Only a rail's height or share can be left out.
 pub table Kind | unit: Str | low: Figure | high: Figure | step: Figure {
   length       | "mm"      | 0.1         | 9999.9       | 1
   distance     | "mm"      | 0           | 9999.9       | 1
   rail_height  | "mm"      | 0.1         | 9999.9       | 1
+  rail_share   | "%"       | 0           | 100          | 1
   lean         | "°"       | -60         | 60           | 0.5
   slope        | "°"       | -25         | 25           | 0.5
 }
@@ -48,6 +49,9 @@ pub table Field     | group: Group | kind: Kind   | title: Str {
   side_rails        | :rails       | :rail_height | "Side height"
   left_diagonal     | :rails       | :rail_height | "Diagonal L"
   right_diagonal    | :rails       | :rail_height | "Diagonal R"
+  middle_at         | :rails       | :rail_share  | "Middle at"
+  middle_size       | :rails       | :length      | "Middle size"
+  middle_tenon      | :rails       | :length      | "Middle tenon"
 }
 
 // Returns none for a rail that's left out.
@@ -78,6 +82,9 @@ pub fn Field.read(self, chair: Design) -> Figure? {
     :side_rails => (try chair.rails.sides).units
     :left_diagonal => (try chair.rails.left_diagonal).units
     :right_diagonal => (try chair.rails.right_diagonal).units
+    :middle_at => (try chair.rails.middle_at).units
+    :middle_size => chair.rails.middle_diameter.units
+    :middle_tenon => chair.rails.middle_tenon.units
   })
 }
 
@@ -94,7 +101,7 @@ pub fn Field.text(self, chair: Design) -> Text {
 pub fn Field.with_figure(self, chair: Design, figure: Figure?) -> Design? {
   claim (result is not none) == match figure {
     some(number) => @kind.low <= number <= @kind.high
-    none => @kind is :rail_height
+    none => @kind is :rail_height | :rail_share
   }
 
   claim if result is some(changed) {
@@ -130,15 +137,19 @@ pub fn Field.with_figure(self, chair: Design, figure: Figure?) -> Design? {
     :side_rails => changed.rails.sides = length(figure)
     :left_diagonal => changed.rails.left_diagonal = length(figure)
     :right_diagonal => changed.rails.right_diagonal = length(figure)
+    :middle_at => changed.rails.middle_at = percent(figure)
+    :middle_size => changed.rails.middle_diameter = try length(figure)
+    :middle_tenon => changed.rails.middle_tenon = try length(figure)
   }
 
-  // A height that's out of range mustn't pass for a rail that's left out.
-  if @kind is :rail_height and figure is not none and length(figure) is none { return none }
+  // A figure that's out of range mustn't pass for a rail that's left out.
+  if figure is not none and @read(changed) is none { return none }
   changed
 }
 
 fn length(figure: Figure?) -> Length? { Length.of(Mm.units((try figure).units)) }
 fn distance(figure: Figure?) -> Distance? { Distance.of(Mm.units((try figure).units)) }
+fn percent(figure: Figure?) -> Percent? { Percent.of(Share.units((try figure).units)) }
 fn lean(figure: Figure?) -> Lean? { Lean.of(Degrees.units((try figure).units)) }
 
 pub table hint(field: Field) -> Str {
@@ -155,9 +166,12 @@ pub table hint(field: Field) -> Str {
   :hole                                    => "The drill for the seat, and so the legs' tenons."
   :top_trim                                => "Extra tenon above the seat, to saw flush after wedging."
   :foot_trim                               => "Extra leg below the floor line, to saw off when levelling."
-  :rail                                    => "The rails' thickest part."
+  :rail                                    => "The thickest part of each rail that runs from leg to leg."
   :tenon                                   => "How far each end of a rail goes into its leg."
   :front_rail or :back_rail or :side_rails => "From the floor to the rail's centre. Delete leaves it out."
   :left_diagonal                           => "Height of a rail from the front left leg to back right. Delete leaves it out."
   :right_diagonal                          => "Height of a rail from the front right leg to back left. Delete leaves it out."
+  :middle_at                               => "How far along the side rails' Clear, from the front legs. Delete leaves it out."
+  :middle_size                             => "The middle rail's diameter."
+  :middle_tenon                            => "How far each end of the middle rail goes into its side rail."
 }

@@ -188,7 +188,9 @@ fn has_answered(program: HostProcess) -> Bool {
 const earlier_sheet: [u8] = embed "golden/earlier_sheet.svg"
 
 test "an earlier version's sheet opens, and is replaced after y" with scenarios {
-  expect sheet.read_design(earlier_sheet) == design.side_chair
+  opened = sheet.read_design(earlier_sheet)
+  expect opened == design.side_chair and opened.rails.middle_at is none
+  expect opened.rails.middle_diameter == 10 and opened.rails.middle_tenon == 10
   on_machine(() => {
     write_file("chair.svg", earlier_sheet)
     program = start("")

@@ -4,6 +4,7 @@ import vectors
 
 pub type Mm = Decimal(1)
 pub type Degrees = Decimal(1)
+pub type Share = Decimal(1)  // in percent
 
 // In millimetres: x is to the sitter's right, y is forward and z is up.
 pub type Point = vectors.Vec3<F64>

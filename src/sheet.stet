@@ -101,7 +101,8 @@ fn Pen.add_measurements(edit self, chair: Design, left: F64, right: F64) {
     @rule(left, right)
     @write_line(group.title, left, Font { weight: "bold" })
     for field in Field.all.filter(field => field.group == group) {
-      sign = if field.kind is :lean | :slope { "°" } else { "" }
+      is_bare = field.kind.unit == "mm" or field.read(chair) is none
+      sign = if is_bare { "" } else { field.kind.unit }
       @write("{field.text(chair)}{sign}", right, Font { anchor: "end" })
       @write_line(field.title, left, Font {})
     }

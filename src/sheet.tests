@@ -66,6 +66,9 @@ test "each measurement is printed as it was entered, beside its own name" {
       back: 223,
       sides: 324,
       right_diagonal: 75.5,
+      middle_at: 42.5,
+      middle_diameter: 13,
+      middle_tenon: 7,
     },
   }
 
@@ -76,7 +79,8 @@ test "each measurement is printed as it was entered, beside its own name" {
       + "Back legs, From centre 112.0, From front 313.0, Splay 14.0°, Rake -15.0°, "
       + "Leg stock, Leg diameter 46.0, Hole diameter 27.0, Top trim 8.0, Foot trim 19.0, "
       + "Rails, Diameter 20.0, Tenon length 21.0, Front height 122.0, Back height 223.0, "
-      + "Side height 324.0, Diagonal L none, Diagonal R 75.5"
+      + "Side height 324.0, Diagonal L none, Diagonal R 75.5, "
+      + "Middle at 42.5%, Middle size 13.0, Middle tenon 7.0"
 }
 
 // Each view has a box of 83 by 72 mm.

@@ -170,11 +170,25 @@ test "the arrows adjust a field, as far as its range goes" {
 }
 
 test "a rail is added by its height, and left out by Delete" {
-  expect screen_after("{up}{right}").contains("Type a height")
-  expect screen_after("{up}120").contains("Diagonal R 120_")
-  expect chair_after("{up}120\r").rails.right_diagonal == 120
-  expect chair_after("{up.repeat(3)}{delete}").rails.sides is none
+  expect screen_after("{up.repeat(4)}{right}").contains("Type a height")
+  expect screen_after("{up.repeat(4)}120").contains("Diagonal R 120_")
+  expect chair_after("{up.repeat(4)}120\r").rails.right_diagonal == 120
+  expect chair_after("{up.repeat(6)}{delete}").rails.sides is none
   expect screen_after(delete).contains("Only a rail")
+}
+
+test "the middle rail is added by a percentage, and left out by Delete" {
+  at = up.repeat(3)
+  expect screen_after(at).contains("Middle at none") and screen_after(at).contains("size 10.0 mm")
+  expect screen_after("{at}{right}").contains("Type a percentage")
+  expect screen_after("{at}50{right}").contains("Middle at 51.0 %")
+  expect chair_after("{at}0{left}").rails.middle_at == 0
+  expect chair_after("{at}50\r{up}{delete}") == design.side_chair
+  expect chair_after("{at}100.1\r") == design.side_chair
+  expect screen_after("{at}100.1\r").contains("Middle at takes 0.0 to 100.0")
+
+  entered = chair_after("{at}100\r{delete}\r12\r").rails
+  expect (entered.middle_at, entered.middle_diameter, entered.middle_tenon) == (100, 10, 12)
 }
 
 test "u undoes one change at a time, and goes to its field" {
@@ -289,7 +303,8 @@ fn expect_sheet_to_match_screen(chair: Design, keys: Str) {
   }
 
   [cuts, rail_holes, flagged, after_saving] = screens else panic("there are four")
-  expect panel_rows(after_saving, 0).map(row => row.trim_suffix(" mm").replace(" °", "°"))
+  expect panel_rows(after_saving, 0)
+      .map(row => row.trim_suffix(" mm").replace(" °", "°").replace(" %", "%"))
     == printout.measurements(page)
 
   expect figures(panel_rows(cuts, 1) + panel_rows(rail_holes, 1)) == figures(printout.results(page))

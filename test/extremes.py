@@ -43,10 +43,13 @@ def sheet_after(figures):
 # Each run opens the sheet that the one before it saved.
 for length, lean, slope in [("9999.9", "60", "25"), ("9999.9", "-60", "-25"), ("0.1", "60", "25")]:
     pair = [length, length, lean, lean]
-    sheet = sheet_after([length, slope] + [length] * 4 + pair + pair + [length] * 11)
+    middle = ["100", length, length]
+    sheet = sheet_after([length, slope] + [length] * 4 + pair + pair + [length] * 11 + middle)
     design = json.loads(sheet.find(SVG + "desc").text)
     assert design["back"]["rake"] == float(lean), design
     assert design["rails"]["right_diagonal"] == float(length), design
+    assert design["rails"]["middle_at"] == 100, design
+    assert design["rails"]["middle_tenon"] == float(length), design
 
     assert (sheet.get("width"), sheet.get("height")) == ("210.00mm", "297.00mm")
     left, top, width, height = map(float, sheet.get("viewBox").split())
