@@ -11,6 +11,7 @@ pub type Misfit =
   | hole_too_wide
   | legs_collide(Corner, Corner)
   | no_room(Place)
+  | no_side_rails
   | rail_on_floor(Place)
   | rail_in_seat(Place)
   | tenon_breaks_out(Place)
@@ -21,9 +22,12 @@ pub fn Misfit.message(self) -> Text {
     :seat_on_floor => "The seat reaches the floor"
     :hole_too_wide => "The holes are wider than the legs"
     :legs_collide(a, b) => "{a.title} leg collides with {b.title} leg"
+    :no_room(:middle) => "Middle rail has no room between the side rails"
     :no_room(place) => "{place.title} has no room between its legs"
+    :no_side_rails => "Middle rail has no side rails to join"
     :rail_on_floor(place) => "{place.title} reaches the floor"
     :rail_in_seat(place) => "{place.title} isn't below the seat"
+    :tenon_breaks_out(:middle) => "Middle rail's tenon breaks out of its side rail"
     :tenon_breaks_out(place) => "{place.title}'s tenon breaks out of its leg"
     :rail_hits_leg(place, corner) => "{place.title} collides with {corner.title} leg"
   }
@@ -36,8 +40,8 @@ pub fn misfits(chair: Design) -> List<Misfit> {
   }
 
   claim every place: Place {
-    if place.height(chair) is some(height) and Rail.between_legs(chair, place, height) is none {
-      result.has(:no_room(place))
+    if place.is_asked_for(chair) and Rail.new(chair, place) is none {
+      result.has(why_missing(chair, place))
     }
   }
 
@@ -55,14 +59,22 @@ pub fn misfits(chair: Design) -> List<Misfit> {
   }
 
   for place in Place.all {
-    height = place.height(chair) else continue
-    match Rail.between_legs(chair, place, height) {
+    if not place.is_asked_for(chair) { continue }
+    match Rail.new(chair, place) {
       some(rail) => found.extend(rail_misfits(chair, rail))
-      none => found.push(:no_room(place))
+      none => found.push(why_missing(chair, place))
     }
   }
 
   found
+}
+
+// For a rail that's asked for, but can't be laid out.
+pub fn why_missing(chair: Design, place: Place) -> Misfit {
+  claim result == :no_room(place) or (place is :middle and result is :no_side_rails)
+
+  has_side_rails = Rail.new(chair, :left) is not none and Rail.new(chair, :right) is not none
+  if place is :middle and not has_side_rails { :no_side_rails } else { :no_room(place) }
 }
 
 fn legs_collide(chair: Design, first: Corner, second: Corner) -> Bool {
@@ -102,7 +114,7 @@ fn rail_misfits(chair: Design, rail: Rail) -> List<Misfit> {
   if rail.ends.any(end => breaks_out(rail, end.host)) { found.push(:tenon_breaks_out(rail.place)) }
 
   centre_line = Segment { from: rail.ends[0].entry, to: rail.ends[1].entry }
-  for corner in Corner.all.filter(corner => rail.ends.all(end => end.host.corner != corner)) {
+  for corner in Corner.all.filter(corner => not rail.goes_into(:leg(corner))) {
     gap = centre_line.distance(below_seat(chair, Leg.new(chair, corner)))
     if gap < radius + F64(chair.stock.leg) / 2.0 { found.push(:rail_hits_leg(rail.place, corner)) }
   }

@@ -56,7 +56,34 @@ test "a piece that has no cut length is always flagged" (
 ) {
   if Leg.new(chair, corner).cut is none { expect misfits(chair).has(:seat_on_floor) }
   is_fitted = rails.fitted(chair).any(rail => rail.place == place)
-  expect misfits(chair).has(:no_room(place)) == (place.height(chair) is not none and not is_fitted)
+  has_sides = rails.fitted(chair).any(rail => rail.place is :left)
+  is_missing = place.is_asked_for(chair) and not is_fitted
+  expect misfits(chair).has(:no_room(place)) == (is_missing and (has_sides or place is not :middle))
+  expect misfits(chair).has(:no_side_rails) == (chair.rails.middle_at is not none and not has_sides)
+}
+
+test "a middle rail with no side rails, or no room between them, has just that flag" {
+  var chair = samples.with_middle(50)
+  (chair.rails.sides, chair.rails.middle_tenon) = (none, each(10, 500))
+  expect messages(chair) == ["Middle rail has no side rails to join"]
+
+  chair = samples.legs_in_a_row()
+  chair.rails.middle_at = 50
+  expect messages(chair).filter(message => message.contains("Middle"))
+    == ["Middle rail has no room between the side rails"]
+
+  chair.back.from_centre = 144  // so that the legs touch
+  expect messages(chair).has("Left rail has no room between its legs")
+  expect messages(chair).filter(message => message.contains("Middle"))
+    == ["Middle rail has no side rails to join"]
+}
+
+test "side rails that touch leave no room for a middle rail" {
+  var chair = square_stool
+  (chair.rails.sides, chair.rails.middle_at, chair.rails.diameter) = (250, 50, 400)
+  expect misfits(chair).has(:no_room(:middle))
+  chair.rails.diameter = 399.9
+  expect not misfits(chair).has(:no_room(:middle))
 }
 
 // `spare` is the room that the model finds. An exact touch is left to the examples above.
@@ -93,9 +120,9 @@ test "the seat and legs are flagged just when the model has no room for them" (
 
 test "a rail is flagged just when the model has no room for it" (generated: Design, seed: Int) {
   for chair in and_chairs(generated, seed) {
-    (found, radius) = (misfits(chair), F64(chair.rails.diameter) / 2.0)
+    found = misfits(chair)
     for rail in model.fitted(chair) {
-      [first, second] = rail.ends
+      ([first, second], radius) = (rail.ends, F64(rail.diameter) / 2.0)
       expect_flag_if_short(
         found,
         :rail_on_floor(rail.place),
@@ -105,10 +132,12 @@ test "a rail is flagged just when the model has no room for it" (generated: Desi
       headroom = -F64(chair.seat.thickness) - max(first.tip.z, second.tip.z)
       expect_flag_if_short(found, :rail_in_seat(rail.place), headroom - radius)
 
-      wood = min(model.wood_round_tenon(chair, first), model.wood_round_tenon(chair, second))
+      wood = min(model.wood_round_tenon(rail, first), model.wood_round_tenon(rail, second))
       expect_flag_if_short(found, :tenon_breaks_out(rail.place), wood)
 
-      for other in Corner.all.filter(corner => corner != first.corner and corner != second.corner) {
+      for other in Corner.all.filter(
+        corner => rail.ends.all(end => end.rod.piece != :leg(corner))
+      ) {
         gap = model.gap((first.drill.start, second.drill.start), model.below_seat(chair, other))
         spare = gap - radius - F64(chair.stock.leg) / 2.0
         expect_flag_if_short(found, :rail_hits_leg(rail.place, other), spare)

@@ -31,10 +31,11 @@ pub fn all(chair: Design) -> List<Flag> {
     every i in 0..fitted.size { lists_collisions(result, fitted, i, fitted.size) }
   }
 
-  // No rail that was asked for escapes: it either has no room, or is tried against all the others.
+  // No rail that was asked for escapes: it's flagged as missing, or is tried against all the
+  // others.
   claim every place: Place {
-    if place.height(chair) is some(height) and Rail.between_legs(chair, place, height) is none {
-      result.has(:misfit(:no_room(place)))
+    if place.is_asked_for(chair) and Rail.new(chair, place) is none {
+      result.has(:misfit(fit.why_missing(chair, place)))
     }
   }
 
@@ -60,11 +61,7 @@ pub fn all(chair: Design) -> List<Flag> {
 }
 
 spec fn places_collide(chair: Design, first: Place, second: Place) -> Bool {
-  first.height(chair) is some(a_height)
-    and second.height(chair) is some(b_height)
-    and Rail.between_legs(chair, first, a_height) is some(a)
-    and Rail.between_legs(chair, second, b_height) is some(b)
-    and rails.collide(a, b)
+  Rail.new(chair, first) is some(a) and Rail.new(chair, second) is some(b) and rails.collide(a, b)
 }
 
 // Whether rail i is flagged with each later rail, up to `end`, that it collides with.

@@ -126,7 +126,8 @@ test "rails that share no leg don't collide at one height" {
 }
 
 // Whether a point is in the round rail, after `margin` is added all round it.
-fn is_inside(rail: Rail, radius: F64, margin: F64, point: Point) -> Bool {
+fn is_inside(rail: Rail, margin: F64, point: Point) -> Bool {
+  radius = F64(rail.diameter) / 2.0
   (start, end) = (rail.ends[0].tip, rail.ends[1].tip)
   along = (end - start).normalize_or_zero()
   -margin <= (point - start).dot(along) <= (end - start).length() + margin
@@ -134,16 +135,17 @@ fn is_inside(rail: Rail, radius: F64, margin: F64, point: Point) -> Bool {
 }
 
 // Tries points all through rail a, a few millimetres apart.
-fn shares_wood(a: Rail, b: Rail, radius: F64, margin: F64) -> Bool {
+fn shares_wood(a: Rail, b: Rail, margin: F64) -> Bool {
+  radius = F64(a.diameter) / 2.0
   (start, end) = (a.ends[0].tip, a.ends[1].tip)
   across = (end - start).cross(vec3(0.0, 0.0, 1.0)).normalize_or_zero()
   for step in 0..=300 {
     centre = start.mix(end, F64(step) / 300.0)
-    if not is_inside(b, radius, margin + radius, centre) { continue }
+    if not is_inside(b, margin + radius, centre) { continue }
     for spoke in 0..12 {
       turn = F64(spoke * 30).to_radians()
       rim = centre + (across * turn.cos() + vec3(0.0, 0.0, turn.sin())) * radius
-      if [centre, rim].any(point => is_inside(b, radius, margin, point)) { return true }
+      if [centre, rim].any(point => is_inside(b, margin, point)) { return true }
     }
   }
 
@@ -175,10 +177,10 @@ test "rails that share wood are flagged, and rails that are well apart aren't" (
   for at, a in fitted {
     for b in fitted[at + 1..] {
       is_flagged = raised.has(:rails_collide(a.place, b.place))
-      if shares_wood(a, b, 8.0, -1e-6) or shares_wood(b, a, 8.0, -1e-6) { expect is_flagged }
+      if shares_wood(a, b, -1e-6) or shares_wood(b, a, -1e-6) { expect is_flagged }
 
       // Each square bar's corner is 3.3 mm proud of its rail, and the points are that far apart.
-      if is_flagged { expect shares_wood(a, b, 8.0, 9.0) }
+      if is_flagged { expect shares_wood(a, b, 9.0) }
     }
   }
 }
@@ -186,10 +188,10 @@ test "rails that share wood are flagged, and rails that are well apart aren't" (
 test "round rails of any size are flagged if they share wood" (generated: Design, seed: Int) {
   for chair in samples.and_chairs(generated, seed) {
     (fitted, raised) = (rails.fitted(chair), all(chair))
-    radius = F64(chair.rails.diameter) / 2.0
     for at, a in fitted {
       for b in fitted[at + 1..] {
-        if shares_wood(a, b, radius, -1e-6) or shares_wood(b, a, radius, -1e-6) {
+        if model.are_joined(a.place, b.place) { continue }
+        if shares_wood(a, b, -1e-6) or shares_wood(b, a, -1e-6) {
           expect raised.has(:rails_collide(a.place, b.place))
         }
       }
@@ -203,8 +205,9 @@ test "rails are flagged just when the model's square bars meet" (generated: Desi
     for at, a in fitted {
       for b in fitted[at + 1..] {
         is_flagged = raised.has(:rails_collide(a.place, b.place))
-        if model.bars_meet(chair, a, b, -0.001) { expect is_flagged }
-        if is_flagged { expect model.bars_meet(chair, a, b, 0.001) }
+        can_collide = not model.are_joined(a.place, b.place)
+        if can_collide and model.bars_meet(chair, a, b, -0.001) { expect is_flagged }
+        if is_flagged { expect can_collide and model.bars_meet(chair, a, b, 0.001) }
       }
     }
   }

@@ -19,7 +19,7 @@ pub fn all(chair: Design) -> List<Hole> {
   var holes = List<Hole>()
   for rail in rails.fitted(chair) {
     for mortise in rail.ends {
-      corner = mortise.host.corner
+      :leg(corner) = mortise.host.piece else continue
       first = holes.first_where(hole => hole.corner == corner)?.mortise else mortise
       turn = turn_between(mortise.host, first.entry, mortise.entry)
       holes.push(Hole {

@@ -10,7 +10,7 @@ import ./design { Design, Length }
 import ./edges { Edge }
 import ./legs { Corner }
 import ./measure { Point }
-import ./rails { Place }
+import ./rails { Piece, Place }
 
 // `direction` is a unit vector.
 pub data Line { start: Point, direction: Point }
@@ -179,62 +179,118 @@ fn to_underside(chair: Design, line: Line) -> F64 {
   line.distance_until(point => point.z + F64(chair.seat.thickness))
 }
 
-table asked_for(place: Place, chair: Design) -> (Corner, Corner, Length?) {
+table between_legs(place: Place, chair: Design) -> (Corner, Corner, Length?)? {
   :front          | _ => (:front_left, :front_right, chair.rails.front)
   :back           | _ => (:back_left, :back_right, chair.rails.back)
   :left           | _ => (:front_left, :back_left, chair.rails.sides)
   :right          | _ => (:front_right, :back_right, chair.rails.sides)
   :left_diagonal  | _ => (:front_left, :back_right, chair.rails.left_diagonal)
   :right_diagonal | _ => (:front_right, :back_left, chair.rails.right_diagonal)
+  :middle         | _ => none
 }
 
-// `drill` starts at the leg's surface, and points into it.
-pub data End { corner: Corner, drill: Line, tip: Point }
-pub data Rail { place: Place, height: Length, ends: [End; 2], clear: F64 }
+// What a rail goes into. A leg's axis starts at the seat, and a side rail's at its blank's front
+// end.
+pub data Rod { piece: Piece, axis: Line, diameter: Length }
+
+// `drill` starts at the rod's surface, and points into it.
+pub data End { rod: Rod, drill: Line, tip: Point }
+
+pub data Rail {
+  place: Place,
+  height: Length,
+  diameter: Length,
+  tenon: Length,
+  ends: [End; 2],
+  clear: F64,
+}
 
 // The rails that were asked for, and have at least a tenth of a millimetre of room, once rounded.
 pub fn fitted(chair: Design) -> List<Rail> {
-  Place.all.filter_map(place => {
-    (first, second, entered) = asked_for(place, chair)
-    height = try entered
-    centres = [first, second].map(corner => centre_at(chair, corner, F64(height)))
-    along = try (centres[1] - centres[0]).normalize()
-    ends = [
-      leave_leg(chair, first, Line { start: centres[0], direction: along }),
-      leave_leg(chair, second, Line { start: centres[1], direction: -along }),
-    ]
+  var found = Place.all.filter_map(place => {
+    (first, second, entered) = try between_legs(place, chair)
+    (height, diameter, tenon) = (try entered, chair.rails.diameter, chair.rails.tenon)
+    (ends, clear) = try span(
+      tenon,
+      [first, second].map(
+        corner => (
+          Rod { piece: :leg(corner), axis: leg(chair, corner), diameter: chair.stock.leg },
+          centre_at(chair, corner, F64(height)),
+        )
+      ),
+    )
 
-    clear = (ends[1].drill.start - ends[0].drill.start).dot(along)
-    if clear > 0.05 { Rail { place, height, ends, clear } } else { none }
+    Rail { place, height, diameter, tenon, ends, clear }
   })
+
+  if middle(chair, found.filter(rail => rail.place is :left | :right)) is some(rail) {
+    found.push(rail)
+  }
+
+  found
+}
+
+fn middle(chair: Design, sides: [Rail]) -> Rail? {
+  share = F64(try chair.rails.middle_at) / 100.0
+  if sides.size < 2 { return none }
+  (diameter, tenon) = (chair.rails.middle_diameter, chair.rails.middle_tenon)
+  (ends, clear) = try span(tenon, sides.map(side => {
+    axis = Line { start: side.ends[0].tip, direction: side.ends[1].drill.direction }
+    rod = Rod { piece: :rail(side.place), axis, diameter: side.diameter }
+    (rod, axis.at(F64(side.tenon) + share * side.clear))
+  }))
+
+  Rail { place: :middle, height: sides[0].height, diameter, tenon, ends, clear }
+}
+
+// The ends and the clear length of a rail that's aimed at a point on each of two rods' centre
+// lines.
+fn span(tenon: Length, aims: [(Rod, Point)]) -> ([End; 2], F64)? {
+  [(first, from), (second, to)] = aims else panic("a rail has two ends")
+
+  // A rail that's still in one rod at the other's centre never comes out.
+  if first.axis.distance_from(to) <= F64(first.diameter) / 2.0 { return none }
+  along = try (to - from).normalize()
+  ends = [
+    leave(first, Line { start: from, direction: along }, tenon),
+    leave(second, Line { start: to, direction: -along }, tenon),
+  ]
+
+  clear = (ends[1].drill.start - ends[0].drill.start).dot(along)
+  if clear > 0.05 { (ends, clear) } else { none }
 }
 
 // In the order of their rails.
 pub fn drills_in_leg(chair: Design, corner: Corner) -> List<Line> {
-  fitted(chair)
-    .flat_map(rail => rail.ends.filter(end => end.corner == corner).map(end => end.drill))
+  ends = fitted(chair).flat_map(rail => rail.ends.filter(end => end.rod.piece == :leg(corner)))
+  ends.map(end => end.drill)
 }
 
-// Follows a rail from the leg's centre line until it comes out of the wood.
-fn leave_leg(chair: Design, corner: Corner, outward: Line) -> End {
-  (axis, radius) = (leg(chair, corner), F64(chair.stock.leg) / 2.0)
-  entry = outward.at(outward.distance_until(point => axis.distance_from(point) - radius))
+// Follows a rail from the rod's centre line until it comes out of the wood.
+fn leave(rod: Rod, outward: Line, tenon: Length) -> End {
+  radius = F64(rod.diameter) / 2.0
+  entry = outward.at(outward.distance_until(point => rod.axis.distance_from(point) - radius))
   drill = Line { start: entry, direction: -outward.direction }
-  End { corner, drill, tip: drill.at(F64(chair.rails.tenon)) }
+  End { rod, drill, tip: drill.at(F64(tenon)) }
+}
+
+// The middle rail is meant to share wood with the side rails.
+pub fn are_joined(a: Place, b: Place) -> Bool {
+  [a, b].has(:middle) and ([a, b].has(:left) or [a, b].has(:right))
 }
 
 // Whether the square bars round two rails meet, if each is `margin` larger all round. They're
 // level, so their heights have to overlap, and from above one has to hold some of the other's
 // outline.
 pub fn bars_meet(chair: Design, a: Rail, b: Rail, margin: F64) -> Bool {
-  radius = F64(chair.rails.diameter) / 2.0 + margin
-  (a.height - b.height).abs() < chair.rails.diameter
-    and (holds_outline(chair, a, b, radius, margin) or holds_outline(chair, b, a, radius, margin))
+  a.height * 2 - a.diameter < b.height * 2 + b.diameter
+    and b.height * 2 - b.diameter < a.height * 2 + a.diameter
+    and (holds_outline(chair, a, b, margin) or holds_outline(chair, b, a, margin))
 }
 
 // Cuts each side of b's outline off at each side of a's, and sees if anything is left.
-fn holds_outline(chair: Design, a: Rail, b: Rail, radius: F64, margin: F64) -> Bool {
-  (fence, sides) = (outline(chair, a, radius, margin), outline(chair, b, radius, margin))
+fn holds_outline(chair: Design, a: Rail, b: Rail, margin: F64) -> Bool {
+  (fence, sides) = (outline(chair, a, margin), outline(chair, b, margin))
   for at in 0..4 {
     var first = 0.0, last = 1.0
     for post in 0..4 {
@@ -257,16 +313,17 @@ fn holds_outline(chair: Design, a: Rail, b: Rail, radius: F64, margin: F64) -> B
 }
 
 // A bar's corners on the floor's plan, anticlockwise.
-fn outline(chair: Design, rail: Rail, radius: F64, margin: F64) -> List<Vec2<F64>> {
-  tips = rail.ends.map(end => on_plan(chair, end.drill.at(F64(chair.rails.tenon) + margin)))
+fn outline(chair: Design, rail: Rail, margin: F64) -> List<Vec2<F64>> {
+  radius = F64(rail.diameter) / 2.0 + margin
+  tips = rail.ends.map(end => on_plan(chair, end.drill.at(F64(rail.tenon) + margin)))
   left = (tips[1] - tips[0]).normalize_or_zero().perpendicular() * radius
   [tips[0] - left, tips[1] - left, tips[1] + left, tips[0] + left]
 }
 
 // The least wood round the corners of a square tenon, which is negative if one has come out. A
-// corner that stops short of the leg's middle can only come out at the side.
-pub fn wood_round_tenon(chair: Design, end: End) -> F64 {
-  (axis, radius) = (leg(chair, end.corner), F64(chair.rails.diameter) / 2.0)
+// corner that stops short of the rod's middle can only come out at the side.
+pub fn wood_round_tenon(rail: Rail, end: End) -> F64 {
+  (axis, radius) = (end.rod.axis, F64(rail.diameter) / 2.0)
   sideways = axis.direction.cross(end.drill.direction).normalize_or_zero()
   upward = sideways.cross(end.drill.direction)
   var furthest = radius
@@ -277,5 +334,5 @@ pub fn wood_round_tenon(chair: Design, end: End) -> F64 {
     if is_leaving { furthest = max(furthest, distance) }
   }
 
-  F64(chair.stock.leg) / 2.0 - furthest
+  F64(end.rod.diameter) / 2.0 - furthest
 }

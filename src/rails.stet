@@ -1,34 +1,47 @@
-// The level rails between legs: where they meet each leg, and how long to cut them.
+// The level rails: where they meet each leg or side rail, and how long to cut them.
 import vectors { Vec2 }
 import ./cut { Cut }
-import ./design { Design, Length, Rails }
+import ./design { Design, Length, Percent, Rails }
 import ./legs { Corner, Leg }
 import ./measure { Degrees, Mm, Point, round_degrees, round_mm }
 
-// A diagonal is named for the front leg that it starts at.
-pub table Place  | from: Corner | to: Corner   | title: Str {
-  front          | :front_left  | :front_right | "Front rail"
-  back           | :back_left   | :back_right  | "Back rail"
-  left           | :front_left  | :back_left   | "Left rail"
-  right          | :front_right | :back_right  | "Right rail"
-  left_diagonal  | :front_left  | :back_right  | "Diagonal L"
-  right_diagonal | :front_right | :back_left   | "Diagonal R"
+// A diagonal is named for the front leg that it starts at. The middle rail joins the side rails.
+pub table Place  | legs: (Corner, Corner)?     | title: Str {
+  front          | (:front_left, :front_right) | "Front rail"
+  back           | (:back_left, :back_right)   | "Back rail"
+  left           | (:front_left, :back_left)   | "Left rail"
+  right          | (:front_right, :back_right) | "Right rail"
+  left_diagonal  | (:front_left, :back_right)  | "Diagonal L"
+  right_diagonal | (:front_right, :back_left)  | "Diagonal R"
+  middle         | none                        | "Middle rail"
 }
 
-// Returns none if the design has no rail there.
-pub fn Place.height(self, chair: Design) -> Length? {
+pub fn Place.is_asked_for(self, chair: Design) -> Bool {
+  if self is :middle { chair.rails.middle_at is not none } else { @height(chair) is not none }
+}
+
+fn Place.height(self, chair: Design) -> Length? {
   match self {
     :front => chair.rails.front
     :back => chair.rails.back
-    :left | :right => chair.rails.sides
+    :left | :right | :middle => chair.rails.sides
     :left_diagonal => chair.rails.left_diagonal
     :right_diagonal => chair.rails.right_diagonal
   }
 }
 
+pub type Piece = leg(Corner) | rail(Place)
+
+pub fn Piece.title(self) -> Str {
+  match self {
+    :leg(corner) => corner.title
+    :rail(place) => place.title
+  }
+}
+
 // The round piece that one end of a rail goes into. The points are on its centre line.
 pub data Host {
-  corner: Corner,
+  piece: Piece,
   diameter: Length,
   origin: Point,    // where its marks are measured from
   along: Point,     // a unit vector, the way that they're measured
@@ -54,23 +67,52 @@ pub data Rail {
   cut: Cut,
 }
 
-// Returns none if the legs leave no room for a rail at this height.
-pub fn Rail.between_legs(chair: Design, place: Place, height: Length) -> Rail? {
+// Returns none if the design has no rail there, or it has no room or nothing to join.
+pub fn Rail.new(chair: Design, place: Place) -> Rail? {
+  claim if not place.is_asked_for(chair) { result is none }
   claim if result is some(rail) {
     rail.place == place
-      and rail.height == height
-      and rail.cut.length() == rail.cut.clear + chair.rails.tenon * 2
+      and rail.height == place.height(chair)
+      and rail.cut.length() == rail.cut.clear + entered_tenon(chair, place) * 2
   }
 
-  hosts = (leg_host(chair, place.from, height), leg_host(chair, place.to, height))
+  if place is :middle { between_side_rails(chair) } else { between_legs(chair, place) }
+}
+
+spec fn entered_tenon(chair: Design, place: Place) -> Length {
+  if place is :middle { chair.rails.middle_tenon } else { chair.rails.tenon }
+}
+
+fn between_legs(chair: Design, place: Place) -> Rail? {
+  ((from, to), height) = (try place.legs, try place.height(chair))
+  hosts = (leg_host(chair, from, height), leg_host(chair, to, height))
   Rail.joining(hosts, place, height, chair.rails.diameter, chair.rails.tenon)
+}
+
+fn between_side_rails(chair: Design) -> Rail? {
+  at = try chair.rails.middle_at
+  (left, right) = (try between_legs(chair, :left), try between_legs(chair, :right))
+  hosts = (side_rail_host(left, at), side_rail_host(right, at))
+  Rail.joining(hosts, :middle, left.height, chair.rails.middle_diameter, chair.rails.middle_tenon)
+}
+
+// A side rail's marks go back from the front end of its blank, which is the tip of a tenon.
+fn side_rail_host(side: Rail, at: Percent) -> Host {
+  [front, back] = side.ends
+  Host {
+    piece: :rail(side.place),
+    diameter: side.diameter,
+    origin: front.tip,
+    along: side.along,
+    crossing: front.entry + (back.entry - front.entry) * (F64(at) / 100.0),
+  }
 }
 
 // A leg's marks go down from the seat's underside.
 fn leg_host(chair: Design, corner: Corner, height: Length) -> Host {
   leg = Leg.new(chair, corner)
   Host {
-    corner,
+    piece: :leg(corner),
     diameter: chair.stock.leg,
     origin: leg.shoulder,
     along: leg.down,
@@ -88,6 +130,9 @@ fn Rail.joining(
 ) -> Rail? {
   (from, to) = hosts
   along = try (to.crossing - from.crossing).normalize()
+
+  // This comes first, as a side rail that runs straight across has no entry to measure.
+  if from.reach(along) + to.reach(along) >= (to.crossing - from.crossing).length() { return none }
   ends = [mortise(from, along, tenon), mortise(to, -along, tenon)]
   clear = round_mm((ends[1].entry - ends[0].entry).dot(along))
   cut = try Cut.between(clear, (tenon, tenon))
@@ -95,18 +140,28 @@ fn Rail.joining(
 }
 
 // The tenons aren't also hidden in the clear length.
-pub proof fn clear_ignores_tenons(chair: Design, place: Place, height: Length, tenon: Length) {
-  spec other = Design { ..chair, rails: Rails { ..chair.rails, tenon } }
-  claim if Rail.between_legs(chair, place, height) returns a {
-    if Rail.between_legs(other, place, height) returns b { a?.cut.clear == b?.cut.clear }
+pub proof fn clear_ignores_tenons(
+  chair: Design,
+  place: Place,
+  tenon: Length,
+  middle_tenon: Length,
+) {
+  spec other = Design { ..chair, rails: Rails { ..chair.rails, tenon, middle_tenon } }
+  claim if Rail.new(chair, place) returns a {
+    if Rail.new(other, place) returns b { a?.cut.clear == b?.cut.clear }
   }
+}
+
+// How far a level line in this direction goes from the crossing before it leaves the host. That's
+// infinite if it runs along the host.
+fn Host.reach(self, direction: Point) -> F64 {
+  F64(@diameter) / 2.0 / direction.cross(@along).length()
 }
 
 // `outward` is the way that the rail leaves the host.
 fn mortise(host: Host, outward: Point, tenon: Length) -> Mortise {
-  // No leg is level, so the sine is never 0.
   (sin, cos) = (outward.cross(host.along).length(), -outward.dot(host.along))
-  entry = host.crossing + outward * (F64(host.diameter) / 2.0 / sin)
+  entry = host.crossing + outward * host.reach(outward)
   Mortise {
     host,
     entry,
@@ -116,11 +171,10 @@ fn mortise(host: Host, outward: Point, tenon: Length) -> Mortise {
   }
 }
 
-// The rails that the design asks for, apart from any that have no room.
+// The rails that the design asks for, apart from any that have no room or nothing to join.
 pub fn fitted(chair: Design) -> List<Rail> {
   claim every place: Place {
-    if place.height(chair) is some(height)
-        and Rail.between_legs(chair, place, height) is some(rail) {
+    if Rail.new(chair, place) is some(rail) {
       any listed in result { identical(listed, rail) }
     }
   }
@@ -129,16 +183,20 @@ pub fn fitted(chair: Design) -> List<Rail> {
     every j in i + 1..result.size { Int(result[i].place) < Int(result[j].place) }
   }
 
-  Place.all.filter_map(place => Rail.between_legs(chair, place, try place.height(chair)))
+  Place.all.filter_map(place => Rail.new(chair, place))
 }
 
+pub fn Rail.goes_into(self, piece: Piece) -> Bool { @ends.any(end => end.host.piece == piece) }
+
 // Each rail counts as a square bar around its round one, from tip to tip. So no collision is
-// missed, and a near miss is only caught if it's within the bars' corners.
+// missed, and a near miss is only caught if it's within the bars' corners. A joint isn't a
+// collision.
 pub fn collide(a: Rail, b: Rail) -> Bool {
   claim if max(a.height - b.height, b.height - a.height) * 2 >= a.diameter + b.diameter {
     not result
   }
 
+  if a.goes_into(:rail(b.place)) or b.goes_into(:rail(a.place)) { return false }
   (a.height - b.height).abs() * 2 < a.diameter + b.diameter and overlap_from_above(a, b)
 }
 

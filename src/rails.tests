@@ -1,8 +1,23 @@
 import ./model
 import ./samples { is_near, is_rounded, square_stool }
 
+// The chair with every rail between its legs at one height.
+fn railed(chair: Design, height: Length) -> Design {
+  Design {
+    ..chair,
+    rails: Rails {
+      ..chair.rails,
+      front: height,
+      back: height,
+      sides: height,
+      left_diagonal: height,
+      right_diagonal: height,
+    },
+  }
+}
+
 fn rail_at(chair: Design, place: Place, height: Length) -> Rail {
-  Rail.between_legs(chair, place, height) else panic("there's room")
+  Rail.new(railed(chair, height), place) else panic("there's room")
 }
 
 test "a rail is the gap between its legs, plus one tenon at each end" {
@@ -53,12 +68,12 @@ test "every rail's length and holes match the model's" (generated: Design, seed:
     for at, rail in found {
       expect is_rounded(F64(rail.cut.clear), expected[at].clear)
       for side, end in expected[at].ends {
-        (hole, leg) = (rail.ends[side], model.leg(chair, end.corner))
-        expect hole.host.corner == end.corner
-        expect is_rounded(F64(hole.mark), (end.drill.start - leg.start).dot(leg.direction))
+        (hole, axis) = (rail.ends[side], end.rod.axis)
+        expect hole.host.piece == end.rod.piece
+        expect is_rounded(F64(hole.mark), (end.drill.start - axis.start).dot(axis.direction))
         expect is_rounded(
           F64(hole.angle),
-          end.drill.direction.dot(leg.direction).acos().to_degrees(),
+          end.drill.direction.dot(axis.direction).acos().to_degrees(),
         )
       }
     }
@@ -68,7 +83,7 @@ test "every rail's length and holes match the model's" (generated: Design, seed:
 test "legs that touch or coincide leave no room for a rail" {
   var chair = square_stool
   chair.front.from_centre = each(20, 10, 0)
-  expect Rail.between_legs(chair, :front, 100) is none
+  expect Rail.new(railed(chair, 100), :front) is none
 }
 
 test "only the rails that have a height are fitted" {
@@ -81,22 +96,50 @@ test "only the rails that have a height are fitted" {
 
 test "mirrored rails are identical" (chair: Design, height: Length) {
   (left, right) = each((Place.left, Place.right), (Place.left_diagonal, Place.right_diagonal))
-  figures = [left, right].map(place => Rail.between_legs(chair, place, height)
+  figures = [left, right].map(place => Rail.new(railed(chair, height), place)
     .map(rail => { (rail.cut, rail.ends.map(end => (end.mark, end.angle))) }))
   expect figures[0] == figures[1]
 }
 
-test "a rail is level, meets its legs' surfaces and is as long as it's cut" (
+test "a rail is level, meets its hosts' surfaces and is as long as it's cut" (
   chair: Design,
   place: Place,
   height: Length,
 ) {
-  rail = Rail.between_legs(chair, place, height) else return
+  rail = Rail.new(railed(chair, height), place) else return
   expect is_near((rail.ends[1].tip - rail.ends[0].tip).length(), F64(rail.cut.length()), 0.0501)
   for end in rail.ends {
-    leg = Leg.new(chair, end.host.corner)
-    from_centre_line = (end.entry - leg.foot).cross(leg.down).length()
-    expect is_near(from_centre_line, F64(chair.stock.leg) / 2.0, 1e-6)
+    (start, along, diameter) = match end.host.piece {
+      :leg(corner) => (Leg.new(chair, corner).foot, Leg.new(chair, corner).down, chair.stock.leg)
+      :rail(side) => {
+        host = rail_at(chair, side, height)
+        (host.ends[1].entry, host.along, chair.rails.diameter)
+      }
+    }
+
+    expect is_near((end.entry - start).cross(along).length(), F64(diameter) / 2.0, 1e-6)
     expect end.entry.z == F64(height) and end.tip.z == F64(height)
   }
+}
+
+test "a middle rail is the gap between the side rails, plus its own two tenons" {
+  var chair = square_stool
+  (chair.rails.middle_at, chair.rails.middle_tenon) = (25, 11)
+  rail = rail_at(chair, :middle, 100)
+  expect rail.cut == Cut { clear: 384, joints: (11, 11) }
+
+  // A side rail's tenon of 25, and then a quarter of its clear 260.
+  expect holes(rail) == [(90, 90), (90, 90)]
+}
+
+test "side rails that run straight across leave no room, however the floats fall" (
+  slope: design.Slope,
+  rake: design.Lean,
+  splays: [design.Lean; 2],
+  at: Percent,
+) {
+  var chair = samples.legs_in_a_row()
+  (chair.seat.slope, chair.front.rake, chair.back.rake) = (slope, rake, rake)
+  (chair.front.splay, chair.back.splay, chair.rails.middle_at) = (splays[0], splays[1], at)
+  expect Rail.new(chair, :middle) is none
 }

@@ -1,7 +1,7 @@
 // Designs and helpers that several modules' tests share.
 import random { Rng }
-import ./design { Design, Lean, LegPair, Length, Rails, Seat, Slope, Stock }
-import ./measure { Degrees }
+import ./design { Design, Lean, LegPair, Length, Percent, Rails, Seat, Slope, Stock }
+import ./measure { Degrees, Share }
 
 // Its legs are upright, and stand 400 mm clear on a 400 by 300 rectangle, so sums come out round.
 pub const square_stool = Design {
@@ -17,6 +17,11 @@ pub const square_stool = Design {
   back: LegPair { from_centre: 200, from_front: 350, splay: 0, rake: 0 },
   stock: Stock { leg: 40, hole: 24, top_trim: 5, foot_trim: 10 },
   rails: Rails { diameter: 16, tenon: 25 },
+}
+
+// The starting design with a middle rail.
+pub fn with_middle(at: Percent) -> Design {
+  Design { ..design.side_chair, rails: Rails { ..design.side_chair.rails, middle_at: at } }
 }
 
 // The starting design with four upright legs side by side, so its side rails run straight across.
@@ -75,6 +80,9 @@ fn draw_chair(edit rng: Rng, size: F64) -> Design {
       sides: draw_rail(edit rng, size, level),
       left_diagonal: draw_rail(edit rng, size, level),
       right_diagonal: draw_rail(edit rng, size, level),
+      middle_at: draw_middle(edit rng),
+      middle_diameter: draw_length(edit rng, size, 3, 25),
+      middle_tenon: draw_length(edit rng, size, 1, 25),
     },
   }
 }
@@ -90,6 +98,12 @@ fn draw_pair(edit rng: Rng, size: F64, nearest: Int, furthest: Int) -> LegPair {
 
 fn draw_rail(edit rng: Rng, size: F64, level: Int) -> Length? {
   if rng.chance(0.8) { draw_length(edit rng, size, level, level + 40) } else { none }
+}
+
+// It's often near an end, where it meets the legs and the other rails.
+fn draw_middle(edit rng: Rng) -> Percent? {
+  (low, high) = [(0, 1000), (0, 1000), (0, 80), (920, 1000)][rng.below(4)]
+  if rng.chance(0.8) { Percent.of(Share.units(rng.between(low, high))) } else { none }
 }
 
 // The limits are for a chair of the usual size.

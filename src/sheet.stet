@@ -118,6 +118,7 @@ fn Pen.add_results(edit self, chair: Design, left: F64) {
   @add_table(tables.footprint_table(chair), left)
   holes = tables.mortise_table(chair)
   if holes.rows.size > 1 { @add_table(holes, left) }
+  if tables.middle_table(chair) is some(middle) { @add_table(middle, left) }
 }
 
 fn Pen.add_table(edit self, shown: Table, left: F64) {

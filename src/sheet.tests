@@ -33,6 +33,10 @@ test "the sheet has every table and every flag that the screen has" (chair: Desi
     expect written.join("|").contains(cells.join("|"))
   }
 
+  if tables.middle_table(chair) is some(shown) {
+    expect written.join("|").contains(shown.rows.map(cells => cells.join("|")).join("|"))
+  }
+
   expect written.filter(text => text.starts_with("! "))
     == flags.all(chair).map(flag => "! {flag.message()}")
   expect written.has("No flags.") == flags.all(chair).is_empty()
@@ -160,7 +164,7 @@ fn model_rods(chair: Design) -> List<Rod> {
     Rod {
       from: rail.ends[0].drill.start,
       to: rail.ends[1].drill.start,
-      diameter: chair.rails.diameter,
+      diameter: rail.diameter,
       color: if collides { "#c00000" } else { rail_color },
     }
   })

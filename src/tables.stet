@@ -43,16 +43,15 @@ pub fn cut_table(chair: Design) -> Table {
     rows.push(cut_row("{corner.pair.title} legs ×2", Leg.new(chair, corner).cut))
   }
 
-  for place in Place.all.filter(place => place is not :left) {
-    height = place.height(chair) else continue
+  for place in Place.all.filter(place => place is not :left and place.is_asked_for(chair)) {
     title = if place is :right { "Side rails ×2" } else { place.title }
-    rows.push(cut_row(title, Rail.between_legs(chair, place, height)?.cut))
+    rows.push(cut_row(title, Rail.new(chair, place)?.cut))
   }
 
   Table {
     rows,
-    key: "Clear is along the centre line: from the underside to the floor, or from leg to leg. "
-      + "Joints are the tenons, and a leg's slanted ends and trims. Add nothing to Cut.",
+    key: "Clear is along the centre line: from the underside to the floor, or between a rail's "
+      + "holes. Joints are the tenons, and a leg's slanted ends and trims. Add nothing to Cut.",
   }
 }
 
@@ -80,6 +79,21 @@ pub fn mortise_table(chair: Design) -> Table {
       + "between the drill and the leg above it. Turn is from the first hole listed for that leg, + "
       + "clockwise looking down the leg from its top end. Round is that turn in mm round its surface.",
     least_widths: [8, 6, 7, 6, 8, 6],
+  }
+}
+
+// Returns none unless there's a middle rail to drill for.
+pub fn middle_table(chair: Design) -> Table? {
+  middle = try Rail.new(chair, :middle)
+  var rows: List<List<Text>> = [["Middle rail's holes", "Mark", "Angle"]]
+  for end in middle.ends {
+    rows.push([end.host.piece.title(), end.mark.text(), "{end.angle}°"])
+  }
+
+  Table {
+    rows,
+    key: "A side rail's Mark is along its blank from the front end, tenon included, to square with "
+      + "where the drill enters. Its Angle is between the drill and the rail in front of it.",
   }
 }
 

@@ -1,6 +1,7 @@
 import vectors { vec2 }
 import ./model
 import ./samples { and_chairs, is_near, is_rounded, square_stool }
+import ./flags
 
 fn lines(shown: Table) -> List<Text> { shown.rows.map(cells => cells.join(" | ")) }
 
@@ -157,8 +158,9 @@ test "each end of a rail has a hole" {
 
 test "each rail hole is printed beside its own rail and leg" (generated: Design, seed: Int) {
   for chair in and_chairs(generated, seed) {
-    expected = rails.fitted(chair).flat_map(rail => rail.ends.map(end => {
-      "{rail.place.title} | {end.host.corner.title} | {end.mark} | {end.angle}°"
+    in_legs = rails.fitted(chair).filter(rail => rail.place is not :middle)
+    expected = in_legs.flat_map(rail => rail.ends.map(end => {
+      "{rail.place.title} | {end.host.piece.title()} | {end.mark} | {end.angle}°"
     }))
 
     expect mortise_table(chair).rows.map(cells => cells[..4].join(" | "))
@@ -314,6 +316,60 @@ test "holes drilled at the printed figures point along the model's rails, in eve
         taped = leg.spoke_clockwise(drills[0].start, round / radius)
         expect (taped - leg.spoke_clockwise(drills[at].start, 0.0)).length() * radius < 0.0501
       }
+    }
+  }
+}
+
+fn middle_lines(chair: Design) -> List<Text> { middle_table(chair).map(lines) else [] }
+
+test "an H's middle rail is last in the cut list, and has a hole in each side rail" {
+  var chair = samples.with_middle(50)
+  (chair.rails.front, chair.rails.back) = (none, none)
+  expect lines(cut_table(chair)).last() == "Middle rail | 355.6 | 20.0 | 375.6"
+  expect middle_lines(chair) == [
+    "Middle rail's holes | Mark | Angle",
+    "Left rail | 192.4 | 94.7°",
+    "Right rail | 192.4 | 94.7°",
+  ]
+
+  expect mortise_table(chair).rows[1..].map(cells => cells[5]) == ["0.0°", "0.0°", "0.0°", "0.0°"]
+  expect flags.all(chair).is_empty()
+}
+
+test "the middle rail's Joints are its own tenons, and its Mark has one of the side rail's" {
+  var chair = samples.with_middle(30)
+  (chair.rails.tenon, chair.rails.middle_tenon) = (20, 12)
+  expect lines(cut_table(chair)).last_items(2)
+    == ["Side rails ×2 | 335.4 | 40.0 | 375.4", "Middle rail | 366.7 | 24.0 | 390.7"]
+  expect middle_lines(chair)[1..] == ["Left rail | 121.3 | 94.7°", "Right rail | 121.3 | 94.7°"]
+  expect flags.all(chair).is_empty()
+}
+
+test "a middle rail that can't be laid out has dashes and no holes" {
+  var chair = each(samples.with_middle(50), samples.legs_in_a_row())
+  if chair.rails.middle_at is none { chair.rails.middle_at = 50 } else { chair.rails.sides = none }
+  expect lines(cut_table(chair)).last() == "Middle rail | – | – | –"
+  expect middle_table(chair) is none
+}
+
+test "a design with no middle rail has no row for one" {
+  expect lines(cut_table(design.side_chair)).last() == "Side rails ×2 | 335.4 | 48.0 | 383.4"
+  expect middle_table(design.side_chair) is none
+}
+
+test "the middle rail's printed holes are where it enters the model's side rails" (
+  generated: Design,
+  seed: Int,
+) {
+  for chair in and_chairs(generated, seed) {
+    middle = model.fitted(chair).first_where(rail => rail.place is :middle)
+    expect (middle is none) == (middle_table(chair) is none)
+    (some(rail), some(shown)) = (middle, middle_table(chair)) else continue
+    for at, name in ["Left rail", "Right rail"] {
+      (drill, side) = (rail.ends[at].drill, rail.ends[at].rod.axis)
+      expect is_rounded(figure(shown, name, "Mark"), (drill.start - side.start).dot(side.direction))
+      angle = drill.direction.dot(side.direction).acos().to_degrees()
+      expect is_rounded(figure(shown, name, "Angle"), angle)
     }
   }
 }

@@ -152,7 +152,11 @@ fn results(chair: Design, raised: [Flag], page: Page, width: ui.Length) {
       tables.leg_table(chair),
       tables.footprint_table(chair),
     ])
-    :rail_holes => show_tables(page, [tables.mortise_table(chair)])
+    :rail_holes => {
+      var shown: List<Table> = [tables.mortise_table(chair)]
+      if tables.middle_table(chair) is some(middle) { shown.push(middle) }
+      show_tables(page, shown)
+    }
     :views => views(chair, raised)
     :flags => scrolling(page, () => {
       if raised.is_empty() { ui.label("Nothing is flagged.") }
