@@ -2,7 +2,7 @@
 import ./design { Design, Length }
 import ./legs { Corner, Leg }
 import ./measure { Point }
-import ./rails { Host, Place, Rail }
+import ./rails { Host, Mortise, Place, Rail }
 import ./seat
 import ./segment { Segment }
 
@@ -111,15 +111,36 @@ fn rail_misfits(chair: Design, rail: Rail) -> List<Misfit> {
     found.push(:rail_in_seat(rail.place))
   }
 
-  if rail.ends.any(end => breaks_out(rail, end.host)) { found.push(:tenon_breaks_out(rail.place)) }
-
-  centre_line = Segment { from: rail.ends[0].entry, to: rail.ends[1].entry }
-  for corner in Corner.all.filter(corner => not rail.goes_into(:leg(corner))) {
-    gap = centre_line.distance(below_seat(chair, Leg.new(chair, corner)))
-    if gap < radius + F64(chair.stock.leg) / 2.0 { found.push(:rail_hits_leg(rail.place, corner)) }
+  // A hole that's past the end of a side rail is usually in a leg, which is flagged instead.
+  legs_hit = Corner.all.filter(corner => hits_leg(chair, rail, corner))
+  is_adrift = legs_hit.is_empty() and rail.ends.any(end => is_off_blank(chair, end))
+  if is_adrift or rail.ends.any(end => breaks_out(rail, end.host)) {
+    found.push(:tenon_breaks_out(rail.place))
   }
 
+  for corner in legs_hit { found.push(:rail_hits_leg(rail.place, corner)) }
   found
+}
+
+// The middle rail's tenons aren't in legs of their own, so they count too.
+pub fn hits_leg(chair: Design, rail: Rail, corner: Corner) -> Bool {
+  if rail.goes_into(:leg(corner)) { return false }
+  [first, second] = rail.ends
+  (from, to) = if rail.place is :middle {
+    (first.tip, second.tip)
+  } else {
+    (first.entry, second.entry)
+  }
+
+  gap = Segment { from, to }.distance(below_seat(chair, Leg.new(chair, corner)))
+  gap < F64(rail.diameter) / 2.0 + F64(chair.stock.leg) / 2.0
+}
+
+// If a side rail runs nearly straight across, the middle rail can pass its end without meeting it.
+fn is_off_blank(chair: Design, end: Mortise) -> Bool {
+  :rail(place) = end.host.piece else return false
+  side = Rail.new(chair, place) else panic("the middle rail was laid out from it")
+  not 0 <= end.mark <= side.cut.length()
 }
 
 // Whether the tenon comes out at the back or the sides of its host. As for collisions, it counts as

@@ -86,6 +86,79 @@ test "side rails that touch leave no room for a middle rail" {
   expect not misfits(chair).has(:no_room(:middle))
 }
 
+test "a middle rail hits the legs if it's too near an end" {
+  expect messages(samples.with_middle(1))
+    == ["Middle rail collides with Front L leg", "Middle rail collides with Front R leg"]
+  expect messages(samples.with_middle(100))
+    == ["Middle rail collides with Back L leg", "Middle rail collides with Back R leg"]
+  expect misfits(samples.with_middle(5)).is_empty()
+}
+
+test "a middle rail can hit a leg with its tenon alone" {
+  var chair = square_stool
+  (chair.rails.sides, chair.rails.diameter, chair.rails.middle_at) = (150, 30, 1)
+
+  // It's 22.6 behind the legs' centres, and has to keep 25 from them, so 10.7 to the side.
+  chair.rails.middle_tenon = 4.3
+  expect misfits(chair).is_empty()
+  chair.rails.middle_tenon = 4.4
+  expect misfits(chair)
+    == [:rail_hits_leg(:middle, :front_left), :rail_hits_leg(:middle, :front_right)]
+}
+
+test "a middle rail's tenon breaks out if it's too long or too thick for its side rail" {
+  var chair = samples.with_middle(5)
+  chair.rails.middle_tenon = 13.8
+  expect misfits(chair).is_empty()
+  chair.rails.middle_tenon = 13.9
+  expect messages(chair) == ["Middle rail's tenon breaks out of its side rail"]
+
+  chair = samples.with_middle(50)
+  (chair.rails.middle_diameter, chair.rails.middle_tenon) = (16, 1)
+  expect misfits(chair) == [:tenon_breaks_out(:middle)]
+}
+
+test "a middle rail meets the floor or the seat by its own size" {
+  var chair = square_stool
+  (chair.rails.middle_at, chair.rails.sides) = (50, each(5.1, 395))
+  expect not messages(chair).any(message => message.contains("Middle"))
+  chair.rails.sides = 5
+  expect messages(chair).last() == "Middle rail reaches the floor"
+  chair.rails.sides = 395.1
+  expect messages(chair).last() == "Middle rail isn't below the seat"
+}
+
+test "a middle rail that passes the ends of its side rails is flagged" {
+  var chair = samples.legs_in_a_row()
+  (chair.rails.front, chair.rails.back, chair.back.from_front) = (none, none, 210)
+
+  // A side rail's blank is 112.5 long, and the middle rail comes out of its line 80 further on.
+  (chair.front.from_centre, chair.back.from_centre, chair.rails.middle_at) =
+    each((300, 200, 100), (200, 300, 0))
+  expect messages(chair) == ["Middle rail's tenon breaks out of its side rail"]
+}
+
+type Stagger = Length where it <= 80
+
+test "an unflagged middle rail meets its side rails between their legs" (
+  stagger: Stagger,
+  at: design.Percent,
+  is_front_wider: Bool,
+) {
+  var chair = samples.legs_in_a_row()
+  (chair.front.from_centre, chair.back.from_centre) = if is_front_wider {
+    (300, 200)
+  } else {
+    (200, 300)
+  }
+
+  (chair.back.from_front, chair.rails.middle_at) = (stagger + 200, at)
+  if messages(chair).any(message => message.contains("Middle")) { return }
+
+  rail = model.fitted(chair).last() else panic("it has rails")
+  expect rail.place is :middle and rail.ends.all(end => 200.0 < end.tip.x.abs() < 300.0)
+}
+
 // `spare` is the room that the model finds. An exact touch is left to the examples above.
 fn expect_flag_if_short(found: [Misfit], misfit: Misfit, spare: F64) {
   if spare < -0.001 { expect found.has(misfit) }
@@ -133,12 +206,26 @@ test "a rail is flagged just when the model has no room for it" (generated: Desi
       expect_flag_if_short(found, :rail_in_seat(rail.place), headroom - radius)
 
       wood = min(model.wood_round_tenon(rail, first), model.wood_round_tenon(rail, second))
-      expect_flag_if_short(found, :tenon_breaks_out(rail.place), wood)
+      if rail.place is :middle and not found.any(misfit => misfit is :rail_hits_leg(:middle, _)) {
+        // Mark and Cut are each rounded, so a hole that close to a blank's end may go either way.
+        to_end = model.wood_to_end_of_side_rail(chair, first)
+        if to_end.abs() > 0.1 {
+          expect_flag_if_short(found, :tenon_breaks_out(:middle), min(wood, to_end))
+        }
+      } else {
+        expect_flag_if_short(found, :tenon_breaks_out(rail.place), wood)
+      }
+
+      body = if rail.place is :middle {
+        (first.tip, second.tip)
+      } else {
+        (first.drill.start, second.drill.start)
+      }
 
       for other in Corner.all.filter(
         corner => rail.ends.all(end => end.rod.piece != :leg(corner))
       ) {
-        gap = model.gap((first.drill.start, second.drill.start), model.below_seat(chair, other))
+        gap = model.gap(body, model.below_seat(chair, other))
         spare = gap - radius - F64(chair.stock.leg) / 2.0
         expect_flag_if_short(found, :rail_hits_leg(rail.place, other), spare)
       }

@@ -119,6 +119,43 @@ test "a rail of any thickness collides just when it touches another" {
   }
 }
 
+test "a middle rail collides with a diagonal that's nearer than half their two diameters" {
+  var chair = samples.with_middle(50)
+  chair.rails.left_diagonal = each(157, 183)
+  with_sides: List<Text> = [
+    "Left rail collides with Diagonal L",
+    "Right rail collides with Diagonal L",
+  ]
+  expect all(chair).map(flag => flag.message()) == with_sides
+  chair.rails.left_diagonal = each(157.1, 182.9)
+  expect all(chair).map(flag => flag.message())
+    == with_sides + ["Diagonal L collides with Middle rail"]
+}
+
+test "a middle rail can collide with the front rail" {
+  var chair = square_stool
+  (chair.rails.front, chair.rails.sides, chair.rails.middle_at) = (150, 170, 0)
+
+  // Their centres are 20 apart both ways, and the front rail's radius is 8.
+  chair.rails.middle_diameter = 24
+  expect not all(chair).has(:rails_collide(:front, :middle))
+  chair.rails.middle_diameter = 24.1
+  expect all(chair).has(:rails_collide(:front, :middle))
+}
+
+test "an H is unflagged, until its rail is too near the legs or has nothing to join" {
+  var chair = samples.with_middle(5)
+  expect all(chair).is_empty()
+  chair.rails.middle_at = 1
+  expect all(chair) == [
+    :misfit(:rail_hits_leg(:middle, :front_left)),
+    :misfit(:rail_hits_leg(:middle, :front_right)),
+  ]
+
+  (chair.rails.middle_at, chair.rails.sides) = (50, none)
+  expect all(chair) == [:misfit(:no_side_rails)]
+}
+
 test "rails that share no leg don't collide at one height" {
   var chair = square_stool
   (chair.rails.front, chair.rails.back) = (150, 150)

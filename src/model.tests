@@ -274,6 +274,16 @@ fn leave(rod: Rod, outward: Line, tenon: Length) -> End {
   End { rod, drill, tip: drill.at(F64(tenon)) }
 }
 
+// Along a side rail, from where the middle rail enters to the nearer end of the blank. It's
+// negative if that's past the end.
+pub fn wood_to_end_of_side_rail(chair: Design, end: End) -> F64 {
+  side = fitted(chair).first_where(rail => end.rod.piece == :rail(rail.place))
+    else panic("it's a side rail")
+  [front, back] = side.ends.map(each => (each.tip - end.drill.start).dot(each.drill.direction))
+    else panic("it has two ends")
+  min(front, back)
+}
+
 // The middle rail is meant to share wood with the side rails.
 pub fn are_joined(a: Place, b: Place) -> Bool {
   [a, b].has(:middle) and ([a, b].has(:left) or [a, b].has(:right))
