@@ -9,7 +9,7 @@ import ./rails { Place }
 import ./seat
 
 pub type Spot = Vec2<F64>
-pub type Part = leg | rail | seat | hole | sight_line | floor
+pub type Part = leg | rail | middle_rail | seat | hole | sight_line | floor
 
 // A line through some spots. Legs and rails are centre lines, and have a width.
 pub data Stroke {
@@ -74,9 +74,12 @@ fn undercarriage(chair: Design, raised: [Flag], project: fn(Point) -> Spot) -> L
     .map(corner => Leg.new(chair, corner))
     .map(leg => rod(:leg, [leg.shoulder, leg.foot], chair.stock.leg, project))
 
-  legs + rails.fitted(chair).sorted_by(rail => rail.height).map(rail => Stroke {
-    ..rod(:rail, [rail.ends[0].entry, rail.ends[1].entry], rail.diameter, project),
-    is_flagged: collides(raised, rail.place),
+  legs + rails.fitted(chair).sorted_by(rail => rail.height).map(rail => {
+    part: Part = if rail.place is :middle { :middle_rail } else { :rail }
+    Stroke {
+      ..rod(part, [rail.ends[0].entry, rail.ends[1].entry], rail.diameter, project),
+      is_flagged: collides(raised, rail.place),
+    }
   })
 }
 

@@ -24,6 +24,10 @@ test "from above, a sight line runs on from its leg" {
   }
 }
 
+fn rail_spots(view: Drawing) -> List<List<Spot>> {
+  view.strokes.filter(stroke => stroke.part is :rail | :middle_rail).map(stroke => stroke.spots)
+}
+
 // The ends of each leg, and then of each rail from the lowest up, in the model's space.
 fn model_lines(chair: Design) -> List<[Point; 2]> {
   Corner.all.map(corner => [model.leg(chair, corner).start, model.centre_at(chair, corner, 0.0)])
@@ -35,8 +39,8 @@ fn model_lines(chair: Design) -> List<[Point; 2]> {
 test "both views have the legs and rails where the model does" (generated: Design, seed: Int) {
   for chair in samples.and_chairs(generated, seed) {
     (top, side) = (top_view(chair, []), side_view(chair, []))
-    from_above = spots_of(top, :leg) + spots_of(top, :rail)
-    beside = spots_of(side, :leg) + spots_of(side, :rail)
+    from_above = spots_of(top, :leg) + rail_spots(top)
+    beside = spots_of(side, :leg) + rail_spots(side)
     expected = model_lines(chair)
     expect from_above.size == expected.size and beside.size == expected.size
     for at, ends in expected {

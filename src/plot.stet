@@ -37,8 +37,9 @@ fn picture(view: Drawing, size: (Int, Int), scale: F64) -> Frame {
 
   // A cell has one color, so flagged strokes go last.
   for stroke in view.placed(centre, scale).sorted_by(stroke => stroke.is_flagged) {
-    for at in 1..stroke.spots.size {
-      draw_line(edit cells, stroke.spots[at - 1], stroke.spots[at], style(stroke))
+    spots = visible_spots(stroke)
+    for at in 1..spots.size {
+      draw_line(edit cells, spots[at - 1], spots[at], style(stroke))
     }
   }
 
@@ -50,6 +51,12 @@ fn picture(view: Drawing, size: (Int, Int), scale: F64) -> Frame {
   }
 
   frame
+}
+
+// End on, the middle rail would be one of the side rail's own dots, so it's a tick across them.
+fn visible_spots(stroke: Stroke) -> List<Spot> {
+  if stroke.part is not :middle_rail or not stroke.is_end_on { return stroke.spots }
+  [stroke.spots[0] - vec2(0.0, 1.0), stroke.spots[0] + vec2(0.0, 1.0)]
 }
 
 fn draw_line(edit cells: Map<(Int, Int), Cell>, from: Spot, to: Spot, look: Style) {
@@ -73,6 +80,7 @@ fn style(stroke: Stroke) -> Style {
 table part_style(part: Part) -> Style {
   :leg or :hole => Style { color: :yellow }
   :rail         => Style { color: :green }
+  :middle_rail  => Style { color: :magenta }
   :seat         => Style {}
   :sight_line   => Style { color: :cyan }
   :floor        => Style { dim: true }

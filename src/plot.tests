@@ -1,4 +1,6 @@
 import ./design { Design }
+import ./samples
+import ./flags
 
 test "a line sets the dots along it" {
   var cells = Map<(Int, Int), Cell>()
@@ -12,4 +14,17 @@ test "any design can be drawn at any size" (chair: Design, columns: u8, rows: u8
   expect columns < 30
     or rows < 4
     or (frame.text().contains("Top") and frame.text().contains("Side"))
+}
+
+// One view's dots on the smallest screen, without their colors.
+fn dots(view: Drawing) -> Text { picture(view, (26, 19), 0.08).text() }
+
+test "the middle rail adds dots to both views, even if it and the side rails are red" {
+  var chair = samples.with_middle(each(10, 50, 90))
+  chair.rails.left_diagonal = each(none, 160)
+  var bare = copy chair
+  bare.rails.middle_at = none
+  raised = flags.all(chair)
+  expect dots(drawing.top_view(chair, raised)) != dots(drawing.top_view(bare, raised))
+  expect dots(drawing.side_view(chair, raised)) != dots(drawing.side_view(bare, raised))
 }

@@ -5,7 +5,7 @@ import ./drawing { Spot }
 pub data Words { text: Text, at: Spot }
 
 // A line with plain ends, or a disc, which has one spot.
-pub data Shape { spots: List<Spot>, width: F64, color: Text }
+pub data Shape { spots: List<Spot>, width: F64, color: Text, rim: Text = "none" }
 
 pub fn Shape.is_disc(self) -> Bool { @spots.size == 1 }
 pub fn Shape.is_red(self) -> Bool { @color == "#c00000" }
@@ -77,6 +77,7 @@ fn disc(element: Str) -> Shape {
     spots: [vec2(number(attribute(element, "cx")), number(attribute(element, "cy")))],
     width: 2.0 * number(attribute(element, "r")),
     color: attribute(element, "fill"),
+    rim: attribute(element, "stroke"),
   }
 }
 

@@ -91,9 +91,13 @@ fn Pen.add_views(edit self, chair: Design, raised: [Flag]) {
 }
 
 // A rail's disc is small enough for another part to hide, so those go on top, with red ones last.
-fn layer(stroke: Stroke) -> (Bool, Bool) {
-  is_rail_end = stroke.part is :rail and stroke.is_end_on
-  (is_rail_end, is_rail_end and stroke.is_flagged)
+// The middle rail's is above even those, since it's inside the side rails, which can be discs too.
+fn layer(stroke: Stroke) -> Int {
+  match stroke.part {
+    :middle_rail if stroke.is_end_on => 3
+    :rail if stroke.is_end_on => if stroke.is_flagged { 2 } else { 1 }
+    else => 0
+  }
 }
 
 fn Pen.add_measurements(edit self, chair: Design, left: F64, right: F64) {
@@ -174,12 +178,13 @@ fn Pen.rule(edit self, left: F64, right: F64) {
 data Ink { color: Str, fill: Str = "none", dashes: Str = "none" }
 
 table ink(part: Part) -> Ink {
-  :leg        => Ink { color: "#c9a877" }
-  :rail       => Ink { color: "#8a9a72" }
-  :seat       => Ink { color: "black", fill: "#eadfc8" }
-  :hole       => Ink { color: "#5a4325", fill: "#5a4325" }
-  :sight_line => Ink { color: "#004a99", dashes: "1.5 0.8" }
-  :floor      => Ink { color: "black" }
+  :leg         => Ink { color: "#c9a877" }
+  :rail        => Ink { color: "#8a9a72" }
+  :middle_rail => Ink { color: "#24421c" }
+  :seat        => Ink { color: "black", fill: "#eadfc8" }
+  :hole        => Ink { color: "#5a4325", fill: "#5a4325" }
+  :sight_line  => Ink { color: "#004a99", dashes: "1.5 0.8" }
+  :floor       => Ink { color: "black" }
 }
 
 fn Pen.draw(edit self, stroke: Stroke) {
@@ -187,8 +192,12 @@ fn Pen.draw(edit self, stroke: Stroke) {
   width = max(stroke.width, finest_line)
   if stroke.is_end_on {
     centre = stroke.spots[0].mix(stroke.spots[1], 0.5)
+
+    // The rim sets it off even from a side rail that's also red. It's painted under the disc, which
+    // keeps its size.
+    rim = if stroke.part is :middle_rail { "white" } else { "none" }
     return @elements.push("""
-      <circle cx="{number(centre.x)}" cy="{number(centre.y)}" r="{number(width / 2.0)}" fill="{look.color}"/>
+      <circle cx="{number(centre.x)}" cy="{number(centre.y)}" r="{number(width / 2.0)}" fill="{look.color}" stroke="{rim}" stroke-width="{number(2.0 * finest_line)}" paint-order="stroke"/>
 
       """)
   }

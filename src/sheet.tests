@@ -144,8 +144,40 @@ test "the starting design's front and back rails are discs in the side view" {
   }
 }
 
+test "an H's side view has one disc, of the middle rail's size and at its height" {
+  var chair = samples.with_middle(50)
+  (chair.rails.front, chair.rails.back) = (none, none)
+  page = svg(chair)
+  drawn = printout.shapes(page)
+  [disc] = drawn.filter(shape => shape.is_disc()) else panic("there's one disc")
+
+  outline = drawn.last_where(shape => shape.spots.size == 5)?.spots else panic("it has a seat")
+  scale = (outline[1] - outline[0]).length() / 400.0
+  expect is_near(disc.width / scale, 10.0, 0.1) and disc.color == middle_color
+  expect is_near(450.0 - (disc.spots[0].y - outline[0].y) / scale, 170.0, 0.1)
+  expect read_design(page) == chair and svg(read_design(page)) == page
+}
+
+test "the middle rail's disc stands out from side rails that are red, or are discs too" {
+  var chair = samples.with_middle(50)
+  chair.rails.left_diagonal = 157.1
+  expect printout.shapes(svg(chair)).any(shape => shape.is_red() and shape.rim == "white")
+  expect_every_rod_to_show(chair)
+
+  // These side rails are 14 long and nearly straight across, and they collide with the front rail.
+  chair = samples.legs_in_a_row()
+  (chair.front.from_centre, chair.back.from_centre, chair.back.from_front) = (250, 200, 204)
+  (chair.rails.front, chair.rails.back, chair.rails.middle_at) = (155, none, 50)
+  expect printout.shapes(svg(chair))
+      .filter(shape => shape.is_disc() and shape.color != leg_color)
+      .map(disc => disc.is_red())
+    == [true, true, true, false]
+  expect_every_rod_to_show(chair)
+}
+
 const leg_color = "#c9a877"
 const rail_color = "#8a9a72"
+const middle_color = "#24421c"
 
 // A leg or a rail, with its ends in the model's space.
 data Rod { from: Point, to: Point, diameter: design.Length, color: Text }
@@ -165,7 +197,13 @@ fn model_rods(chair: Design) -> List<Rod> {
       from: rail.ends[0].drill.start,
       to: rail.ends[1].drill.start,
       diameter: rail.diameter,
-      color: if collides { "#c00000" } else { rail_color },
+      color: if collides {
+        "#c00000"
+      } else if rail.place is :middle {
+        middle_color
+      } else {
+        rail_color
+      },
     }
   })
 }
@@ -207,7 +245,15 @@ fn expect_every_rod_to_show(chair: Design) {
 
   for disc in drawn.filter(shape => shape.is_disc() and shape.color != leg_color) {
     uppermost = drawn.last_where(shape => shape.hides(disc.middle())) else panic("the disc does")
-    expect uppermost.is_disc() and (uppermost.color == disc.color or uppermost.is_red())
+    expect uppermost.is_disc()
+    expect uppermost.color == disc.color or uppermost.is_red() or uppermost.rim == "white"
+  }
+
+  // Only the middle rail's disc has a rim, and nothing covers it.
+  rimmed = drawn.filter(shape => shape.rim == "white")
+  expect rimmed.size == model.fitted(chair).count(rail => rail.place is :middle)
+  for disc in rimmed {
+    expect drawn.last_where(shape => shape.hides(disc.middle())) == disc
   }
 }
 
@@ -259,6 +305,16 @@ test "the starting design's sheet isn't shrunk" {
   a4 = vec2(210.0, 297.0)
   expect printout.paper(svg(design.side_chair))
     == printout.Paper { size: a4, corner: vec2(0.0, 0.0), box: a4 }
+}
+
+test "with a middle rail anywhere, the starting design prints at 90% or more" {
+  page = svg(samples.with_middle(each(0, 1, 50, 100)))
+  expect printout.paper(page).box.y * 0.9 <= 297.0
+  expect_one_a4_page(page)
+
+  written = words(page).join(" ")
+  expect written.contains("Mark is along its blank from the front end, tenon included")
+  expect written.contains("Angle is between the drill and the rail in front of it.")
 }
 
 test "six rails at one height give 13 collisions and two red discs, on one page" {

@@ -81,6 +81,16 @@ test "the smallest screen has the whole key to the starting design's holes" {
     .contains(tables.mortise_table(design.side_chair).key)
 }
 
+test "the smallest screen has an H's cut and holes, and Page Down reaches their key" {
+  keys = "{up.repeat(3)}50\r"
+  expect screen_after(keys).contains("Middle rail 355.6 20.0 375.6")
+  expect screen_after(keys).contains("Centres 462.8 412.0 456.2 632.0")
+  expect screen_after("{keys}\t").contains("Left rail 192.4 94.7°")
+  expect screen_after("{keys}\t").contains("Right rail 192.4 94.7°")
+  expect screen_after("{keys}\t{page_down}").contains("A side rail's Mark")
+  expect_sheet_to_match_screen(design.side_chair, keys)
+}
+
 test "every page shows that there are flags, and the last lists them" {
   var chair = design.side_chair
   (chair.front.from_front, chair.back.from_front) = (5, 395)
