@@ -45,6 +45,14 @@ pub fn misfits(chair: Design) -> List<Misfit> {
     }
   }
 
+  claim every place: Place {
+    every corner: Corner {
+      if Rail.new(chair, place) is some(rail) and hits_leg(chair, rail, corner) {
+        result.has(:rail_hits_leg(place, corner))
+      }
+    }
+  }
+
   var found = List<Misfit>()
   is_seat_down = seat.corners(chair.seat, :underside).any(corner => corner.z <= 0.0)
   if is_seat_down or Corner.all.any(corner => Leg.new(chair, corner).cut is none) {
@@ -58,15 +66,24 @@ pub fn misfits(chair: Design) -> List<Misfit> {
     }
   }
 
-  for place in Place.all {
-    if not place.is_asked_for(chair) { continue }
-    match Rail.new(chair, place) {
-      some(rail) => found.extend(rail_misfits(chair, rail))
-      none => found.push(why_missing(chair, place))
+  for place in Place.all { found.extend(misfits_at(chair, place)) }
+  found
+}
+
+fn misfits_at(chair: Design, place: Place) -> List<Misfit> {
+  claim if place.is_asked_for(chair) and Rail.new(chair, place) is none {
+    result.has(why_missing(chair, place))
+  }
+
+  claim every corner: Corner {
+    if Rail.new(chair, place) is some(rail) and hits_leg(chair, rail, corner) {
+      result.has(:rail_hits_leg(place, corner))
     }
   }
 
-  found
+  if not place.is_asked_for(chair) { return [] }
+  rail = Rail.new(chair, place) else return [why_missing(chair, place)]
+  rail_misfits(chair, rail)
 }
 
 // For a rail that's asked for, but can't be laid out.
@@ -104,6 +121,10 @@ fn long_side(leg: Leg, diameter: Length, normal: Point) -> Point {
 }
 
 fn rail_misfits(chair: Design, rail: Rail) -> List<Misfit> {
+  claim every corner: Corner {
+    if hits_leg(chair, rail, corner) { result.has(:rail_hits_leg(rail.place, corner)) }
+  }
+
   var found = List<Misfit>()
   radius = F64(rail.diameter) / 2.0
   if F64(rail.height) <= radius { found.push(:rail_on_floor(rail.place)) }
