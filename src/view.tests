@@ -91,6 +91,13 @@ test "the smallest screen has an H's cut and holes, and Page Down reaches their 
   expect_sheet_to_match_screen(design.side_chair, keys)
 }
 
+test "with all seven rails, Page Down reaches the footprint on the smallest screen" {
+  var chair = samples.with_middle(50)
+  (chair.rails.left_diagonal, chair.rails.right_diagonal) = (100, 130)
+  expect screen_after("", chair).contains("Middle rail 355.6 20.0 375.6")
+  expect screen_after(page_down, chair).contains("Centres 462.8 412.0 456.2 632.0")
+}
+
 test "every page shows that there are flags, and the last lists them" {
   var chair = design.side_chair
   (chair.front.from_front, chair.back.from_front) = (5, 395)

@@ -58,3 +58,10 @@ for length, lean, slope in [("9999.9", "60", "25"), ("9999.9", "-60", "-25"), ("
     assert any(text.text.startswith("FLAGGED") for text in texts)
     assert all(left < float(text.get("x")) < left + width for text in texts)
     assert all(top < float(text.get("y")) < top + height for text in texts)
+
+# The largest chair that has room for all seven rails.
+big = "9999.9"
+legs = [big, "0", "60", "60", big, big, "60", "-60"]
+sheet = sheet_after([big, "0", "0.1"] + [big] * 3 + legs + [big] * 6 + ["0.1"] * 5 + ["50", big, big])
+words = [text.text for text in sheet.findall(SVG + "text")]
+assert "Middle rail's holes" in words and words.count("Diagonal R") == 4, words
