@@ -15,8 +15,8 @@ it's chair.svg. The screen needs 80 by 24, and from 110 columns it keeps the vie
 |-|-|
 | ↑ ↓ Enter | Go to another field. The line below the form explains it |
 | 0-9 . - | Type a figure. Backspace corrects it, and Esc takes it back |
-| ← → | Adjust by 1 mm or 0.5°, or by ten times that with Shift |
-| Delete | Leave a rail out. Type a height to put it back |
+| ← → | Adjust by 1 mm, 0.5° or 1%, or by ten times that with Shift |
+| Delete | Leave a rail out. Type its height, or Middle at, to put it back |
 | Tab | Turn to Cuts, Rail holes, Views or Flags. Page Up and Page Down scroll |
 | u, s, q | Undo, save, quit |
 
@@ -34,13 +34,43 @@ the seat, and holes are placed on its underside.
    its tenon through the seat, the long side of each slanted end, and the two trims.
 4. On a leg's blank, mark the seat's underside at **Top** from the top end, along the centre line.
    Top is the tenon, its slant and the top trim, and **Foot** is the foot's slant and the foot trim.
-   They're the two parts of Joints, so both are already in Cut. Mark a rail's hole at Top plus
-   **Down** from the same end.
+   They're the two parts of Joints, so both are already in Cut.
+5. For each rail's hole, measure **Mark** from the same end, and square it round the leg. Mark is Top
+   plus **Down**, so add nothing. The first hole listed for a leg can go anywhere on its ring. Draw a
+   line along the leg through it.
+6. Each other hole is **Turn** round from that line, or **Round** by a tape round the leg. Look down
+   the leg from its top end: + is clockwise, and - is anticlockwise.
+7. Start the drill there, and aim it at the leg's centre line, with **Angle** between the drill and the
+   leg above it. Go in by Tenon length.
 
+### Drilling an H
+An H is two side rails joined by a middle one.
+
+1. Enter Side height, and Delete the front and back rails unless you want them too. Enter **Middle
+   at**, the percentage of the side rails' Clear from the front legs, so 50 is halfway. Enter the
+   middle rail's diameter as **Middle size**, and how far each end goes in as **Middle tenon**.
+2. Cut the side rails and the middle rail to Cut. The middle rail's Clear is between the side rails'
+   surfaces, and its Joints are its own two tenons.
+3. Pick a front end for each side rail, and label it. Under **Middle rail's holes**, measure **Mark**
+   from the very end of the blank, tenon included, and square it round the rail.
+4. Start the drill anywhere on that ring, and aim it at the rail's centre line, with **Angle** between
+   the drill and the part of the rail in front of it. Over 90°, the drill leans toward the back end. Go
+   in by Middle tenon, measured at the hole's centre. Both side rails are drilled alike.
+5. Drill the legs as above. If the H is all there is, each has one hole, and every Turn is 0.0°.
+6. Roll the side rails until their holes face each other, with both front ends the same way, and fit
+   the middle rail so that the H lies flat. Fit the front ends into the front legs and the others into
+   the back ones, and then the legs into the seat.
+
+For example, take the starting design with Middle at 50. Cut the middle rail to 375.6, and drill each
+side rail 192.4 from its front end, at 94.7° and 10 deep.
+
+### Flags
 A design is flagged if a hole breaks through an edge on either face, or two rails collide, even
 inside a leg. It's also flagged if legs collide or are thinner than their holes, the seat or a rail
 reaches the floor, a rail has no room or runs into the seat or another leg, or a tenon breaks out.
-Strength isn't judged.
+The middle rail is judged in the same way, by its own size and tenon. It can collide with any leg,
+tenons included, and with any rail but the two that it joins. It's also flagged if it has no side
+rails to join. Strength isn't judged.
 
 Tipping is judged by one rule, that the feet reach past the middle half of the seat. Take two points
 on the centre line of the seat's top, a quarter and three quarters of Depth from its front edge, and
@@ -60,14 +90,19 @@ cut. The rule knows nothing of weight or a backrest, so **an unflagged chair can
 - A cut is its clear length plus the allowance at each end, and a row of the cut list prints just
   that. A leg's row of Leg blanks prints the two allowances, the clear length and exactly their sum.
   Each trim lengthens its own end of a leg by exactly itself. A rail is its clear length plus exactly
-  two tenons, and the tenon doesn't affect the clear length. Working out the clear lengths, a leg's
-  tenon and slants, and which piece goes in which row are only tested.
+  two of its own tenons, and neither Tenon length nor Middle tenon affects any rail's clear length.
+  Working out the clear lengths, a leg's tenon and slants, and which piece goes in which row are only
+  tested.
+- A leg hole's row prints its Mark as exactly Top plus its Down, or a dash if there's no Top. Giving the
+  row its own leg's Top, and working out Down, Angle, Turn, Round and the middle rail's holes, are only
+  tested.
 - A hole is flagged exactly when the wood that was worked out between it and an edge is 0 or less.
   Working out that wood is only tested.
-- Each rail that's asked for is either flagged as having no room, or is tried against every other
-  rail that has room, and each collision that's found is flagged. A leg with no length to cut is
-  flagged, as is every other misfit that's found. Laying out the rails, and finding the collisions and
-  misfits, are only tested.
+- Each rail that's asked for, the middle one included, is either flagged as having no room or no side
+  rails to join, or is tried against every leg and every other rail that's laid out. Each collision
+  that's found is flagged. A leg with no length to cut is flagged, as is every other misfit that's
+  found. Laying out the rails, telling a joint from a collision, and finding the collisions and misfits
+  are only tested.
 - Each way of tipping is flagged exactly when it's found, and none is if a leg has no length to cut.
   Finding that the feet fall short is only tested.
 - A field accepts exactly the figures in its range, and changes no other field. Every figure in a
@@ -84,10 +119,13 @@ cut. The rule knows nothing of weight or a backrest, so **an unflagged chair can
   compared with a slow model that shares no geometry with the program (src/model.tests). That's done
   on chairs from a doll's to a giant's with every measurement varied, and at the ends of the ranges.
   The tests also rebuild chairs from the rounded figures, and search round rails for shared wood.
+- That holes drilled at the printed Mark, Turn and Angle point along their rails, and that a middle
+  rail's printed length and holes fit its side rails. Both are measured on the same model.
 - That the sheet says what the screen said. The tests read both as text, and compare the
   measurements, the tables' figures and the flags. Nothing checks how a browser draws the sheet.
 - That every leg and rail leaves ink in both of the sheet's views, and that each word and shape is
-  placed within one A4 page. The tests don't measure the letters' widths.
+  placed within one A4 page. The tests don't measure the letters' widths. That the starting design
+  prints at 90% or more, with or without a middle rail.
 - The keys, undo, and saving through crashes, failing disks and from two copies at once.
 
 **Checked as it runs:** the range of every figure in an opened sheet, and that each result is finite.
