@@ -1,9 +1,9 @@
 # Notes
 
 ## Open questions
-- If the side rails run nearly straight across the chair, the middle rail's Mark can be off the end
-  of their blanks, with no leg in the way. It can't fit, but none of the ticket's flags applies. For
-  now it's flagged as "Middle rail's tenon breaks out of its side rail". Should it have its own words?
+- The ticket for `v` doesn't say what happens if the next version's name is taken, as when an earlier
+  version is opened again. By rule 7, `v` names that file and asks "Replace it?", unless it already
+  holds this very sheet. Esc stays in the old file. Should it skip to the first free number instead?
 
 ## Rules that must always hold
 1. Mirrored legs have identical lengths and opposite sideways angles.
@@ -21,6 +21,8 @@
     once.
 12. If I ask for a middle rail that has no room, or that hits another rail or a leg, I'm told.
 13. Holes drilled at my Mark, Turn and Angle point along their rails, in every leg.
+14. A new version's sheet is exactly what `s` would have saved for that design.
+15. The name in the form's title is always the file that `s` saves to.
 
 ## Other rules
 - Leans are from square to the seat, so its slope changes the lengths and the footprint, and never
@@ -41,6 +43,8 @@
   diameters don't collide, and nor does the middle rail with the two that it joins.
 - The middle rail is tried against all four legs, from tip to tip, and is rounded off past each tip.
   So a near miss there can be flagged.
+- If the middle rail's Mark is off the end of the side rails' blanks, with no leg in the way, it's
+  flagged as "Middle rail's tenon breaks out of its side rail".
 - For flags, a leg and its hole each run on to the long side of their slanted ends, and are rounded
   off there. So a near miss between two steep legs can be flagged.
 - The top view shows the seat's underside, with each hole as a circle of the drill's size. So a
@@ -71,3 +75,9 @@
   added, a page with a sheet in it, or a sheet that another version drew differently. After `y` the
   worksheet stays open, even if she was saving to quit.
 - A save fails, and says so, if another copy's save hasn't finished within three seconds.
+- `v` enters a figure that's being typed, saves the design as the next version, and carries on there
+  with the same field, page and undo. It never writes the old file. If the figure is refused or the
+  save fails, she's still in the old file, with her changes.
+- The next version is in the same folder, and keeps the name's ending, which is from its last dot on,
+  unless that dot begins the name. If the rest ends in `-v` and digits, that number goes up by one, and
+  keeps at least as many digits. Otherwise it gets `-v2`.
