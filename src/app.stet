@@ -2,6 +2,7 @@
 import ./design { Design }
 import ./fields { Field, Figure }
 import ./sheet_file { Outcome }
+import ./sheet_name { SheetName }
 
 pub table Page | title: Str {
   cuts         | "Cuts"
@@ -13,7 +14,7 @@ pub table Page | title: Str {
 pub type Question = save_before_quitting | replace_file
 
 pub type App {
-  pub readonly file_name: Text,
+  pub readonly file_name: SheetName,
   entered: Design,
   saved: Design,            // as it was opened or last saved
   past: List<Design> = [],  // for undo, with the latest last
@@ -24,7 +25,7 @@ pub type App {
   pub notice: Text = "",  // shown until the next key
 }
 
-pub fn App.new(chair: Design, file_name: Str) -> App {
+pub fn App.new(chair: Design, file_name: SheetName) -> App {
   App { file_name, entered: chair, saved: chair }
 }
 
@@ -136,15 +137,15 @@ pub fn App.unsaved_changes(self) -> List<Text> {
   changed.map(field => "{field.group.title}, {field.title}: {field.text(chair)}")
 }
 
-// Returns whether `write` saved the design. Its second argument says whether to replace a file that
+// Returns whether `write` saved the design. Its last argument says whether to replace a file that
 // has changed.
-pub fn App.save(edit self, replaces: Bool, write: fn(Design, Bool) -> Outcome) -> Bool {
+pub fn App.save(edit self, replaces: Bool, write: fn(Path, Design, Bool) -> Outcome) -> Bool {
   @question = none
   if not @enter_draft() { return false }
 
-  outcome = write(@entered, replaces)
+  outcome = write(@file_name.path, @entered, replaces)
   match outcome {
-    :saved => (@saved, @notice) = (@entered, "Saved {@file_name}")
+    :saved => (@saved, @notice) = (@entered, "Saved {@file_name.title()}")
     :changed_elsewhere => @question = :replace_file
     :failed(reason) => @notice = "Not saved: {reason}"
   }

@@ -11,6 +11,7 @@ import ./app { App }
 import ./design
 import ./sheet
 import ./sheet_file { SheetFile }
+import ./sheet_name { SheetName }
 import ./view
 
 claim never uses files except [sheet_file.open, SheetFile.save]
@@ -29,22 +30,23 @@ const time_to_stop = 5s
 type State { app: App, file: SheetFile }
 
 // One pass of the view.
-fn show(path: Path, edit state: State) {
+fn show(edit state: State) {
   // A file that she hasn't seen is replaced only when she presses y.
   claim before SheetFile.save(_, written, _, replaces) {
-    written == path and (not replaces or last ui.is_pressed(key: :char('y')) returned true)
+    written == (old state).app.file_name.path
+      and (not replaces or last ui.is_pressed(key: :char('y')) returned true)
   }
 
-  view.show(edit state.app, (chair, replaces) => state.file.save(path, chair, replaces))
+  view.show(edit state.app, (path, chair, replaces) => state.file.save(path, chair, replaces))
 }
 
 // Takes over the terminal, runs the view until it ends, and then puts the terminal back.
-fn run_on_screen(path: Path, edit state: State) -> ui.Ending {
+fn run_on_screen(edit state: State) -> ui.Ending {
   (ending, received) = terminal.full_screen(time_to_stop, screen => with ScreenIo = screen.io() {
     ui.run(
       edit state,
       ui.Options { uses_mouse: false, uses_alt: false },
-      (edit draft, edit provider) => with ui.View = edit provider { show(path, edit draft) },
+      (edit draft, edit provider) => with ui.View = edit provider { show(edit draft) },
     )
   })
 
@@ -55,17 +57,17 @@ fn run_on_screen(path: Path, edit state: State) -> ui.Ending {
 
 fn main() -> u8 {
   options = cli.read<Options>("chair-legs") catch e { return cli.report(e) }
-  path: Path = if options.sheet is some(named) { named.path() } else { "chair.svg" }
-  (file, saved) = sheet_file.open(path) catch e {
+  name = SheetName(if options.sheet is some(named) { named.setting() } else { "chair.svg" })
+  (file, saved) = sheet_file.open(name.path) catch e {
     return io.report(1, match e {
       io.Error(problem) => "chair-legs: {problem}"
-      sheet.NotASheet(_) => "chair-legs: {path.display()} isn't a bench sheet, so it's left alone"
-      json.Error(problem) => "chair-legs: the design in {path.display()} is damaged: {problem}"
+      sheet.NotASheet(_) => "chair-legs: {name.title()} isn't a bench sheet, so it's left alone"
+      json.Error(problem) => "chair-legs: the design in {name.title()} is damaged: {problem}"
     })
   }
 
-  var state = State { app: App.new(saved else design.side_chair, path.display()), file }
-  ending = run_on_screen(path, edit state) catch e {
+  var state = State { app: App.new(saved else design.side_chair, name), file }
+  ending = run_on_screen(edit state) catch e {
     return io.report(1, "chair-legs: can't use the terminal: {e}")
   }
 

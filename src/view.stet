@@ -21,7 +21,7 @@ const caution = Style { color: :yellow, bold: true }
 const muted = Style { dim: true }
 
 // This runs again after every key, so the state changes only inside a handler.
-pub fn show(edit state: App, write: fn(Design, Bool) -> Outcome) {
+pub fn show(edit state: App, write: fn(Path, Design, Bool) -> Outcome) {
   chair = state.chair()
   raised = flags.all(chair)
   ui.with_size((columns, _) => ui.row(height: :fill, () => {
@@ -54,8 +54,8 @@ pub fn show(edit state: App, write: fn(Design, Bool) -> Outcome) {
   if state.question is some(question) { ask(edit state, question, write) }
 }
 
-fn ask(edit state: App, question: Question, write: fn(Design, Bool) -> Outcome) {
-  ui.dialog(question.name, copy state.file_name, () => {
+fn ask(edit state: App, question: Question, write: fn(Path, Design, Bool) -> Outcome) {
+  ui.dialog(question.name, state.file_name.title(), () => {
     match question {
       :save_before_quitting => {
         ui.text("Save your changes?")
@@ -76,7 +76,7 @@ fn ask(edit state: App, question: Question, write: fn(Design, Bool) -> Outcome) 
   })
 }
 
-fn handle_keys(edit state: App, write: fn(Design, Bool) -> Outcome) {
+fn handle_keys(edit state: App, write: fn(Path, Design, Bool) -> Outcome) {
   ui.intercept_keys(_ => {
     state.notice.clear()
     false
@@ -115,7 +115,8 @@ fn form(state: App, chair: Design) {
   }
 
   selected = lines.find(:field(state.field)) else panic("every field has a line")
-  title = if state.is_saved() { state.file_name } else { "* {state.file_name}" }
+  star = if state.is_saved() { "" } else { "* " }
+  title = "{star}{state.file_name.title()}"
   ui.panel(title, width: :fixed(form_columns), height: :fill, () => ui.with_size((_, rows) => {
     // The selected field stays in the middle, unless an end of the form is in sight.
     first = max(min(selected - rows / 2, lines.size - rows), 0)

@@ -2,6 +2,7 @@
 import ./printout
 import ./samples { and_chairs }
 import ./sheet
+import ./sheet_name { SheetName }
 
 const up = "\x1b[A"
 const down = "\x1b[B"
@@ -14,19 +15,19 @@ const escape = "\x1b"
 
 fn render(edit session: ui.Session, edit state: App) -> tui.Frame {
   session.render((edit provider) => with ui.View = edit provider {
-    show(edit state, (_, _) => :saved)
+    show(edit state, (_, _, _) => :saved)
   })
 }
 
 // Returns the text on the screen after these keys are typed, with each run of spaces as one.
 fn screen_after(keys: Str, chair: Design = design.side_chair, rows: Int = 24) -> Text {
-  var state = App.new(chair, "a.svg"), session = ui.Session.new((80, rows))
+  var state = App.new(chair, SheetName("a.svg")), session = ui.Session.new((80, rows))
   session.send_keys(keys)
   render(edit session, edit state).text().words().list().join(" ")
 }
 
 fn chair_after(keys: Str) -> Design {
-  var state = App.new(design.side_chair, "a.svg"), session = ui.Session.new((80, 24))
+  var state = App.new(design.side_chair, SheetName("a.svg")), session = ui.Session.new((80, 24))
   session.send_keys(keys)
   _ = render(edit session, edit state)
   state.chair()
@@ -58,7 +59,7 @@ test "Tab turns to the rails' holes, and Shift-Tab turns back" {
 }
 
 fn holes_page(chair: Design, columns: Int = 80) -> Text {
-  var state = App.new(chair, "a.svg"), session = ui.Session.new((columns, 24))
+  var state = App.new(chair, SheetName("a.svg")), session = ui.Session.new((columns, 24))
   session.send_keys("\t")
   render(edit session, edit state).text()
 }
@@ -74,7 +75,7 @@ test "the holes' figures are in columns, which open up if there's room" {
 }
 
 test "the smallest screen has the whole key to the starting design's holes" {
-  var state = App.new(design.side_chair, "a.svg"), session = ui.Session.new((80, 24))
+  var state = App.new(design.side_chair, SheetName("a.svg")), session = ui.Session.new((80, 24))
   session.send_keys("\t")
   expect panel_rows(render(edit session, edit state), 1)
     .join(" ")
@@ -152,7 +153,7 @@ table five_with(char: Char, is_before: Bool) -> design.Lean? {
 fn expect_read_or_refused(char: Char) {
   if char.is_digit() or char < ' ' { return }
   for (text, is_before) in [("{char}5", true), ("5{char}", false)] {
-    var state = App.new(design.side_chair, "a.svg"), session = ui.Session.new((80, 24))
+    var state = App.new(design.side_chair, SheetName("a.svg")), session = ui.Session.new((80, 24))
     state.move(Int(Field.front_rake))
     session.send_event(:paste(text))
     _ = render(edit session, edit state)
@@ -241,7 +242,8 @@ test "any keys can be undone, on any design and any size of screen" (
   columns: u8,
   rows: u8,
 ) {
-  var state = App.new(chair, "a.svg"), session = ui.Session.new((Int(columns), Int(rows)))
+  var state = App.new(chair, SheetName("a.svg"))
+  var session = ui.Session.new((Int(columns), Int(rows)))
   for press in presses { session.send_keys(press.keys) }
   _ = render(edit session, edit state)
   for _ in 0..=presses.size { state.undo() }
@@ -252,13 +254,13 @@ test "the views have a page, and a wide screen always shows them" {
   expect screen_after("\t\t").contains("Top (front ↑) Side (front →)")
   expect not screen_after("").contains("Top (front ↑)")
 
-  var state = App.new(design.side_chair, "a.svg"), session = ui.Session.new((120, 30))
+  var state = App.new(design.side_chair, SheetName("a.svg")), session = ui.Session.new((120, 30))
   screen = render(edit session, edit state).text()
   expect screen.contains("Top (front ↑)") and screen.contains("Cut list")
 }
 
 fn quits_after(keys: Str) -> Bool {
-  var state = App.new(design.side_chair, "a.svg"), session = ui.Session.new((80, 24))
+  var state = App.new(design.side_chair, SheetName("a.svg")), session = ui.Session.new((80, 24))
   session.send_keys(keys)
   _ = render(edit session, edit state)
   session.has_quit()
@@ -290,7 +292,7 @@ test "after any keys, the results are for the figure in the form, or the screen 
   chair: Design,
   presses: [Press; 12],
 ) {
-  var state = App.new(chair, "a.svg"), session = ui.Session.new((80, 24))
+  var state = App.new(chair, SheetName("a.svg")), session = ui.Session.new((80, 24))
   for press in presses {
     session.send_keys(press.keys)
     screen = render(edit session, edit state).text()
@@ -307,12 +309,12 @@ test "after any keys, the results are for the figure in the form, or the screen 
 // Types a figure, reads every page, saves, and compares all that was on the screen with the sheet.
 fn expect_sheet_to_match_screen(chair: Design, keys: Str) {
   // It's tall enough that nothing scrolls.
-  var state = App.new(chair, "a.svg"), session = ui.Session.new((80, 200)), page = ""
+  var state = App.new(chair, SheetName("a.svg")), session = ui.Session.new((80, 200)), page = ""
   var screens = List<tui.Frame>()
   for pressed in [keys, "\t", "\t\t", "s"] {
     session.send_keys(pressed)
     screens.push(session.render((edit provider) => with ui.View = edit provider {
-      show(edit state, (saved, _) => {
+      show(edit state, (_, saved, _) => {
         page = sheet.svg(saved)
         :saved
       })
@@ -368,7 +370,7 @@ test "the screen draws this design's views, with its flags" (generated: Design, 
   var expected = tui.Frame.new((52, 19))
   plot.draw_views(edit expected, drawing.top_view(chair, raised), drawing.side_view(chair, raised))
 
-  var state = App.new(chair, "a.svg"), session = ui.Session.new((80, 24))
+  var state = App.new(chair, SheetName("a.svg")), session = ui.Session.new((80, 24))
   session.send_keys("\t\t")
   expect braille(render(edit session, edit state)) == braille(expected)
 }
