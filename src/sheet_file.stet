@@ -3,9 +3,9 @@ import io
 import ./design { Design }
 import ./sheet
 
-// `seen` is what the file held when this program last read or wrote it. It's none if the file was
-// missing, or wasn't just the sheet of its design.
-pub type SheetFile { seen: List<u8>? }
+// `seen` is what the file at `place` held when this program last read or wrote it. It's none if the
+// file was missing, or wasn't just the sheet of its design.
+pub type SheetFile { place: Text, seen: List<u8>? }
 
 pub type Outcome = saved | changed_elsewhere | failed(Text)
 
@@ -23,33 +23,43 @@ pub fn open(path: Path) -> (SheetFile, Design?) {
     if result.0.seen is some(seen) { result.1 is some(chair) and seen == sheet.svg(chair).bytes }
   }
 
+  place = path.display()
   contents = io.read(path) catch io.Error { reason: :missing, .. } {
-    return (SheetFile { seen: none }, none)
+    return (SheetFile { place, seen: none }, none)
   }
 
   chair = sheet.read_design(contents)
   is_as_saved = contents == sheet.svg(chair).bytes
-  (SheetFile { seen: if is_as_saved { contents } else { none } }, chair)
+  (SheetFile { place, seen: if is_as_saved { contents } else { none } }, chair)
 }
 
-// Leaves a file that something else has written since, unless `replaces_anything`.
+// Leaves a file that something else has written since, unless `replaces_anything`. At another path,
+// nothing has been seen yet.
 pub fn SheetFile.save(edit self, path: Path, chair: Design, replaces_anything: Bool) -> Outcome {
   claim never uses files except [io.update]
   claim io.update.calls.size <= 1
   claim before io.update(written, _, _, _) { written == path }
   claim if result is :saved {
-    io.update returned _ and @seen is some(seen) and seen == sheet.svg(chair).bytes
+    io.update returned _
+      and @place == path.display()
+      and @seen is some(seen)
+      and seen == sheet.svg(chair).bytes
   } else {
-    @seen == old @seen
+    @place == old @place and @seen == old @seen
   }
 
   page = sheet.svg(chair).into_bytes()
   io.update(path, wait: time_to_wait, on_disk => {
-    claim succeeds == (replaces_anything or loses_nothing(on_disk, @seen, page))
+    claim succeeds
+      == (replaces_anything
+        or loses_nothing(on_disk, if path.display() == @place { @seen } else { none }, page))
     claim if succeeds { result == page }
 
     // The file already holds this page if an earlier save failed only at its last step.
-    if on_disk is some(found) and not replaces_anything and found != page and not @has_seen(found) {
+    if on_disk is some(found)
+        and not replaces_anything
+        and found != page
+        and not @has_seen(path, found) {
       fail ChangedElsewhere {}
     }
 
@@ -61,7 +71,7 @@ pub fn SheetFile.save(edit self, path: Path, chair: Design, replaces_anything: B
     }
   }
 
-  @seen = page
+  (@place, @seen) = (path.display(), page)
   :saved
 }
 
@@ -70,4 +80,6 @@ spec fn loses_nothing(on_disk: [u8]?, seen: List<u8>?, page: [u8]) -> Bool {
   found == page or (seen is some(known) and found == known)
 }
 
-fn SheetFile.has_seen(self, contents: [u8]) -> Bool { @seen is some(seen) and seen == contents }
+fn SheetFile.has_seen(self, path: Path, contents: [u8]) -> Bool {
+  path.display() == @place and @seen is some(seen) and seen == contents
+}

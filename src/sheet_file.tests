@@ -27,6 +27,20 @@ test "another writer's file is replaced only on request" {
   expect open("a.svg").1 == square_stool
 }
 
+test "what was seen in one file doesn't let a save replace its copy" {
+  Fs.files["a.svg"] = sheet.svg(side_chair).into_bytes()
+  Fs.files["b.svg"] = sheet.svg(side_chair).into_bytes()
+  var file = opened()
+  expect file.save("b.svg", square_stool, false) is :changed_elsewhere
+  expect open("b.svg").1 == side_chair
+
+  // A save that's refused forgets nothing, and one that succeeds moves on.
+  expect file.save("a.svg", square_stool, false) is :saved
+  expect file.save("b.svg", square_stool, true) is :saved
+  expect file.save("a.svg", side_chair, false) is :changed_elsewhere
+  expect file.save("b.svg", side_chair, false) is :saved
+}
+
 type Writer = first | second
 
 // Few heights, so that two writers often save the same page, and always one of the same size.
