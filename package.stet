@@ -2,6 +2,7 @@ stet 55 sha384:26ddffcae810c9e652173bd82c143449b901fbec22662ef3d37be99e9c436ea6b
 
 // All that this program may access. If its code needs more, stet check says what to add.
 limits src/main.stet
-  may edit $1, chair.svg
+  // A new version goes beside the sheet, and no narrower line can name the folder that $1 is in.
+  may edit anything
   may run nothing
   only src/sheet_file may use files

@@ -11,7 +11,8 @@ pub table Page | title: Str {
   flags        | "Flags"
 }
 
-pub type Question = save_before_quitting | replace_file
+pub type Target = this_file | next_version
+pub type Question = save_before_quitting | replace(Target)
 
 pub type App {
   pub readonly file_name: SheetName,
@@ -137,16 +138,32 @@ pub fn App.unsaved_changes(self) -> List<Text> {
   changed.map(field => "{field.group.title}, {field.title}: {field.text(chair)}")
 }
 
-// Returns whether `write` saved the design. Its last argument says whether to replace a file that
-// has changed.
-pub fn App.save(edit self, replaces: Bool, write: fn(Path, Design, Bool) -> Outcome) -> Bool {
+pub fn App.name_of(self, target: Target) -> SheetName? {
+  match target {
+    :this_file => @file_name
+    :next_version => @file_name.next_version()
+  }
+}
+
+// Returns whether `write` saved the design, and if so, carries on in that file. Its last argument
+// says whether to replace a file that hasn't been seen.
+pub fn App.save(
+  edit self,
+  target: Target,
+  replaces: Bool,
+  write: fn(Path, Design, Bool) -> Outcome,
+) -> Bool {
   @question = none
   if not @enter_draft() { return false }
+  name = @name_of(target) else {
+    @notice = "Not saved: that's the name of a folder"
+    return false
+  }
 
-  outcome = write(@file_name.path, @entered, replaces)
+  outcome = write(name.path, @entered, replaces)
   match outcome {
-    :saved => (@saved, @notice) = (@entered, "Saved {@file_name.title()}")
-    :changed_elsewhere => @question = :replace_file
+    :saved => (@file_name, @saved, @notice) = (name, @entered, "Saved {name.title()}")
+    :changed_elsewhere => @question = :replace(target)
     :failed(reason) => @notice = "Not saved: {reason}"
   }
 

@@ -32,9 +32,13 @@ type State { app: App, file: SheetFile }
 // One pass of the view.
 fn show(edit state: State) {
   // A file that she hasn't seen is replaced only when she presses y.
-  claim before SheetFile.save(_, written, _, replaces) {
-    written == (old state).app.file_name.path
-      and (not replaces or last ui.is_pressed(key: :char('y')) returned true)
+  claim before SheetFile.save(_, _, _, replaces) {
+    not replaces or last ui.is_pressed(key: :char('y')) returned true
+  }
+
+  // A save goes to the file in the title, or to its next version.
+  claim before SheetFile.save(_, written, _, _) {
+    last App.name_of(_, _) returned some(name) and written == name.path
   }
 
   view.show(edit state.app, (path, chair, replaces) => state.file.save(path, chair, replaces))

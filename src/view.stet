@@ -1,7 +1,7 @@
 // What the screen shows, and what each key does.
 import extra/term_ui as ui
 import extra/tui { Style }
-import ./app { App, Page, Question }
+import ./app { App, Page, Question, Target }
 import ./design { Design }
 import ./drawing
 import ./fields { Field, Group }
@@ -55,19 +55,25 @@ pub fn show(edit state: App, write: fn(Path, Design, Bool) -> Outcome) {
 }
 
 fn ask(edit state: App, question: Question, write: fn(Path, Design, Bool) -> Outcome) {
-  ui.dialog(question.name, state.file_name.title(), () => {
+  target: Target = if question is :replace(wanted) { wanted } else { :this_file }
+  name = state.name_of(target) else panic("a save was tried there")
+  ui.dialog("{question}", name.title(), () => {
     match question {
       :save_before_quitting => {
         ui.text("Save your changes?")
-        if ui.is_pressed(:char('s'), help: "save and quit") and state.save(false, write) {
+        if ui.is_pressed(:char('s'), help: "save and quit") and state.save(target, false, write) {
           ui.quit()
         }
 
         if ui.is_pressed(:char('d'), help: "discard") { ui.quit() }
       }
-      :replace_file => {
-        ui.text("Something else has written this file.\nReplace it?")
-        if ui.is_pressed(:char('y'), help: "replace") { _ = state.save(true, write) }
+      :replace(_) => {
+        ui.text(match target {
+          :this_file => "Something else has written this file.\nReplace it?"
+          :next_version => "There's already a file with this name.\nReplace it?"
+        })
+
+        if ui.is_pressed(:char('y'), help: "replace") { _ = state.save(target, true, write) }
       }
     }
 
@@ -93,7 +99,8 @@ fn handle_keys(edit state: App, write: fn(Path, Design, Bool) -> Outcome) {
       :key(:escape, _) => state.cancel_draft()
       :key(:delete, _) => state.leave_out()
       :key(:char('u'), :plain) => state.undo()
-      :key(:char('s'), :plain | :ctrl) => _ = state.save(false, write)
+      :key(:char('s'), :plain | :ctrl) => _ = state.save(:this_file, false, write)
+      :key(:char('v'), :plain) => _ = state.save(:next_version, false, write)
       :key(:char('q'), :plain) if state.is_saved() => ui.quit()
       :key(:char('q'), :plain) => state.question = :save_before_quitting
       :key(:char(char), :plain) => state.type_char(char)
