@@ -19,6 +19,11 @@ it's chair.svg. The screen needs 80 by 24, and from 110 columns it keeps the vie
 | Delete | Leave a rail out. Type its height, or Middle at, to put it back |
 | Tab | Turn to Cuts, Rail holes, Views or Flags. Page Up and Page Down scroll |
 | u, s, q | Undo, save, quit |
+| v | Save as the next version, and carry on there |
+
+To try a variation and keep both sheets, press `v`. It saves stool.svg's design as stool-v2.svg, in
+the same folder, and then as stool-v3.svg. The old file stays as it was last saved, and the form's
+title always names the file that `s` saves to. If the next name is taken, `v` asks before replacing it.
 
 ## At the bench
 Everything is in millimetres and degrees, and left and right are the sitter's. Legs are entered as a

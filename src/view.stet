@@ -15,10 +15,20 @@ const results_columns = 54
 const wide_columns = 110  // enough to keep the views beside every page
 const figure_columns = 9
 const name_columns = 10  // for a rail's name, in a table that has closed up
-const key_help = "↑↓ field  0-9 type  ←→ adjust (Shift ×10)  Tab page  u undo  s save  q quit"
 const alarm = Style { color: :red, bold: true }
 const caution = Style { color: :yellow, bold: true }
 const muted = Style { dim: true }
+
+const key_help: List<(Text, Text)> = [
+  ("↑↓", "field"),
+  ("0-9", "type"),
+  ("←→", "adjust (Shift ×10)"),
+  ("Tab", "page"),
+  ("u", "undo"),
+  ("s", "save"),
+  ("v", "version"),
+  ("q", "quit"),
+]
 
 // This runs again after every key, so the state changes only inside a handler.
 pub fn show(edit state: App, write: fn(Path, Design, Bool) -> Outcome) {
@@ -49,9 +59,21 @@ pub fn show(edit state: App, write: fn(Path, Design, Bool) -> Outcome) {
     ui.label(state.notice, style: caution)
   }
 
-  ui.label(key_help, style: muted)
+  key_line()
   handle_keys(edit state, write)
   if state.question is some(question) { ask(edit state, question, write) }
+}
+
+// In 80 columns there's room for only one space between words, so the keys stand out by their
+// style.
+fn key_line() {
+  ui.row(
+    gap: 1,
+    () => for (key, action) in key_help {
+      ui.label(key, style: Style { bold: true }, width: :fit)
+      ui.label(action, style: muted, width: :fit)
+    },
+  )
 }
 
 fn ask(edit state: App, question: Question, write: fn(Path, Design, Bool) -> Outcome) {

@@ -274,6 +274,12 @@ test "q asks first only if there are unsaved changes" {
   expect screen_after("500").contains("* a.svg") and not screen_after("500s").contains("* a.svg")
 }
 
+test "the smallest screen shows every key" {
+  var state = App.new(design.side_chair, SheetName("a.svg")), session = ui.Session.new((80, 24))
+  expect render(edit session, edit state).text().lines()[23].trim()
+    == "↑↓ field 0-9 type ←→ adjust (Shift ×10) Tab page u undo s save v version q quit"
+}
+
 test "nothing is saved while a figure is refused" {
   expect screen_after("4.55s").contains("Height takes")
 }
