@@ -1,4 +1,5 @@
 // What the screen shows, and what each key does.
+import unicode
 import extra/term_ui as ui
 import extra/tui { Style }
 import ./app { App, Page, Question, Target }
@@ -8,10 +9,12 @@ import ./fields { Field, Group }
 import ./flags { Flag }
 import ./plot
 import ./sheet_file { Outcome }
+import ./sheet_name { SheetName }
 import ./tables { Table }
 
 const form_columns = 26
 const results_columns = 54
+const dialog_columns = 50
 const wide_columns = 110  // enough to keep the views beside every page
 const figure_columns = 9
 const name_columns = 10  // for a rail's name, in a table that has closed up
@@ -79,29 +82,40 @@ fn key_line() {
 fn ask(edit state: App, question: Question, write: fn(Path, Design, Bool) -> Outcome) {
   target: Target = if question is :replace(wanted) { wanted } else { :this_file }
   name = state.name_of(target) else panic("a save was tried there")
-  ui.dialog("{question}", name.title(), () => {
-    match question {
-      :save_before_quitting => {
-        ui.text("Save your changes?")
-        if ui.is_pressed(:char('s'), help: "save and quit") and state.save(target, false, write) {
-          ui.quit()
+  ui.dialog(
+    "{question}",
+    file_title("", name, dialog_columns),
+    width: :fixed(dialog_columns),
+    () => {
+      match question {
+        :save_before_quitting => {
+          ui.text("Save your changes?")
+          if ui.is_pressed(:char('s'), help: "save and quit") and state.save(target, false, write) {
+            ui.quit()
+          }
+
+          if ui.is_pressed(:char('d'), help: "discard") { ui.quit() }
         }
+        :replace(_) => {
+          ui.text(match target {
+            :this_file => "Something else has written this file.\nReplace it?"
+            :next_version => "There's already a file with this name.\nReplace it?"
+          })
 
-        if ui.is_pressed(:char('d'), help: "discard") { ui.quit() }
+          if ui.is_pressed(:char('y'), help: "replace") { _ = state.save(target, true, write) }
+        }
       }
-      :replace(_) => {
-        ui.text(match target {
-          :this_file => "Something else has written this file.\nReplace it?"
-          :next_version => "There's already a file with this name.\nReplace it?"
-        })
 
-        if ui.is_pressed(:char('y'), help: "replace") { _ = state.save(target, true, write) }
-      }
-    }
+      if ui.is_pressed(:escape, help: "go back") { state.question = none }
+      ui.key_help()
+    },
+  )
+}
 
-    if ui.is_pressed(:escape, help: "go back") { state.question = none }
-    ui.key_help()
-  })
+// A name that's too long for its box loses its start, since versions differ only near their ends.
+fn file_title(star: Str, name: SheetName, box_columns: Int) -> Text {
+  // There's a corner and a space at each side.
+  star + unicode.truncate_start(name.title(), box_columns - 4 - star.size)
 }
 
 fn handle_keys(edit state: App, write: fn(Path, Design, Bool) -> Outcome) {
@@ -144,8 +158,7 @@ fn form(state: App, chair: Design) {
   }
 
   selected = lines.find(:field(state.field)) else panic("every field has a line")
-  star = if state.is_saved() { "" } else { "* " }
-  title = "{star}{state.file_name.title()}"
+  title = file_title(if state.is_saved() { "" } else { "* " }, state.file_name, form_columns)
   ui.panel(title, width: :fixed(form_columns), height: :fill, () => ui.with_size((_, rows) => {
     // The selected field stays in the middle, unless an end of the form is in sight.
     first = max(min(selected - rows / 2, lines.size - rows), 0)

@@ -280,6 +280,18 @@ test "the smallest screen shows every key" {
     == "↑↓ field 0-9 type ←→ adjust (Shift ×10) Tab page u undo s save v version q quit"
 }
 
+test "a title that's too long still shows the version" {
+  name = SheetName("commissions/mrs-ash/dining-room/comb-back-windsor.svg")
+  var state = App.new(design.side_chair, name), session = ui.Session.new((80, 24))
+  session.send_keys("v")
+  expect render(edit session, edit state).text().contains("╭ …b-back-windsor-v2.svg ╮")
+
+  session.send_keys("500q")
+  screen = render(edit session, edit state).text()
+  expect screen.contains("╭ * …back-windsor-v2.svg ╮")
+  expect screen.contains("╭ …/mrs-ash/dining-room/comb-back-windsor-v2.svg ╮")
+}
+
 test "nothing is saved while a figure is refused" {
   expect screen_after("4.55s").contains("Height takes")
 }
