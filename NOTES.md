@@ -81,4 +81,5 @@
 - The next version is in the same folder, and keeps the name's ending, which is from its last dot on,
   unless that dot begins the name. If the rest ends in `-v` and digits, that number goes up by one, and
   keeps at least as many digits. Otherwise it gets `-v2`.
+- If a symbolic link has the next version's name, `v` fails, since that could lead to the old sheet.
 - A name that's too long for the form's title or a question's loses its start, so the version shows.

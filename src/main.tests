@@ -5,6 +5,8 @@ import server/scenarios {
   CommandResult, HostProcess, becomes_true, main_host, read_file, run_command, start_command,
   write_file,
 }
+import ./fields
+import ./measure
 import ./printout
 
 fn on_machine(scene: fn()) { scenarios.run(main, autostart: false, scene) }
@@ -353,4 +355,63 @@ test "two copies that save a version at once don't overwrite each other unasked"
     expect screen(copies[loser]).contains("Replace it?") and title(copies[loser]) == "* chair.svg"
     expect title(copies[1 - loser]) == "chair-v2.svg" and files() == ["chair-v2.svg"]
   })
+}
+
+type Move = taller | undo | save | version | version_on_full_disk | plant_next
+
+test "after any saves, the title names the file that s saves, and no other changes" (
+  moves: [Move; 8],
+) with scenarios {
+  on_machine(() => {
+    program = start("a-v8.svg")
+    var number = 8, height = 450, saved = 450, expected = Map<Text, Text>()
+    for move in moves {
+      (name, next) = ("a-v{number}.svg", "a-v{number + 1}.svg")
+      page = sheet_at(design.Length.of(measure.Mm.units(height * 10)) else panic("it's in range"))
+      match move {
+        :taller => {
+          height += 1
+          press(program, "\x1b[C", "{height}.0 mm")
+        }
+        :undo => if height > 450 {
+          height -= 1
+          press(program, "u", "{height}.0 mm")
+        }
+        :save => {
+          press_anew(program, "s", "Saved {name}")
+          (expected[name], saved) = (page, height)
+        }
+        :version => {
+          if expected.has(next) {
+            press(program, "v", "Replace it?")
+            expect read_file(next) == "a letter"
+            press(program, "y", "Saved {next}")
+          } else {
+            press(program, "v", "Saved {next}")
+          }
+
+          (expected[next], saved, number) = (page, height, number + 1)
+        }
+        :version_on_full_disk => if not expected.has(next) {
+          scenarios.set_disk_fault(:full)
+          press_anew(program, "v", "Not saved: ")
+          scenarios.set_disk_fault(:ok)
+        }
+        :plant_next => {
+          write_file(next, "a letter")
+          expected[next] = "a letter"
+        }
+      }
+
+      expect title(program) == "{if height == saved { "" } else { "* " }}a-v{number}.svg"
+      expect files() == expected.keys().sorted()
+      for file, contents in expected { expect read_file(file) == contents }
+    }
+  })
+}
+
+// Clears the last notice first, since it may be the same one.
+fn press_anew(program: HostProcess, keys: Str, expected: Str) {
+  press(program, "\x7f", fields.hint(:height))
+  press(program, keys, expected)
 }

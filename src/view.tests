@@ -292,6 +292,39 @@ test "a title that's too long still shows the version" {
   expect screen.contains("╭ …/mrs-ash/dining-room/comb-back-windsor-v2.svg ╮")
 }
 
+test "v keeps the field and the page, and a pasted v is only a stray character" {
+  keys = "{down}{down}\t"
+  expect screen_after("{keys}v\x7f").replace("a-v2.svg ", "a.svg ───") == screen_after(keys)
+  expect screen_after("\x1b[200~4v\x1b[201~").contains("Height 4v_")
+}
+
+// Each path that's written, with its sheet.
+fn saves_after(keys: Str, chair: Design) -> List<(Text, Text)> {
+  var state = App.new(chair, SheetName("jobs/a.svg")), session = ui.Session.new((80, 24))
+  var saves = List<(Text, Text)>()
+  session.send_keys(keys)
+  _ = session.render((edit provider) => with ui.View = edit provider {
+    show(edit state, (path, saved, _) => {
+      saves.push((path.display(), sheet.svg(saved)))
+      :saved
+    })
+  })
+
+  saves
+}
+
+test "after any keys, v saves just what s would have" (chair: Design, presses: [Press; 6]) {
+  keys = presses.map(press => press.keys).join("")
+  expect saves_after("{keys}v", chair)
+    == saves_after("{keys}s", chair).map(((_, page)) => (copy "jobs/a-v2.svg", page))
+}
+
+test "v saves a flagged design" {
+  [(_, page)] = saves_after("{down.repeat(Int(Field.back_rake))}20v", design.side_chair)
+    else panic("it saves once")
+  expect printout.flags(page).join(" ").contains("The chair may tip backward")
+}
+
 test "nothing is saved while a figure is refused" {
   expect screen_after("4.55s").contains("Height takes")
 }
