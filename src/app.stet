@@ -139,6 +139,8 @@ pub fn App.unsaved_changes(self) -> List<Text> {
 }
 
 pub fn App.name_of(self, target: Target) -> SheetName? {
+  claim if target is :this_file { result is some(name) and identical(name, @file_name) }
+
   match target {
     :this_file => @file_name
     :next_version => @file_name.next_version()
@@ -153,6 +155,23 @@ pub fn App.save(
   replaces: Bool,
   write: fn(Path, Design, Bool) -> Outcome,
 ) -> Bool {
+  // The title moves to the target if it's saved, and otherwise stays.
+  claim if result {
+    (old self).name_of(target) is some(moved)
+      and identical(@file_name, moved)
+      and @saved == (old self).chair()
+  } else {
+    identical(@file_name, old @file_name) and @saved == old @saved
+  }
+
+  // Whatever the target, it's given the design that was on the screen.
+  claim before call_write(path, chair, _, _) {
+    (old self).name_of(target) is some(named) and path == named.path and chair == (old self).chair()
+  }
+
+  claim if result { call_write returned :saved }
+  claim @field == old @field and @page == old @page
+
   @question = none
   if not @enter_draft() { return false }
   name = @name_of(target) else {
@@ -160,7 +179,7 @@ pub fn App.save(
     return false
   }
 
-  outcome = write(name.path, @entered, replaces)
+  outcome = call_write(name.path, @entered, replaces, write)
   match outcome {
     :saved => (@file_name, @saved, @notice) = (name, @entered, "Saved {name.title()}")
     :changed_elsewhere => @question = :replace(target)
@@ -168,4 +187,14 @@ pub fn App.save(
   }
 
   outcome is :saved
+}
+
+// A claim can't name the calls of a parameter, but it can name this function's.
+fn call_write(
+  path: Path,
+  chair: Design,
+  replaces: Bool,
+  write: fn(Path, Design, Bool) -> Outcome,
+) -> Outcome {
+  write(path, chair, replaces)
 }

@@ -36,7 +36,7 @@ fn show(edit state: State) {
     not replaces or last ui.is_pressed(key: :char('y')) returned true
   }
 
-  // A save goes to the file in the title, or to its next version.
+  // A save goes to the file in the title or to its next version.
   claim before SheetFile.save(_, written, _, _) {
     last App.name_of(_, _) returned some(name) and written == name.path
   }
