@@ -118,6 +118,9 @@ cut. The rule knows nothing of weight or a backrest, so **an unflagged chair can
   locks, reads and replaces the file, which can miss another program's write in the last instant.
   Remembering what the file held when it was opened, that a save succeeds when it should, and showing
   the question are only tested.
+- Saving to this file or to its next version writes the same sheet, of the design on the screen. The
+  worksheet moves to the next version only once that's saved, and keeps its field and page. Working out
+  the version's name and folder, which key does which, and drawing the title are only tested.
 
 **Only tested:**
 - All of the trigonometry. Every figure in the tables, the flags, and the lines of both views are
@@ -132,5 +135,7 @@ cut. The rule knows nothing of weight or a backrest, so **an unflagged chair can
   placed within one A4 page. The tests don't measure the letters' widths. That the starting design
   prints at 90% or more, with or without a middle rail.
 - The keys, undo, and saving through crashes, failing disks and from two copies at once.
+- That after any mix of `s`, `v`, undo and failed saves, the title names the file that `s` saves to,
+  and no other file has changed.
 
 **Checked as it runs:** the range of every figure in an opened sheet, and that each result is finite.
