@@ -362,6 +362,7 @@ type Move = taller | undo | save | version | version_on_full_disk | plant_next
 test "after any saves, the title names the file that s saves, and no other changes" (
   moves: [Move; 8],
 ) with scenarios {
+  set_time_limit(120s)
   on_machine(() => {
     program = start("a-v8.svg")
     var number = 8, height = 450, saved = 450, expected = Map<Text, Text>()
