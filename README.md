@@ -89,38 +89,38 @@ Each is flagged separately, in that order, after the other flags. None is if a l
 cut. The rule knows nothing of weight or a backrest, so **an unflagged chair can still tip**.
 
 ## How sure it is
-**Proved**, wherever the calculation finishes:
-- Mirrored legs have the same cut, tilt and crossing, and opposite sight lines. Putting those in the
-  right columns is only tested.
-- A cut is its clear length plus the allowance at each end, and a row of the cut list prints just
-  that. A leg's row of Leg blanks prints the two allowances, the clear length and exactly their sum.
-  Each trim lengthens its own end of a leg by exactly itself. A rail is its clear length plus exactly
-  two of its own tenons, and neither Tenon length nor Middle tenon affects any rail's clear length.
-  Working out the clear lengths, a leg's tenon and slants, and which piece goes in which row are only
-  tested.
-- A leg hole's row prints its Mark as exactly Top plus its Down, or a dash if there's no Top. Giving the
-  row its own leg's Top, and working out Down, Angle, Turn, Round and the middle rail's holes, are only
-  tested.
-- A hole is flagged exactly when the wood that was worked out between it and an edge is 0 or less.
-  Working out that wood is only tested.
-- Each rail that's asked for, the middle one included, is either flagged as having no room or no side
-  rails to join, or is tried against every leg and every other rail that's laid out. Each collision
-  that's found is flagged. A leg with no length to cut is flagged, as is every other misfit that's
-  found. Laying out the rails, telling a joint from a collision, and finding the collisions and misfits
-  are only tested.
-- Each way of tipping is flagged exactly when it's found, and none is if a leg has no length to cut.
-  Finding that the feet fall short is only tested.
+**Proved of the figures and flags**, wherever the calculation finishes:
+- Mirrored legs have the same Cut, Tilt and Crosses at, and opposite sight lines.
+- Each Cut is exactly Clear plus Joints, and a leg's is exactly Top plus Clear plus Foot.
+- Each trim lengthens its own end of a leg by exactly itself.
+- A rail's Cut is its Clear plus exactly two of its own tenons. Neither Tenon length nor Middle tenon
+  changes any rail's Clear.
+- The Mark of a hole in a leg is exactly Top plus Down, or a dash if there's no Top.
+- A hole is flagged exactly when the wood worked out between it and an edge is 0.0 or less.
+- No rail that you ask for is skipped. Either it's flagged as having no room or no side rails to join,
+  or it's checked against the legs and the other rails.
+- Every collision or other bad fit that's found is flagged, and so is a leg with no length to cut.
+- Each way of tipping is flagged exactly when it's found, and never if a leg has no length to cut.
 - A field accepts exactly the figures in its range, and changes no other field. Every figure in a
-  design has a field. Reading what's typed as a figure is only tested.
-- A save replaces a file only if it holds what was last seen there, or already holds the new sheet, or
-  you've just pressed `y`. An opened file counts as seen only if it's exactly the sheet of its design,
-  with nothing added. Nothing but a save changes a file. The proof stops at the library's call that
-  locks, reads and replaces the file, which can miss another program's write in the last instant.
-  Remembering what the file held when it was opened, that a save succeeds when it should, and showing
-  the question are only tested.
-- Saving to this file or to its next version writes the same sheet, of the design on the screen. The
-  worksheet moves to the next version only once that's saved, and keeps its field and page. Working out
-  the version's name and folder, which key does which, and drawing the title are only tested.
+  design has a field.
+
+The geometry is only tested: working out the lengths, the angles and the wood to each edge, and finding
+a collision, a bad fit or a way to tip. So is reading what you type, using the right leg or rail for
+each row and column, and showing the figures and flags on the screen and the sheet.
+
+**Proved of saving:**
+- Nothing but a save changes a file.
+- A save replaces a file only if you've just pressed `y`, or it already holds the new sheet, or it's
+  just as the program remembers it. A file that you open is remembered only if it's exactly the sheet
+  of its design, with nothing added.
+- A save starts from the design that you're working on, whether it's to this file or the next version.
+- The worksheet moves to the next version only if that save reports success, and keeps its field and
+  page.
+
+That a save succeeds when it should, and that "Saved" means your design is in the file, are only
+tested. So is remembering a file as it was opened, working out a version's name and folder, which key
+does which, and showing the title and the questions. If another program writes the file in the last
+instant of a save, its change can be lost.
 
 **Only tested:**
 - All of the trigonometry. Every figure in the tables, the flags, and the lines of both views are
