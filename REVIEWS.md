@@ -43,3 +43,40 @@ All of it was on the built program, in a terminal.
 - Sheets cut short, doubled, inside a page, or with bad figures. Odd typing and pastes, piped input
   and output, and screens from 1 by 1 to 400 by 150.
 - Not tried: drawing or printing the sheet in a browser, and saving as a user without permission.
+
+## 2027-01-07, a second look, of 0a284aa
+No new bug was found. The bug above is still there.
+
+### For the owner to decide
+These break no stated rule, but could hurt. Each was tried.
+- **Two legs' top trims can meet with "No flags".** In the starting design, give the back legs From
+  centre 33 and Splay 20, and enter Top trim 15. Their holes are 6.7 mm apart, but legs cut to Cut
+  overlap by 4.3 mm above the seat, so one has to be trimmed before the other goes home. NOTES.md stops
+  a leg at its slanted ends, while README.md says just that it's flagged "if legs collide".
+- **An older sheet can say "No flags" for a design that's now flagged.** Save the starting design with
+  back Rake 20 in the build of 851318f, and open it in this one. The screen says "The chair may tip
+  backward", but the title has no star, `q` asks nothing, and the file still prints "No flags." `s` would
+  mend it, but first says "Something else has written this file", which invites Esc.
+- **A printed sheet has no name or version.** On the bench, stool.svg and stool-v2.svg can be told apart
+  only by their figures and views. The ticket's byte-for-byte rule requires that.
+- **Backspace does nothing on a terminal that sends Ctrl-H for it,** even after `stty erase ^H`. Typing
+  4, 6, Backspace, 5 gives Height 465. The form does show it.
+
+### What was tried
+All of it was on the built program, in a terminal.
+- Flagged designs, which the last review didn't compare: 3,000 of a chair's size with crowded rails, of
+  which 2,912 were flagged. A separate model measured the gap between each two round pieces. The rails'
+  Clear agreed, and so did the left and right flags wherever none named a diagonal. Apart from the
+  trims, every overlap was flagged, though a tenon that reaches a second leg is reported only as its own
+  leg's collision. Flagged near misses were at most 6.3 mm apart, unless the rail was also in the seat.
+- Four sheets drawn by librsvg, in a wider font than Helvetica: the starting design, an H on square legs,
+  one with 16 flags, and a giant with ten-character figures. Nothing was cut off or overprinted.
+- Saving without permission, by dropping the process's right to ignore file modes: read-only and
+  unreadable sheets and next versions, and folders that can't be written or listed. Also a save that's
+  cut short by a size limit. Each either saved, or said why not and left the sheet whole.
+- `s` and `v` through a link to another folder, and with `..` after a linked folder. `s` through a
+  dangling link.
+- Ctrl-Z and then `fg` or `kill`, other terminals' key codes, a paste or a refused figure at the question
+  on quitting, a 1 MB paste, and 10,000 changes all undone. Scrolling all seven rails and 15 flags at 80
+  by 24.
+- Not tried: a browser or a printer, since there was neither.
