@@ -1,9 +1,7 @@
 # Notes
 
 ## Open questions
-- The ticket for `v` doesn't say what happens if the next version's name is taken, as when an earlier
-  version is opened again. By rule 7, `v` names that file and asks "Replace it?", unless it already
-  holds this very sheet. Esc stays in the old file. Should it skip to the first free number instead?
+None.
 
 ## Rules that must always hold
 1. Mirrored legs have identical lengths and opposite sideways angles.
@@ -81,5 +79,7 @@
 - The next version is in the same folder, and keeps the name's ending, which is from its last dot on,
   unless that dot begins the name. If the rest ends in `-v` and digits, that number goes up by one, and
   keeps at least as many digits. Otherwise it gets `-v2`.
+- If the next version's name is taken, `v` doesn't skip ahead. It names that file and asks "Replace
+  it?", unless it already holds this very sheet. Esc stays in the old file.
 - If a symbolic link has the next version's name, `v` fails, since that could lead to the old sheet.
 - A name that's too long for the form's title or a question's loses its start, so the version shows.
