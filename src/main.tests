@@ -1,4 +1,5 @@
 // These tests run the real main on a simulated machine, and type into its terminal.
+import file_details
 import sim
 import extra/tui
 import server/scenarios {
@@ -354,6 +355,36 @@ test "two copies that save a version at once don't overwrite each other unasked"
     loser = if saved_height("chair-v2.svg") == 500 { 1 } else { 0 }
     expect screen(copies[loser]).contains("Replace it?") and title(copies[loser]) == "* chair.svg"
     expect title(copies[1 - loser]) == "chair-v2.svg" and files() == ["chair-v2.svg"]
+  })
+}
+
+fn link(name: Path, to: Path) {
+  main_host().edit_disk(disk => with Fs, Disk, FileInfo, FileControl = edit disk {
+    file_details.make_symlink(to, name)
+  })
+}
+
+test "v refuses a next version that the open name is a link to" with scenarios {
+  on_machine(() => {
+    write_file("stool-v2.svg", sheet_at(450))
+    link("stool.svg", "stool-v2.svg")
+    program = start("stool.svg")
+    press(program, "v", "Not saved: that would change the old sheet")
+    expect title(program) == "stool.svg"
+
+    press(program, "460\r", "* stool.svg")
+    press(program, "v", "Not saved: that would change the old sheet")
+    expect title(program) == "* stool.svg" and not screen(program).contains("Replace it?")
+    expect has_front_cut("stool.svg", "489.7") and has_front_cut("stool-v2.svg", "489.7")
+  })
+}
+
+test "v saves beside a link that leads to another sheet" with scenarios {
+  on_machine(() => {
+    write_file("oak.svg", sheet_at(450))
+    link("stool.svg", "oak.svg")
+    press(start("stool.svg"), "460\rv", "Saved stool-v2.svg")
+    expect has_front_cut("stool-v2.svg", "500.0") and has_front_cut("oak.svg", "489.7")
   })
 }
 
