@@ -1,8 +1,10 @@
+import file_details
 import sim
 import system { FakeDisk, FakeLog }
 import ./design { side_chair }
 import ./samples { square_stool }
 import ./measure
+import ./sheet_name { SheetName }
 
 with Fs, Disk, FileInfo, FileControl = FakeDisk.new(), Log = FakeLog.new()
 
@@ -71,6 +73,78 @@ test "a save replaces only what its writer has seen, unless it's told to" (steps
       :write_letter => Fs.files["a.svg"] = copy "a letter".bytes
       :remove => io.remove("a.svg")
     }
+  }
+}
+
+table Name | given: Setting {
+  first    | "a.svg"
+  second   | "a-v2.svg"
+  third    | "a-v3.svg"
+  other    | "oak.svg"
+}
+
+type Entry = missing | sheet | link(Name) | link_by_parent(Name) | hard_link(Name)
+
+fn lay_out(entries: [Entry]) {
+  for name in Name.all.filter(name => entries[Int(name)] is :sheet) {
+    io.save("{name.given}", old_sheet)
+  }
+
+  for name in Name.all {
+    match entries[Int(name)] {
+      :link(to) => file_details.make_symlink("{to.given}", "{name.given}")
+      :link_by_parent(to) => file_details.make_symlink("../here/{to.given}", "{name.given}")
+      :hard_link(to) if entries[Int(to)] is :sheet => {
+        file_details.make_hard_link("{to.given}", "{name.given}")
+      }
+      else => {}
+    }
+  }
+}
+
+// Where a name's symbolic links end, whether or not there's a file. It's none if they go round.
+fn end_of(entries: [Entry], name: Name) -> Name? {
+  var at = name
+  for _ in entries {
+    (:link(to) | :link_by_parent(to)) = entries[Int(at)] else return at
+    at = to
+  }
+
+  none
+}
+
+fn shown_by(name: Name) -> List<u8>? {
+  io.read("{name.given}") catch io.Error { reason: :missing, .. } { none }
+}
+
+test "however the names are linked, a sheet that she has left stays as it was" (
+  entries: [Entry; 4],
+  is_changed: [Bool; 2],
+) {
+  if Name.all.any(name => end_of(entries, name) is none) { return }
+  lay_out(entries)
+  var name = SheetName("a.svg"), file = open(name.path).0, left = Map<Name, List<u8>?>()
+  for at, next in [Name.second, :third] {
+    left[Name.all[at]] = shown_by(Name.all[at])
+    name = name.next_version() else panic("it's a file's name")
+    chair = if is_changed[at] { square_stool } else { side_chair }
+
+    // She presses v, and y if she's asked, and then saves another design there.
+    first_try = file.save(name.path, chair, false)
+    is_moved = first_try is :saved or file.save(name.path, chair, true) is :saved
+    if is_moved {
+      expect file.save(name.path, samples.with_middle(50), false) is :saved
+    }
+
+    for old_name, contents in left { expect shown_by(old_name) == contents }
+
+    if left.any((old_name, _) => end_of(entries, old_name) == end_of(entries, next)) {
+      expect first_try is :failed(_)
+    } else {
+      expect is_moved == (end_of(entries, next) == next)
+    }
+
+    if not is_moved { return }
   }
 }
 
