@@ -21,6 +21,8 @@ None.
 13. Holes drilled at my Mark, Turn and Angle point along their rails, in every leg.
 14. A new version's sheet is exactly what `s` would have saved for that design.
 15. The name in the form's title is always the file that `s` saves to.
+16. `v` never changes the sheet that I was working in, under any name, and nor does a later `s` in the
+    new version.
 
 ## Other rules
 - Leans are from square to the seat, so its slope changes the lengths and the footprint, and never
@@ -81,5 +83,9 @@ None.
   keeps at least as many digits. Otherwise it gets `-v2`.
 - If the next version's name is taken, `v` doesn't skip ahead. It names that file and asks "Replace
   it?", unless it already holds this very sheet. Esc stays in the old file.
-- If a symbolic link has the next version's name, `v` fails, since that could lead to the old sheet.
+- `v` fails, and asks nothing, if saving the next version would change what an old name shows. That's
+  the open name or any that she has left since starting, even if it's a link to a file that isn't there
+  yet. A hard link doesn't count, since a save never writes through one.
+- If a symbolic link has the next version's name, `v` fails, wherever that leads.
+- If she points the old name at the new version after `v`, `s` still saves there.
 - A name that's too long for the form's title or a question's loses its start, so the version shows.

@@ -375,7 +375,10 @@ test "v refuses a next version that the open name is a link to" with scenarios {
     press(program, "460\r", "* stool.svg")
     press(program, "v", "Not saved: that would change the old sheet")
     expect title(program) == "* stool.svg" and not screen(program).contains("Replace it?")
-    expect has_front_cut("stool.svg", "489.7") and has_front_cut("stool-v2.svg", "489.7")
+    expect has_front_cut("stool-v2.svg", "489.7")
+
+    // read_file doesn't follow a link, so the old name is opened again.
+    press(start("stool.svg"), "", "489.7")
   })
 }
 

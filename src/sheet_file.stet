@@ -1,11 +1,16 @@
 // The bench sheet on disk. It's the only file, so the picture and the design can't get out of step.
+import file_details
 import io
 import ./design { Design }
 import ./sheet
 
 // `seen` is what the file at `place` held when this program last read or wrote it. It's none if the
 // file was missing, or wasn't just the sheet of its design.
-pub type SheetFile { place: Text, seen: List<u8>? }
+pub type SheetFile {
+  place: Path,
+  seen: List<u8>?,
+  left: List<Path> = [],  // where she worked before, which no save may change
+}
 
 pub type Outcome = saved | changed_elsewhere | failed(Text)
 
@@ -23,36 +28,47 @@ pub fn open(path: Path) -> (SheetFile, Design?) {
     if result.0.seen is some(seen) { result.1 is some(chair) and seen == sheet.svg(chair).bytes }
   }
 
-  place = path.display()
   contents = io.read(path) catch io.Error { reason: :missing, .. } {
-    return (SheetFile { place, seen: none }, none)
+    return (SheetFile { place: path, seen: none }, none)
   }
 
   chair = sheet.read_design(contents)
   is_as_saved = contents == sheet.svg(chair).bytes
-  (SheetFile { place, seen: if is_as_saved { contents } else { none } }, chair)
+  (SheetFile { place: path, seen: if is_as_saved { contents } else { none } }, chair)
 }
 
 // Leaves a file that something else has written since, unless `replaces_anything`. At another path,
-// nothing has been seen yet.
+// nothing has been seen yet, and the old one is left for good.
 pub fn SheetFile.save(edit self, path: Path, chair: Design, replaces_anything: Bool) -> Outcome {
-  claim never uses files except [io.update]
+  claim never uses files except [files.read, io.update]
   claim io.update.calls.size <= 1
-  claim before io.update(written, _, _, _) { written == path }
+  claim before io.update(written, _, _, _) {
+    written == path
+      and (is_same_name(path, old @place) or last SheetFile.is_old_sheet(_, path) returned false)
+  }
+
   claim if result is :saved {
     io.update returned _
-      and @place == path.display()
+      and @place == path
       and @seen is some(seen)
       and seen == sheet.svg(chair).bytes
   } else {
     @place == old @place and @seen == old @seen
   }
 
+  is_moving = not is_same_name(path, @place)
+  if is_moving {
+    is_old = @is_old_sheet(path) catch e { return :failed("{e.reason}") }
+    if is_old {
+      return :failed("that would change the old sheet, since the names are linked")
+    }
+  }
+
   page = sheet.svg(chair).into_bytes()
   io.update(path, wait: time_to_wait, on_disk => {
     claim succeeds
       == (replaces_anything
-        or loses_nothing(on_disk, if path.display() == @place { @seen } else { none }, page))
+        or loses_nothing(on_disk, if is_same_name(path, @place) { @seen } else { none }, page))
     claim if succeeds { result == page }
 
     // The file already holds this page if an earlier save failed only at its last step.
@@ -71,7 +87,8 @@ pub fn SheetFile.save(edit self, path: Path, chair: Design, replaces_anything: B
     }
   }
 
-  (@place, @seen) = (path.display(), page)
+  if is_moving { @left.push(@place) }
+  (@place, @seen) = (path, page)
   :saved
 }
 
@@ -81,5 +98,20 @@ spec fn loses_nothing(on_disk: [u8]?, seen: List<u8>?, page: [u8]) -> Bool {
 }
 
 fn SheetFile.has_seen(self, path: Path, contents: [u8]) -> Bool {
-  path.display() == @place and @seen is some(seen) and seen == contents
+  is_same_name(path, @place) and @seen is some(seen) and seen == contents
+}
+
+fn is_same_name(first: Path, second: Path) -> Bool { first.display() == second.display() }
+
+// Whether a save at this path would change what any name that she has worked in shows. A hard link
+// doesn't count, since a save puts a new file in its place.
+fn SheetFile.is_old_sheet(self, path: Path) -> Bool {
+  for name in @left + [@place] {
+    // is_within stops at a link whose file isn't there yet, so that's followed first. A link that
+    // can't be followed here is one that no save goes through.
+    end = file_details.resolve_link(name) catch io.Error { reason: :invalid | :denied, .. } { name }
+    if io.is_within(end, path) { return true }
+  }
+
+  false
 }

@@ -30,8 +30,8 @@ test "another writer's file is replaced only on request" {
 }
 
 test "what was seen in one file doesn't let a save replace its copy" {
-  Fs.files["a.svg"] = sheet.svg(side_chair).into_bytes()
-  Fs.files["b.svg"] = sheet.svg(side_chair).into_bytes()
+  for name in ["a.svg", "b.svg"] { Fs.files[name] = sheet.svg(side_chair).into_bytes() }
+  Fs.files["c.svg"] = sheet.svg(square_stool).into_bytes()
   var file = opened()
   expect file.save("b.svg", square_stool, false) is :changed_elsewhere
   expect open("b.svg").1 == side_chair
@@ -39,7 +39,8 @@ test "what was seen in one file doesn't let a save replace its copy" {
   // A save that's refused forgets nothing, and one that succeeds moves on.
   expect file.save("a.svg", square_stool, false) is :saved
   expect file.save("b.svg", square_stool, true) is :saved
-  expect file.save("a.svg", side_chair, false) is :changed_elsewhere
+  expect file.save("c.svg", side_chair, false) is :changed_elsewhere
+  expect file.save("a.svg", side_chair, true) is :failed(_)
   expect file.save("b.svg", side_chair, false) is :saved
 }
 
@@ -146,6 +147,14 @@ test "however the names are linked, a sheet that she has left stays as it was" (
 
     if not is_moved { return }
   }
+}
+
+test "a link leads to the next version in either case, on a disk that ignores case" {
+  Fs.ignores_case = true
+  io.save("a-v2.svg", old_sheet)
+  file_details.make_symlink("A-V2.svg", "a.svg")
+  var file = opened()
+  expect file.save("a-v2.svg", square_stool, true) is :failed(_)
 }
 
 test "whatever fails, another writer's file is left alone" {

@@ -53,7 +53,7 @@ assert os.listdir("bench") == []
 
 # A link with the next version's name mustn't lead the save back to the old sheet.
 os.symlink("stool-v2.svg", "jobs/stool-v3.svg")
-run("../jobs/stool-v2.svg", "470vyqd")
+run("../jobs/stool-v2.svg", "470vqd")
 assert sheets() == saved | {"stool-v3.svg": saved["stool-v2.svg"]}
 
 # The longest name that the disk takes has no next version, and a failed save leaves nothing behind.
@@ -61,3 +61,19 @@ longest = "a" * (os.pathconf("jobs", "PC_NAME_MAX") - 4) + ".svg"
 before = sheets()
 run("../jobs/" + longest, "460vsq")
 assert sheets() == before | {longest: saved["tall.svg"]}
+
+# Nor may the open name be a link to the next version, whether or not that's there yet.
+os.mkdir("links")
+Path("links/a-v2.svg").write_bytes(saved["stool.svg"])
+os.symlink(os.path.abspath("links/a-v2.svg"), "links/a.svg")
+os.symlink("b-v2.svg", "links/b.svg")
+run("../links/a.svg", "v460vqd")
+run("../links/b.svg", "v460vqd")
+assert Path("links/a.svg").read_bytes() == saved["stool.svg"]
+assert sorted(os.listdir("links")) == ["a-v2.svg", "a.svg", "b.svg"]
+
+# s goes through a link to another folder, and v stays beside the link.
+os.symlink("../jobs/tall.svg", "links/c.svg")
+run("../links/c.svg", "450s460vq")
+assert Path("jobs/tall.svg").read_bytes() == saved["stool.svg"]
+assert Path("links/c-v2.svg").read_bytes() == saved["tall.svg"]
