@@ -209,6 +209,29 @@ fn title(program: HostProcess) -> Text {
   screen(program).lines()[0].cut_text("─").0.trim_prefix("╭").trim()
 }
 
+const stale_notice = "This file may not match the screen"
+const stale_question = "This file was drawn differently"
+
+test "a stale sheet opens as unsaved, and is mended after y" with scenarios {
+  var chair = design.side_chair
+  chair.back.rake = 20
+  on_machine(() => {
+    write_file("a.svg", sheet.svg(chair).replace("! The chair may tip backward", "No flags."))
+    program = start("a.svg")
+    expect title(program) == "* a.svg" and screen(program).contains(stale_notice)
+
+    press(program, "q", "Save your changes?")
+    press(program, "\x1bs", "Replace it?")
+    expect screen(program).contains(stale_question) and screen(program).contains("has more in it")
+    expect not screen(program).contains("Something else has written")
+
+    press(program, "y", "Saved a.svg")
+    expect title(program) == "a.svg" and read_file("a.svg") == sheet.svg(chair)
+    program.type_text("q")
+    expect program.wait_for_exit(1s) == 0
+  })
+}
+
 fn files() -> List<Text> { main_host().edit_disk(disk => disk.files.keys().sorted()) }
 
 fn sheet_at(height: design.Length) -> Text {
