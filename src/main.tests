@@ -232,6 +232,52 @@ test "a stale sheet opens as unsaved, and is mended after y" with scenarios {
   })
 }
 
+type Tampering = untouched | insert(at: u16, Char) | drop(at: u16) | append(Text) | prepend(Text)
+
+// It leaves the line that holds the design alone, so that the sheet still opens.
+fn tampered(page: Str, tampering: Tampering) -> Text {
+  (head, some(drawn)) = page.cut_text("</desc>") else panic("it holds its design")
+  var chars = drawn.char_list()
+  match tampering {
+    :untouched => {}
+    :insert(at, char) => chars.insert(Int(at) % chars.size, char)
+    :drop(at) => _ = chars.remove(Int(at) % chars.size)
+    :append(text) => return "{page}{text}"
+    :prepend(text) => return "{text.replace("<", "")}{page}"
+  }
+
+  "{head}</desc>{chars.map(char => "{char}").join("")}"
+}
+
+test "a file looks saved just if it's exactly its design's sheet, and a question gives the true reason" (
+  chair: design.Design,
+  tampering: Tampering,
+  is_rewritten: Bool,
+) with scenarios {
+  page = sheet.svg(chair)
+  hers = tampered(page, tampering)
+  is_stale = hers != page
+  on_machine(() => {
+    write_file("a.svg", hers)
+    program = start("a.svg")
+    expect title(program) == if is_stale { "* a.svg" } else { "a.svg" }
+    expect screen(program).contains(stale_notice) == is_stale
+
+    on_disk = if is_rewritten { "{hers}<!-- while it was open -->" } else { copy hers }
+    write_file("a.svg", on_disk)
+    answer = if is_rewritten {
+      "Something else has written this file"
+    } else if is_stale {
+      stale_question
+    } else {
+      "Saved a.svg"
+    }
+
+    press(program, "s", answer)
+    expect read_file("a.svg") == on_disk
+  })
+}
+
 fn files() -> List<Text> { main_host().edit_disk(disk => disk.files.keys().sorted()) }
 
 fn sheet_at(height: design.Length) -> Text {
