@@ -70,10 +70,11 @@ None.
 - A sheet that would be longer than A4 is shrunk evenly, just enough to fit, and is centred across
   the page. Its print can be as small as that takes, but the starting design's is at least 90%, with
   or without a middle rail.
-- A save asks first if something else has written the file since it was opened or last saved. So
-  does the first save of a file that isn't exactly what this program would write: a sheet with a note
-  added, a page with a sheet in it, or a sheet that another version drew differently. After `y` the
-  worksheet stays open, even if she was saving to quit.
+- A file is stale if it isn't exactly the sheet of its design: a sheet with a note added, a page with a
+  sheet in it, or a sheet that another version drew differently. It opens as unsaved, with a star until
+  a save, and a notice until the next key.
+- A save asks first if something else has written the file since it was opened or last saved, or else
+  if it's stale, and says which. After `y` the worksheet stays open, even if she was saving to quit.
 - A save fails, and says so, if another copy's save hasn't finished within three seconds.
 - `v` enters a figure that's being typed, saves the design as the next version, and carries on there
   with the same field, page and undo. It never writes the old file. If the figure is refused or the

@@ -24,6 +24,11 @@ it's chair.svg. The screen needs 80 by 24, and from 110 columns it keeps the vie
 To try a variation and keep both sheets, press `v`. It saves stool.svg's design as stool-v2.svg, in
 the same folder, and then as stool-v3.svg. The old file stays as it was last saved, and the form's
 title always names the file that `s` saves to. If the next name is taken, `v` asks before replacing it.
+It won't save there if an old sheet's name is a link to it.
+
+A star in the title means that the design is unsaved. A file also opens with one if it isn't exactly the
+sheet of its design, as when you've added a note or an earlier version of this program drew it. It may
+not match the screen, and `s` asks before replacing it.
 
 ## At the bench
 Everything is in millimetres and degrees, and left and right are the sitter's. Legs are entered as a

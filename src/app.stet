@@ -12,12 +12,13 @@ pub table Page | title: Str {
 }
 
 pub type Target = this_file | next_version
-pub type Question = save_before_quitting | replace(Target)
+pub type Question = save_before_quitting | replace(Target) | replace_stale
 
 pub type App {
   pub readonly file_name: SheetName,
   entered: Design,
-  saved: Design,            // as it was opened or last saved
+  saved: Design,  // as it was opened or last saved
+  is_stale: Bool,  // whether the file was opened with anything but exactly that design's sheet
   past: List<Design> = [],  // for undo, with the latest last
   pub readonly field: Field = :height,
   pub readonly draft: Text = "",  // what's been typed into the field, but not yet entered
@@ -26,8 +27,14 @@ pub type App {
   pub notice: Text = "",  // shown until the next key
 }
 
-pub fn App.new(chair: Design, file_name: SheetName) -> App {
-  App { file_name, entered: chair, saved: chair }
+pub fn App.new(chair: Design, file_name: SheetName, is_stale: Bool = false) -> App {
+  notice = if is_stale {
+    "This file may not match the screen, so it counts as unsaved."
+  } else {
+    ""
+  }
+
+  App { file_name, entered: chair, saved: chair, is_stale, notice }
 }
 
 // The design on the screen, which follows a number while it's being typed.
@@ -130,7 +137,7 @@ pub fn App.turn_page(edit self, step: Int) {
   @page = Page.all[(Int(@page) + step).floor_mod(Page.all.size)]
 }
 
-pub fn App.is_saved(self) -> Bool { @chair() == @saved }
+pub fn App.is_saved(self) -> Bool { not @is_stale and @chair() == @saved }
 
 pub fn App.unsaved_changes(self) -> List<Text> {
   chair = @chair()
@@ -160,8 +167,9 @@ pub fn App.save(
     (old self).name_of(target) is some(moved)
       and identical(@file_name, moved)
       and @saved == (old self).chair()
+      and not @is_stale
   } else {
-    identical(@file_name, old @file_name) and @saved == old @saved
+    identical(@file_name, old @file_name) and @saved == old @saved and @is_stale == old @is_stale
   }
 
   // Whatever the target, it's given the design that was on the screen.
@@ -181,7 +189,11 @@ pub fn App.save(
 
   outcome = call_write(name.path, @entered, replaces, write)
   match outcome {
-    :saved => (@file_name, @saved, @notice) = (name, @entered, "Saved {name.title()}")
+    :saved => {
+      (@file_name, @saved, @is_stale) = (name, @entered, false)
+      @notice = "Saved {name.title()}"
+    }
+    :stale => @question = :replace_stale
     :changed_elsewhere => @question = :replace(target)
     :failed(reason) => @notice = "Not saved: {reason}"
   }

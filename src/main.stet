@@ -70,7 +70,7 @@ fn main() -> u8 {
     })
   }
 
-  var state = State { app: App.new(saved else design.side_chair, name), file }
+  var state = State { app: App.new(saved else design.side_chair, name, file.is_stale()), file }
   ending = run_on_screen(edit state) catch e {
     return io.report(1, "chair-legs: can't use the terminal: {e}")
   }

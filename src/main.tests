@@ -78,7 +78,7 @@ test "however she saves, only y replaces another writer's file" with scenarios {
 }
 
 test "quitting without saving leaves the sheet as it was" with scenarios {
-  keys = each("q", "500qd")
+  keys = each("qd", "500qd")
   on_machine(() => {
     page = sheet.svg(design.side_chair) + "<!-- her own note -->"
     write_file("chair.svg", page)

@@ -4,17 +4,19 @@ import io
 import ./design { Design }
 import ./sheet
 
-// `seen` is what the file at `place` held when this program last read or wrote it. It's none if the
-// file was missing, or wasn't just the sheet of its design.
+// What a file held when this program last read or wrote it. It's stale if it wasn't exactly the
+// sheet of its design.
+type Seen = nothing | sheet(List<u8>) | stale(List<u8>)
+
 pub type SheetFile {
   place: Path,
-  seen: List<u8>?,
+  seen: Seen,
   left: List<Path> = [],  // where she worked before, which no save may change
 }
 
-pub type Outcome = saved | changed_elsewhere | failed(Text)
+pub type Outcome = saved | changed_elsewhere | stale | failed(Text)
 
-type ChangedElsewhere {}
+type Refusal = changed_elsewhere | stale
 
 // How long a save waits for another copy's to finish. No key works meanwhile, not even Ctrl-C.
 const time_to_wait = 3s
@@ -23,22 +25,29 @@ const time_to_wait = 3s
 pub fn open(path: Path) -> (SheetFile, Design?) {
   claim never uses files except [files.read]
 
-  // A save may replace what's been seen, so that holds nothing which her design can't make again.
+  // A save may replace a sheet that's been seen, so that holds nothing which her design can't make
+  // again.
   claim if succeeds {
-    if result.0.seen is some(seen) { result.1 is some(chair) and seen == sheet.svg(chair).bytes }
+    match result.0.seen {
+      :nothing => result.1 is none
+      :sheet(seen) => result.1 is some(chair) and seen == sheet.svg(chair).bytes
+      :stale(seen) => result.1 is some(chair) and seen != sheet.svg(chair).bytes
+    }
   }
 
   contents = io.read(path) catch io.Error { reason: :missing, .. } {
-    return (SheetFile { place: path, seen: none }, none)
+    return (SheetFile { place: path, seen: :nothing }, none)
   }
 
   chair = sheet.read_design(contents)
-  is_as_saved = contents == sheet.svg(chair).bytes
-  (SheetFile { place: path, seen: if is_as_saved { contents } else { none } }, chair)
+  seen: Seen = if contents == sheet.svg(chair).bytes { :sheet(contents) } else { :stale(contents) }
+  (SheetFile { place: path, seen }, chair)
 }
 
-// Leaves a file that something else has written since, unless `replaces_anything`. At another path,
-// nothing has been seen yet, and the old one is left for good.
+pub fn SheetFile.is_stale(self) -> Bool { @seen is :stale(_) }
+
+// Leaves a file that's stale, or that something else has written since, unless `replaces_anything`.
+// At another path, nothing has been seen yet, and the old one is left for good.
 pub fn SheetFile.save(edit self, path: Path, chair: Design, replaces_anything: Bool) -> Outcome {
   claim never uses files except [files.read, io.update]
   claim io.update.calls.size <= 1
@@ -50,7 +59,7 @@ pub fn SheetFile.save(edit self, path: Path, chair: Design, replaces_anything: B
   claim if result is :saved {
     io.update returned _
       and @place == path
-      and @seen is some(seen)
+      and @seen is :sheet(seen)
       and seen == sheet.svg(chair).bytes
   } else {
     @place == old @place and @seen == old @seen
@@ -66,39 +75,41 @@ pub fn SheetFile.save(edit self, path: Path, chair: Design, replaces_anything: B
 
   page = sheet.svg(chair).into_bytes()
   io.update(path, wait: time_to_wait, on_disk => {
-    claim succeeds
-      == (replaces_anything
-        or loses_nothing(on_disk, if is_same_name(path, @place) { @seen } else { none }, page))
+    claim succeeds == (replaces_anything or loses_nothing(on_disk, @seen_at(path), page))
     claim if succeeds { result == page }
 
     // The file already holds this page if an earlier save failed only at its last step.
-    if on_disk is some(found)
-        and not replaces_anything
-        and found != page
-        and not @has_seen(path, found) {
-      fail ChangedElsewhere {}
+    if on_disk is some(found) and not replaces_anything and found != page {
+      match @seen_at(path) {
+        :sheet(seen) if seen == found => {}
+        :stale(seen) if seen == found => fail Refusal.stale
+        else => fail Refusal.changed_elsewhere
+      }
     }
 
     copy page
   }) catch e {
     return match e {
-      ChangedElsewhere(_) => :changed_elsewhere
+      Refusal(:changed_elsewhere) => :changed_elsewhere
+      Refusal(:stale) => :stale
       io.Error(problem) => :failed("{problem.reason}")
     }
   }
 
   if is_moving { @left.push(@place) }
-  (@place, @seen) = (path, page)
+  (@place, @seen) = (path, :sheet(page))
   :saved
 }
 
-spec fn loses_nothing(on_disk: [u8]?, seen: List<u8>?, page: [u8]) -> Bool {
+spec fn loses_nothing(on_disk: [u8]?, seen: Seen, page: [u8]) -> Bool {
   found = on_disk else return true
-  found == page or (seen is some(known) and found == known)
+  found == page or (seen is :sheet(known) and found == known)
 }
 
-fn SheetFile.has_seen(self, path: Path, contents: [u8]) -> Bool {
-  is_same_name(path, @place) and @seen is some(seen) and seen == contents
+fn SheetFile.seen_at(self, path: Path) -> Seen {
+  claim if result is not :nothing { path.display() == @place.display() and result == @seen }
+
+  if is_same_name(path, @place) { @seen } else { :nothing }
 }
 
 fn is_same_name(first: Path, second: Path) -> Bool { first.display() == second.display() }

@@ -87,21 +87,16 @@ fn ask(edit state: App, question: Question, write: fn(Path, Design, Bool) -> Out
     file_title("", name, dialog_columns),
     width: :fixed(dialog_columns),
     () => {
+      ui.text(wording(question))
       match question {
         :save_before_quitting => {
-          ui.text("Save your changes?")
           if ui.is_pressed(:char('s'), help: "save and quit") and state.save(target, false, write) {
             ui.quit()
           }
 
           if ui.is_pressed(:char('d'), help: "discard") { ui.quit() }
         }
-        :replace(_) => {
-          ui.text(match target {
-            :this_file => "Something else has written this file.\nReplace it?"
-            :next_version => "There's already a file with this name.\nReplace it?"
-          })
-
+        :replace(_) | :replace_stale => {
           if ui.is_pressed(:char('y'), help: "replace") { _ = state.save(target, true, write) }
         }
       }
@@ -110,6 +105,13 @@ fn ask(edit state: App, question: Question, write: fn(Path, Design, Bool) -> Out
       ui.key_help()
     },
   )
+}
+
+table wording(question: Question) -> Str {
+  :save_before_quitting   => "Save your changes?"
+  :replace(:this_file)    => "Something else has written this file.\nReplace it?"
+  :replace(:next_version) => "There's already a file with this name.\nReplace it?"
+  :replace_stale          => "This file was drawn differently\nor has more in it. Replace it?"
 }
 
 // A name that's too long for its box loses its start, since versions differ only near their ends.
