@@ -300,6 +300,38 @@ fn start_second_version() -> HostProcess {
   program
 }
 
+test "q asks if the sheet has been removed, and s then saves it" with scenarios {
+  on_machine(() => {
+    program = start("stool.svg")
+    press(program, "460\rs", "Saved stool.svg")
+    scenarios.remove_file("stool.svg")
+    press(program, "q", "Save your changes?")
+    program.type_text("s")
+    expect program.wait_for_exit(1s) == 0 and has_front_cut("stool.svg", "500.0")
+  })
+}
+
+test "q asks if another copy has saved over the sheet" with scenarios {
+  on_machine(() => {
+    program = start("stool.svg")
+    press(program, "460\rs", "Saved stool.svg")
+    press(start("stool.svg"), "600s", "Saved stool.svg")
+    press(program, "q", "Save your changes?")
+    press(program, "s", "Something else has written this file")
+    expect saved_height("stool.svg") == 600
+  })
+}
+
+test "q quits at once from the starting design, or from a sheet that's untouched" with scenarios {
+  page: Text? = each(none, sheet_at(460))
+  on_machine(() => {
+    if page is some(saved) { write_file("stool.svg", saved) }
+    program = start("stool.svg")
+    program.type_text("q")
+    expect program.wait_for_exit(1s) == 0 and read_file("stool.svg") == page
+  })
+}
+
 test "v saves the next version, and leaves the old sheet as it was" with scenarios {
   on_machine(() => {
     program = start_second_version()
