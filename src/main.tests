@@ -503,7 +503,7 @@ test "after any saves, the title names the file that s saves, and no other chang
     var number = 8, height = 450, saved = 450, expected = Map<Text, Text>()
     for move in moves {
       (name, next) = ("a-v{number}.svg", "a-v{number + 1}.svg")
-      page = sheet_at(design.Length.of(measure.Mm.units(height * 10)) else panic("it's in range"))
+      page = sheet_at(exact_height(height))
       match move {
         :taller => {
           height += 1
@@ -544,6 +544,76 @@ test "after any saves, the title names the file that s saves, and no other chang
       for file, contents in expected { expect read_file(file) == contents }
     }
   })
+}
+
+type Height = Int where 450 <= it <= 451
+type Mishap = removed | replaced(Height) | added_to | unreadable
+type Doing = change | save | version | suffer(Mishap)
+
+fn exact_height(height: Int) -> design.Length {
+  design.Length.of(measure.Mm.units(height * 10)) else panic("it's in range")
+}
+
+test "however she leaves, her design is in its file, or she's told" (
+  opened: Height?,
+  doings: [Doing; 4],
+  is_interrupted: Bool,
+) with scenarios {
+  on_machine(() => {
+    if opened is some(first) { write_file("a-v1.svg", sheet_at(exact_height(first))) }
+    program = start("a-v1.svg")
+    var number = 1, height: Int = opened else 450, saved: Int? = opened
+    for doing in doings {
+      name = "a-v{number}.svg"
+      match doing {
+        :change => {
+          press(program, if height == 450 { "\x1b[C" } else { "\x1b[D" }, "{901 - height}.0 mm")
+          height = 901 - height
+        }
+        :save => if not is_unreadable(name) {
+          press_anew(program, "s", "")
+          expect becomes_true(2s, () => has_answered(program))
+          if screen(program).contains("Replace it?") { press(program, "y", "Saved") }
+          saved = height
+        }
+        :version => {
+          number += 1
+          press(program, "v", "Saved a-v{number}.svg")
+          saved = height
+        }
+        :suffer(mishap) => befall(name, mishap)
+      }
+    }
+
+    name = "a-v{number}.svg"
+    page = if is_unreadable(name) { none } else { read_file(name) }
+    is_safe = (saved is none and height == 450) or page == sheet_at(exact_height(height))
+    if is_interrupted {
+      program.type_text("\x03")
+    } else if is_safe {
+      program.type_text("q")
+    } else {
+      press(program, "q", "Save your changes?")
+      program.type_text("d")
+    }
+
+    // With no design to open, the next run starts from Height 450.
+    kept = page.map(found => sheet.read_design(found).seat.height) else 450
+    is_lost = not is_safe and (kept != exact_height(height) or (saved else 450) != height)
+    expect program.wait_for_exit(1s) == if is_interrupted { 130 } else { 0 }
+    expect screen(program).contains("Not saved: Seat, Height: {height}.0") == is_lost
+  })
+}
+
+fn is_unreadable(name: Str) -> Bool { main_host().edit_disk(disk => disk.denied.has(name)) }
+
+fn befall(name: Str, mishap: Mishap) {
+  match mishap {
+    :removed => scenarios.remove_file(name)
+    :replaced(height) => write_file(name, sheet_at(exact_height(height)))
+    :added_to => if read_file(name) is some(page) { write_file(name, "{page}<!-- a note -->") }
+    :unreadable => main_host().edit_disk(disk => disk.denied.push(name))
+  }
 }
 
 // Clears the last notice first, since it may be the same one.
