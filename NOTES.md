@@ -23,6 +23,8 @@ None.
 15. The name in the form's title is always the file that `s` saves to.
 16. `v` never changes the sheet that I was working in, under any name, and nor does a later `s` in the
     new version.
+17. If `q` quits without asking, the file holds exactly the sheet of what was on the screen, or that's
+    the starting design and was never in a file.
 
 ## Other rules
 - Leans are from square to the seat, so its slope changes the lengths and the footprint, and never
@@ -65,7 +67,11 @@ None.
 - A comma is a decimal point, and − and – are minus signs. Any other stray character, even before
   the digits, stays in the field and has the figure refused.
 - Nothing is saved unasked. Changes that are left unsaved at the end, as after Ctrl-C or a signal,
-  are printed on the terminal.
+  are printed on the terminal. They're the figures that differ from the last save, or from the design
+  that the file holds by then. If it's gone or can't be read, that's the starting design.
+- `q` reads the file, and the star doesn't. So `q` can ask with no star, and it doesn't ask if another
+  copy has saved this very sheet. Once she has opened or saved a file, the starting design is like any
+  other.
 - A flagged design can be saved. Its sheet lists every flag at the top.
 - A sheet that would be longer than A4 is shrunk evenly, just enough to fit, and is centred across
   the page. Its print can be as small as that takes, but the starting design's is at least 90%, with

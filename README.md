@@ -28,7 +28,8 @@ It won't save there if an old sheet's name is a link to it.
 
 A star in the title means that the design is unsaved. A file also opens with one if it isn't exactly the
 sheet of its design, as when you've added a note or an earlier version of this program drew it. It may
-not match the screen, and `s` asks before replacing it.
+not match the screen, and `s` asks before replacing it. `q` looks at the file again, and asks whether to
+save unless that holds exactly the sheet of what's on the screen.
 
 ## At the bench
 Everything is in millimetres and degrees, and left and right are the sitter's. Legs are entered as a

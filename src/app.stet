@@ -1,7 +1,7 @@
 // The worksheet's state, and what the maker can do to it. There are no ports here.
 import ./design { Design }
 import ./fields { Field, Figure }
-import ./sheet_file { Outcome }
+import ./sheet_file { Outcome, Standing }
 import ./sheet_name { SheetName }
 
 pub table Page | title: Str {
@@ -18,7 +18,7 @@ pub type App {
   pub readonly file_name: SheetName,
   entered: Design,
   saved: Design,  // as it was opened or last saved
-  is_stale: Bool,  // whether the file was opened with anything but exactly that design's sheet
+  standing: Standing,
   past: List<Design> = [],  // for undo, with the latest last
   pub readonly field: Field = :height,
   pub readonly draft: Text = "",  // what's been typed into the field, but not yet entered
@@ -27,14 +27,14 @@ pub type App {
   pub notice: Text = "",  // shown until the next key
 }
 
-pub fn App.new(chair: Design, file_name: SheetName, is_stale: Bool = false) -> App {
-  notice = if is_stale {
+pub fn App.new(chair: Design, file_name: SheetName, standing: Standing = :new) -> App {
+  notice = if standing is :stale {
     "This file may not match the screen, so it counts as unsaved."
   } else {
     ""
   }
 
-  App { file_name, entered: chair, saved: chair, is_stale, notice }
+  App { file_name, entered: chair, saved: chair, standing, notice }
 }
 
 // The design on the screen, which follows a number while it's being typed.
@@ -137,11 +137,25 @@ pub fn App.turn_page(edit self, step: Int) {
   @page = Page.all[(Int(@page) + step).floor_mod(Page.all.size)]
 }
 
-pub fn App.is_saved(self) -> Bool { not @is_stale and @chair() == @saved }
+pub fn App.is_saved(self) -> Bool { @standing is not :stale and @chair() == @saved }
 
-pub fn App.unsaved_changes(self) -> List<Text> {
+// Whether it's the starting design, and no file has been opened or saved.
+fn App.is_fresh(self) -> Bool { @standing is :new and @chair() == design.side_chair }
+
+// Whether she can leave without losing anything. `holds` says whether a file is that design's
+// sheet.
+pub fn App.is_safe_to_leave(self, holds: fn(Path, Design) -> Bool) -> Bool {
+  claim result == (@is_fresh() or call_holds returned true)
+  claim before call_holds(path, chair, _) { path == @file_name.path and chair == @chair() }
+
+  @is_fresh() or call_holds(@file_name.path, @chair(), holds)
+}
+
+// `reopened` is what the next run would start from, which may no longer be what was saved.
+pub fn App.unsaved_changes(self, reopened: Design) -> List<Text> {
   chair = @chair()
-  changed = Field.all.filter(field => field.read(chair) != field.read(@saved))
+  changed =
+    Field.all.filter(field => [@saved, reopened].any(kept => field.read(kept) != field.read(chair)))
   changed.map(field => "{field.group.title}, {field.title}: {field.text(chair)}")
 }
 
@@ -167,9 +181,9 @@ pub fn App.save(
     (old self).name_of(target) is some(moved)
       and identical(@file_name, moved)
       and @saved == (old self).chair()
-      and not @is_stale
+      and @standing is :exact
   } else {
-    identical(@file_name, old @file_name) and @saved == old @saved and @is_stale == old @is_stale
+    identical(@file_name, old @file_name) and @saved == old @saved and @standing == old @standing
   }
 
   // Whatever the target, it's given the design that was on the screen.
@@ -190,7 +204,7 @@ pub fn App.save(
   outcome = call_write(name.path, @entered, replaces, write)
   match outcome {
     :saved => {
-      (@file_name, @saved, @is_stale) = (name, @entered, false)
+      (@file_name, @saved, @standing) = (name, @entered, :exact)
       @notice = "Saved {name.title()}"
     }
     :stale => @question = :replace_stale
@@ -201,7 +215,7 @@ pub fn App.save(
   outcome is :saved
 }
 
-// A claim can't name the calls of a parameter, but it can name this function's.
+// A claim can't name the calls of a parameter, but it can name these functions'.
 fn call_write(
   path: Path,
   chair: Design,
@@ -209,4 +223,8 @@ fn call_write(
   write: fn(Path, Design, Bool) -> Outcome,
 ) -> Outcome {
   write(path, chair, replaces)
+}
+
+fn call_holds(path: Path, chair: Design, holds: fn(Path, Design) -> Bool) -> Bool {
+  holds(path, chair)
 }

@@ -14,7 +14,13 @@ import ./sheet_file { SheetFile }
 import ./sheet_name { SheetName }
 import ./view
 
-claim never uses files except [sheet_file.open, SheetFile.save]
+claim never uses files except [
+  sheet_file.open,
+  sheet_file.holds,
+  sheet_file.design_in,
+  SheetFile.save,
+]
+
 claim never uses SheetFile.save except [show]
 
 // A chair maker's worksheet for drilling angles and lengths to cut.
@@ -41,7 +47,18 @@ fn show(edit state: State) {
     last App.name_of(_, _) returned some(name) and written == name.path
   }
 
-  view.show(edit state.app, (path, chair, replaces) => state.file.save(path, chair, replaces))
+  // It quits only if she presses d, or has just saved, or has nothing to lose.
+  claim before ui.quit() {
+    last ui.is_pressed(key: :char('d')) returned true
+      or last App.save returned true
+      or last App.is_safe_to_leave returned true
+  }
+
+  view.show(
+    edit state.app,
+    (path, chair, replaces) => state.file.save(path, chair, replaces),
+    sheet_file.holds,
+  )
 }
 
 // Takes over the terminal, runs the view until it ends, and then puts the terminal back.
@@ -70,13 +87,17 @@ fn main() -> u8 {
     })
   }
 
-  var state = State { app: App.new(saved else design.side_chair, name, file.is_stale()), file }
+  var state = State { app: App.new(saved else design.side_chair, name, file.standing()), file }
   ending = run_on_screen(edit state) catch e {
     return io.report(1, "chair-legs: can't use the terminal: {e}")
   }
 
   // An experiment shouldn't replace a good sheet unasked, but it shouldn't vanish either.
-  for change in state.app.unsaved_changes() { Console.print("Not saved: {change}") }
+  if not state.app.is_safe_to_leave(sheet_file.holds) {
+    reopened = sheet_file.design_in(state.app.file_name.path) else design.side_chair
+    for change in state.app.unsaved_changes(reopened) { Console.print("Not saved: {change}") }
+  }
+
   match ending {
     :quit => 0
     :interrupted => 130  // as a shell reports Ctrl-C

@@ -100,6 +100,15 @@ test "Ctrl-C and SIGTERM save nothing, and print what was changed" with scenario
   })
 }
 
+test "after a signal, nothing is printed of a design that's in its file" with scenarios {
+  on_machine(() => {
+    program = start("")
+    press(program, "500s", "Saved")
+    program.signal(:term)
+    expect program.wait_for_exit(6s) == 143 and not screen(program).contains("Not saved")
+  })
+}
+
 test "Esc and the next key both count if they arrive together, as over a slow link" with scenarios {
   (keys, height) = each(("600s", 600.0), ("s", 450.0), ("\rs", 450.0), ("\x1b[Cs", 451.0))
   on_machine(() => {

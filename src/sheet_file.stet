@@ -1,6 +1,7 @@
 // The bench sheet on disk. It's the only file, so the picture and the design can't get out of step.
 import file_details
 import io
+import system
 import ./design { Design }
 import ./sheet
 
@@ -13,6 +14,9 @@ pub type SheetFile {
   seen: Seen,
   left: List<Path> = [],  // where she worked before, which no save may change
 }
+
+// How the file was when it was opened or last saved. It's new until there has been one.
+pub type Standing = new | exact | stale
 
 pub type Outcome = saved | changed_elsewhere | stale | failed(Text)
 
@@ -44,7 +48,36 @@ pub fn open(path: Path) -> (SheetFile, Design?) {
   (SheetFile { place: path, seen }, chair)
 }
 
-pub fn SheetFile.is_stale(self) -> Bool { @seen is :stale(_) }
+pub fn SheetFile.standing(self) -> Standing {
+  match @seen {
+    :nothing => :new
+    :sheet(_) => :exact
+    :stale(_) => :stale
+  }
+}
+
+// Whether the file, at this moment, is exactly this design's sheet.
+pub fn holds(path: Path, chair: Design) -> Bool {
+  claim never uses files except [files.read]
+  claim result == any read_now(looked_at, _) returned some(found) {
+    looked_at == path and found == sheet.svg(chair).bytes
+  }
+
+  page = sheet.svg(chair).into_bytes()
+  read_now(path, page.size) is some(found) and found == page
+}
+
+// It's none if the file wouldn't open as a sheet now.
+pub fn design_in(path: Path) -> Design? {
+  claim never uses files except [files.read]
+
+  sheet.read_design(try read_now(path, system.no_limit)) catch _ { none }
+}
+
+// A file that can't be read is no better than a missing one. This doesn't wait on a pipe.
+fn read_now(path: Path, max_bytes: Int) -> List<u8>? {
+  file_details.open_regular_file(path).read_all(max_bytes) catch _ { none }
+}
 
 // Leaves a file that's stale, or that something else has written since, unless `replaces_anything`.
 // At another path, nothing has been seen yet, and the old one is left for good.

@@ -172,6 +172,13 @@ test "a sheet that can't be read isn't taken for a new one" {
   })
 }
 
+test "whatever fails, a file isn't said to hold a sheet that it doesn't" {
+  Fs.files["a.svg"] = concat([old_sheet, each("", "\n")])
+  is_exact = Fs.files["a.svg"] == old_sheet
+  expect holds("a.svg", side_chair) == is_exact
+  simulate(() => { expect is_exact or not holds("a.svg", side_chair) })
+}
+
 // It's drawn just once, which leaves the simulation time for every fault.
 const old_sheet = sheet.svg(side_chair)
 

@@ -34,7 +34,11 @@ const key_help: List<(Text, Text)> = [
 ]
 
 // This runs again after every key, so the state changes only inside a handler.
-pub fn show(edit state: App, write: fn(Path, Design, Bool) -> Outcome) {
+pub fn show(
+  edit state: App,
+  write: fn(Path, Design, Bool) -> Outcome,
+  holds: fn(Path, Design) -> Bool,
+) {
   chair = state.chair()
   raised = flags.all(chair)
   ui.with_size((columns, _) => ui.row(height: :fill, () => {
@@ -63,7 +67,7 @@ pub fn show(edit state: App, write: fn(Path, Design, Bool) -> Outcome) {
   }
 
   key_line()
-  handle_keys(edit state, write)
+  handle_keys(edit state, write, holds)
   if state.question is some(question) { ask(edit state, question, write) }
 }
 
@@ -120,7 +124,11 @@ fn file_title(star: Str, name: SheetName, box_columns: Int) -> Text {
   star + unicode.truncate_start(name.title(), box_columns - 4 - star.size)
 }
 
-fn handle_keys(edit state: App, write: fn(Path, Design, Bool) -> Outcome) {
+fn handle_keys(
+  edit state: App,
+  write: fn(Path, Design, Bool) -> Outcome,
+  holds: fn(Path, Design) -> Bool,
+) {
   ui.intercept_keys(_ => {
     state.notice.clear()
     false
@@ -139,7 +147,7 @@ fn handle_keys(edit state: App, write: fn(Path, Design, Bool) -> Outcome) {
       :key(:char('u'), :plain) => state.undo()
       :key(:char('s'), :plain | :ctrl) => _ = state.save(:this_file, false, write)
       :key(:char('v'), :plain) => _ = state.save(:next_version, false, write)
-      :key(:char('q'), :plain) if state.is_saved() => ui.quit()
+      :key(:char('q'), :plain) if state.is_safe_to_leave(holds) => ui.quit()
       :key(:char('q'), :plain) => state.question = :save_before_quitting
       :key(:char(char), :plain) => state.type_char(char)
       :paste(text) => for char in text.trim().chars { state.type_char(char) }

@@ -1,4 +1,5 @@
 // A Session runs the view with no terminal.
+import system { FakeDisk }
 import ./printout
 import ./samples { and_chairs }
 import ./sheet
@@ -13,9 +14,12 @@ const delete = "\x1b[3~"
 const page_down = "\x1b[6~"
 const escape = "\x1b"
 
+// These tests have no disk, unless they say so.
+fn holds_nothing(_path: Path, _chair: Design) -> Bool { false }
+
 fn render(edit session: ui.Session, edit state: App) -> tui.Frame {
   session.render((edit provider) => with ui.View = edit provider {
-    show(edit state, (_, _, _) => :saved)
+    show(edit state, (_, _, _) => :saved, holds_nothing)
   })
 }
 
@@ -261,8 +265,18 @@ test "the views have a page, and a wide screen always shows them" {
 
 fn quits_after(keys: Str) -> Bool {
   var state = App.new(design.side_chair, SheetName("a.svg")), session = ui.Session.new((80, 24))
-  session.send_keys(keys)
-  _ = render(edit session, edit state)
+  with Fs, Disk, FileInfo, FileControl = FakeDisk.new() {
+    var file = sheet_file.open("a.svg").0
+    session.send_keys(keys)
+    _ = session.render((edit provider) => with ui.View = edit provider {
+      show(
+        edit state,
+        (path, chair, replaces) => file.save(path, chair, replaces),
+        sheet_file.holds,
+      )
+    })
+  }
+
   session.has_quit()
 }
 
@@ -307,7 +321,7 @@ fn saves_after(keys: Str, chair: Design) -> List<(Text, Text)> {
     show(edit state, (path, saved, _) => {
       saves.push((path.display(), sheet.svg(saved)))
       :saved
-    })
+    }, holds_nothing)
   })
 
   saves
@@ -368,7 +382,7 @@ fn expect_sheet_to_match_screen(chair: Design, keys: Str) {
       show(edit state, (_, saved, _) => {
         page = sheet.svg(saved)
         :saved
-      })
+      }, holds_nothing)
     }))
   }
 
