@@ -250,6 +250,25 @@ test "rails are flagged just when the model's square bars meet" (generated: Desi
   }
 }
 
+const back_legs_collide = Flag.misfit(:legs_collide(:back_left, :back_right))
+
+test "legs collide if their top trims meet above the seat" {
+  var chair = design.side_chair
+  (chair.back.from_centre, chair.back.splay, chair.stock.top_trim) = (33, 20, 15)
+  expect all(chair) == [back_legs_collide]
+  expect legs.Leg.new(chair, :back_left).cut?.length() == 524.1
+  chair.back.from_centre = 45
+  expect all(chair).is_empty()
+}
+
+test "legs collide if their foot trims meet below the floor line" {
+  var chair = design.side_chair
+  (chair.back.splay, chair.stock.foot_trim) = (-14.6, 40)
+  expect all(chair) == [back_legs_collide]
+  chair.stock.foot_trim = 0
+  expect all(chair).is_empty()
+}
+
 test "a part that doesn't fit is flagged too" {
   var chair = square_stool
   chair.seat.height = 30

@@ -423,6 +423,14 @@ test "a back rake with its minus left off is flagged, on the screen and the shee
   expect_sheet_to_match_screen(design.side_chair, keys)
 }
 
+test "top trims that meet are flagged, on the screen and the sheet" {
+  var chair = design.side_chair
+  (chair.back.from_centre, chair.back.splay) = (33, 20)
+  keys = "{down.repeat(Int(Field.top_trim))}15"
+  expect screen_after(keys, chair).contains("! 1 flag: Back L leg collides with Back R leg")
+  expect_sheet_to_match_screen(chair, keys)
+}
+
 test "a figure that's too wide for its column is shown whole" {
   var chair = design.side_chair
   (chair.back.splay, chair.back.rake, chair.back.from_centre) = (0.1, -60, each(160, 1100, 9999.9))
