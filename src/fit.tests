@@ -180,14 +180,66 @@ test "the seat and legs are flagged just when the model has no room for them" (
       clear = model.clear(chair, a)
       lowest = min(lowest, clear - 0.05)
       for b in Corner.all[at + 1..] {
-        holes = model.gap(model.in_seat(chair, a), model.in_seat(chair, b))
-        shafts = model.gap(model.below_seat(chair, a), model.below_seat(chair, b))
-        spare = min(holes - F64(chair.stock.hole), shafts - F64(chair.stock.leg))
+        (first, second) = (model.with_trims(chair, a), model.with_trims(chair, b))
+        (tenons, shafts) = (model.gap(first.0, second.0), model.gap(first.1, second.1))
+        spare = min(tenons - F64(chair.stock.hole), shafts - F64(chair.stock.leg))
         expect_flag_if_short(found, :legs_collide(a, b), spare)
       }
     }
 
     expect_flag_if_short(found, :seat_on_floor, lowest)
+  }
+}
+
+// A round leg, made to the printed Top and Cut and driven home. It's as thick as its hole down to
+// the seat's underside. `top` and `foot` are along its axis.
+data Made { axis: model.Line, top: F64, foot: F64 }
+
+fn make(chair: Design, corner: Corner) -> Made? {
+  cut = try Leg.new(chair, corner).cut
+  top = -F64(cut.joints.0)
+  Made { axis: model.leg(chair, corner), top, foot: top + F64(cut.length()) }
+}
+
+fn Made.has(self, chair: Design, point: Point) -> Bool {
+  diameter = if point.z > -F64(chair.seat.thickness) { chair.stock.hole } else { chair.stock.leg }
+  @top <= (point - @axis.start).dot(@axis.direction) <= @foot
+    and @axis.distance_from(point) < F64(diameter) / 2.0 - 0.001
+}
+
+// Goes along one leg, and tries the points between its centre line and the other's.
+fn Made.shares_wood(self, chair: Design, other: Made) -> Bool {
+  for step in 0..=400 {
+    centre = @axis.at(@top + 0.001 + (@foot - @top - 0.002) * F64(step) / 400.0)
+    facing = other.axis.at((centre - other.axis.start).dot(other.axis.direction))
+    for share in [0.0, 0.25, 0.5] {
+      point = centre.mix(facing, share)
+      if @has(chair, point) and other.has(chair, point) { return true }
+    }
+  }
+
+  false
+}
+
+type Trim = design.Distance where it <= 300
+
+test "legs that are cut to the printed lengths are flagged if they share wood" (
+  generated: Design,
+  seed: Int,
+  top_trim: Trim,
+  foot_trim: Trim,
+) {
+  for drawn in and_chairs(generated, seed) {
+    chair = Design { ..drawn, stock: design.Stock { ..drawn.stock, top_trim, foot_trim } }
+    found = misfits(chair)
+    for at, a in Corner.all {
+      for b in Corner.all[at + 1..] {
+        (some(first), some(second)) = (make(chair, a), make(chair, b)) else continue
+        if first.shares_wood(chair, second) or second.shares_wood(chair, first) {
+          expect found.has(:legs_collide(a, b))
+        }
+      }
+    }
   }
 }
 

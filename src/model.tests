@@ -175,6 +175,16 @@ pub fn below_seat(chair: Design, corner: Corner) -> (Point, Point) {
   )
 }
 
+// The centre lines of a leg's tenon and of the rest of it, as it's cut, with both trims. A printed
+// length is rounded, so each end can be up to a tenth longer.
+pub fn with_trims(chair: Design, corner: Corner) -> ((Point, Point), (Point, Point)) {
+  (axis, blank) = (leg(chair, corner), bare_leg(chair, corner))
+  (
+    (axis.at(-blank.up - F64(chair.stock.top_trim) - 0.1), in_seat(chair, corner).1),
+    (below_seat(chair, corner).0, axis.at(blank.down + F64(chair.stock.foot_trim) + 0.1)),
+  )
+}
+
 fn to_underside(chair: Design, line: Line) -> F64 {
   line.distance_until(point => point.z + F64(chair.seat.thickness))
 }
