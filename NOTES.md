@@ -25,6 +25,7 @@ None.
     new version.
 17. If `q` quits without asking, the file holds exactly the sheet of what was on the screen, or that's
     the starting design and was never in a file.
+18. If two legs, cut to my lengths, would share wood, I'm told.
 
 ## Other rules
 - Leans are from square to the seat, so its slope changes the lengths and the footprint, and never
@@ -48,7 +49,8 @@ None.
 - If the middle rail's Mark is off the end of the side rails' blanks, with no leg in the way, it's
   flagged as "Middle rail's tenon breaks out of its side rail".
 - For flags, a leg and its hole each run on to the long side of their slanted ends, and are rounded
-  off there. So a near miss between two steep legs can be flagged.
+  off there. Against another leg, it runs on by its trims too, and by 0.1 mm at each end for rounding.
+  The top trim is as thick as the hole. So a near miss between two legs can be flagged.
 - The top view shows the seat's underside, with each hole as a circle of the drill's size. So a
   slanted hole that breaks through is red, but may be drawn inside the outline.
 - On the sheet, a rail or a leg that's seen end on is a disc of its diameter. It's end on if its ends

@@ -79,6 +79,7 @@ side rail 192.4 from its front end, at 94.7° and 10 deep.
 A design is flagged if a hole breaks through an edge on either face, or two rails collide, even
 inside a leg. It's also flagged if legs collide or are thinner than their holes, the seat or a rail
 reaches the floor, a rail has no room or runs into the seat or another leg, or a tenon breaks out.
+Two legs are tried against each other at their whole Cut, with both trims.
 The middle rail is judged in the same way, by its own size and tenon. It can collide with any leg,
 tenons included, and with any rail but the two that it joins. It's also flagged if it has no side
 rails to join. Strength isn't judged.

@@ -94,15 +94,25 @@ pub fn why_missing(chair: Design, place: Place) -> Misfit {
   if place is :middle and not has_side_rails { :no_side_rails } else { :no_room(place) }
 }
 
+// The trims count, since both legs have to go home before they're sawn off.
 fn legs_collide(chair: Design, first: Corner, second: Corner) -> Bool {
   (a, b) = (Leg.new(chair, first), Leg.new(chair, second))
-  in_seat(chair, a).distance(in_seat(chair, b)) < F64(chair.stock.hole)
-    or below_seat(chair, a).distance(below_seat(chair, b)) < F64(chair.stock.leg)
+  tenon_as_cut(chair, a).distance(tenon_as_cut(chair, b)) < F64(chair.stock.hole)
+    or shaft_as_cut(chair, a).distance(shaft_as_cut(chair, b)) < F64(chair.stock.leg)
 }
 
-fn in_seat(chair: Design, leg: Leg) -> Segment {
+// Either end of a blank can be this much longer than it needs to be, since its figures are rounded.
+const rounding = 0.1
+
+fn tenon_as_cut(chair: Design, leg: Leg) -> Segment {
   past_face = long_side(leg, chair.stock.hole, seat.turn(chair.seat, up))
-  Segment { from: leg.top - past_face, to: leg.shoulder + past_face }
+  trim = leg.down * (F64(chair.stock.top_trim) + rounding)
+  Segment { from: leg.top - past_face - trim, to: leg.shoulder + past_face }
+}
+
+fn shaft_as_cut(chair: Design, leg: Leg) -> Segment {
+  shaft = below_seat(chair, leg)
+  Segment { ..shaft, to: shaft.to + leg.down * (F64(chair.stock.foot_trim) + rounding) }
 }
 
 fn below_seat(chair: Design, leg: Leg) -> Segment {

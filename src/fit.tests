@@ -287,7 +287,7 @@ test "a rail is flagged just when the model has no room for it" (generated: Desi
 
 test "slanted holes are flagged if they meet on top, where they're wider than the drill" {
   var chair = square_stool
-  (chair.front.from_centre, chair.front.splay) = (100, 45)
+  (chair.front.from_centre, chair.front.splay, chair.stock.top_trim) = (100, 45, 0)
 
   // On top their centres are 200 - 2 × thickness apart, and each reaches 12 √2 toward the other.
   chair.seat.thickness = 83.1
@@ -298,7 +298,7 @@ test "slanted holes are flagged if they meet on top, where they're wider than th
 
 test "slanted feet are flagged if they meet on the floor, where they're wider than the legs" {
   var chair = square_stool
-  chair.front.splay = -45
+  (chair.front.splay, chair.stock.foot_trim) = (-45, 0)
 
   // Their centres are 400 - 2 × (height - 40) apart, and each reaches 20 √2 toward the other.
   chair.seat.height = 211.8
