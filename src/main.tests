@@ -117,6 +117,10 @@ test "Esc and the next key both count if they arrive together, as over a slow li
   })
 }
 
+test "Backspace works on a terminal that sends Ctrl-H for it" with scenarios {
+  on_machine(() => press(start(""), "47\x0860\r", "Height         460.0 mm"))
+}
+
 test "a save that fails says so, and doesn't quit" with scenarios {
   on_machine(() => {
     program = start("no/such.svg")
