@@ -254,6 +254,20 @@ test "any keys can be undone, on any design and any size of screen" (
   expect state.chair() == chair
 }
 
+// What some other terminals send for the same key.
+table other_code(press: Press) -> Str {
+  :up        => "\x1bOA"
+  :down      => "\x1bOB"
+  :left      => "\x1bOD"
+  :backspace => "\x08"
+  else       => press.keys
+}
+
+test "any keys do the same, whichever codes the terminal sends for them" (presses: [Press; 12]) {
+  expect screen_after(presses.map(press => other_code(press)).join(""))
+    == screen_after(presses.map(press => press.keys).join(""))
+}
+
 test "the views have a page, and a wide screen always shows them" {
   expect screen_after("\t\t").contains("Top (front ↑) Side (front →)")
   expect not screen_after("").contains("Top (front ↑)")
