@@ -14,7 +14,7 @@ it's chair.svg. The screen needs 80 by 24, and from 110 columns it keeps the vie
 | Key | |
 |-|-|
 | ↑ ↓ Enter | Go to another field. The line below the form explains it |
-| 0-9 . - | Type a figure. Backspace corrects it, and Esc takes it back |
+| 0-9 . - | Type a figure. Backspace or Ctrl-H corrects it, and Esc takes it back |
 | ← → | Adjust by 1 mm, 0.5° or 1%, or by ten times that with Shift |
 | Delete | Leave a rail out. Type its height, or Middle at, to put it back |
 | Tab | Turn to Cuts, Rail holes, Views or Flags. Page Up and Page Down scroll |

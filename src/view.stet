@@ -141,7 +141,8 @@ fn handle_keys(
       :key(:left, mods) => state.nudge(if mods.has_shift { -10 } else { -1 })
       :key(:right, mods) => state.nudge(if mods.has_shift { 10 } else { 1 })
       :key(:tab, mods) => state.turn_page(if mods.has_shift { -1 } else { 1 })
-      :key(:backspace, _) => state.backspace()
+      // Some terminals send Ctrl-H for Backspace.
+      :key(:backspace, _) | :key(:char('h'), :ctrl) => state.backspace()
       :key(:escape, _) => state.cancel_draft()
       :key(:delete, _) => state.leave_out()
       :key(:char('u'), :plain) => state.undo()
