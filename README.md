@@ -115,25 +115,37 @@ The geometry is only tested: working out the lengths, the angles and the wood to
 a collision, a bad fit or a way to tip. So is reading what you type, using the right leg or rail for
 each row and column, and showing the figures and flags on the screen and the sheet.
 
+**What it may edit:** package.stet still allows any file, since no narrower limit works. One that lists
+the named sheet stops `v` outside the working folder, and one that lists the sheet's folder can't open a
+sheet that's a link to another folder. So in its place, it's proved where a save can go.
+
 **Proved of saving:**
 - Nothing but a save changes a file.
+- A save goes only to the name that you opened, or to a name in that same folder. That's about names: if
+  the one that you opened is a link, `s` saves where it leads.
 - A save replaces a file only if you've just pressed `y`, or it already holds the new sheet, or it's
-  just as the program remembers it. A file that you open is remembered only if it's exactly the sheet
-  of its design, with nothing added.
+  just as the program remembers it. A file that you open counts for that only if it's exactly the
+  sheet of its design, with nothing added.
 - A save starts from the design that you're working on, whether it's to this file or the next version.
 - The worksheet moves to the next version only if that save reports success, and keeps its field and
   page.
+- A save under a new name goes ahead only if no old name was found to lead there.
+- Apart from Ctrl-C or a signal, it quits only after `d` or a save that reports success, or if the file
+  in the title has just been read and was exactly the sheet of the design that you're working on, or if
+  that's the starting design and the worksheet has no file on record as opened or saved.
 
 That a save succeeds when it should, and that "Saved" means your design is in the file, are only
-tested. So is remembering a file as it was opened, working out a version's name and folder, which key
-does which, and showing the title and the questions. If another program writes the file in the last
-instant of a save, its change can be lost.
+tested. So is remembering a file as it was opened, keeping the old names and following their links,
+working out a version's name, which key does which, and showing the title, its star and the questions.
+If another program writes the file in the last instant of a save, its change can be lost, and a link
+that it makes then isn't noticed.
 
 **Only tested:**
 - All of the trigonometry. Every figure in the tables, the flags, and the lines of both views are
   compared with a slow model that shares no geometry with the program (src/model.tests). That's done
   on chairs from a doll's to a giant's with every measurement varied, and at the ends of the ranges.
-  The tests also rebuild chairs from the rounded figures, and search round rails for shared wood.
+  The tests also rebuild chairs from the rounded figures, and search round rails, and legs cut to
+  the printed lengths, for shared wood.
 - That holes drilled at the printed Mark, Turn and Angle point along their rails, and that a middle
   rail's printed length and holes fit its side rails. Both are measured on the same model.
 - That the sheet says what the screen said. The tests read both as text, and compare the
@@ -144,5 +156,8 @@ instant of a save, its change can be lost.
 - The keys, undo, and saving through crashes, failing disks and from two copies at once.
 - That after any mix of `s`, `v`, undo and failed saves, the title names the file that `s` saves to,
   and no other file has changed.
+- That an old sheet stays as it was through two versions, however the names are linked.
+- That a file opens as unsaved just if it isn't exactly its design's sheet, and that a design which
+  isn't in its file is printed at the end.
 
 **Checked as it runs:** the range of every figure in an opened sheet, and that each result is finite.

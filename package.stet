@@ -2,7 +2,8 @@ stet 55 sha384:26ddffcae810c9e652173bd82c143449b901fbec22662ef3d37be99e9c436ea6b
 
 // All that this program may access. If its code needs more, stet check says what to add.
 limits src/main.stet
-  // A new version goes beside the sheet, and no narrower line can name the folder that $1 is in.
+  // No narrower line lets both a sheet in any folder have versions, and a sheet be a link to another
+  // folder. The claims in src/main.stet say where a save may go instead.
   may edit anything
   may run nothing
   only src/sheet_file may use files

@@ -161,6 +161,7 @@ pub fn App.unsaved_changes(self, reopened: Design) -> List<Text> {
 
 pub fn App.name_of(self, target: Target) -> SheetName? {
   claim if target is :this_file { result is some(name) and identical(name, @file_name) }
+  claim if result is some(name) { identical(name.given, @file_name.given) }
 
   match target {
     :this_file => @file_name
@@ -191,6 +192,7 @@ pub fn App.save(
     (old self).name_of(target) is some(named) and path == named.path and chair == (old self).chair()
   }
 
+  claim identical(@file_name.given, old @file_name.given)
   claim if result { call_write returned :saved }
   claim @field == old @field and @page == old @page
 

@@ -47,6 +47,13 @@ fn show(edit state: State) {
     last App.name_of(_, _) returned some(name) and written == name.path
   }
 
+  // That's the name that she opened, or a name in the same folder. No limit in package.stet can say
+  // so.
+  claim identical(state.app.file_name.given, (old state).app.file_name.given)
+  claim before SheetFile.save(_, written, _, _) {
+    sheet_name.is_allowed(written, (old state).app.file_name.given)
+  }
+
   // It quits only if she presses d, or has just saved, or has nothing to lose.
   claim before ui.quit() {
     last ui.is_pressed(key: :char('d')) returned true
@@ -77,6 +84,14 @@ fn run_on_screen(edit state: State) -> ui.Ending {
 }
 
 fn main() -> u8 {
+  // Every name in a run comes from the one that she opened.
+  claim SheetName.new.calls.size <= 1
+  claim before run_on_screen(state) {
+    any sheet_file.open(opened) returned _ {
+      opened == sheet_name.path_of(state.app.file_name.given)
+    }
+  }
+
   options = cli.read<Options>("chair-legs") catch e { return cli.report(e) }
   name = SheetName(if options.sheet is some(named) { named.setting() } else { "chair.svg" })
   (file, saved) = sheet_file.open(name.path) catch e {
