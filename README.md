@@ -130,9 +130,9 @@ sheet that's a link to another folder. So in its place, it's proved where a save
 - The worksheet moves to the next version only if that save reports success, and keeps its field and
   page.
 - A save under a new name goes ahead only if no old name was found to lead there.
-- Apart from Ctrl-C or a signal, it quits only after `d` or a save that reports success, or if the file
-  in the title has just been read and was exactly the sheet of the design that you're working on, or if
-  that's the starting design and the worksheet has no file on record as opened or saved.
+- A key other than Ctrl-C quits only if it's `d`, or a save has just reported success, or the file in
+  the title has just been read and was exactly the sheet of the design that you're working on, or that's
+  the starting design and no file is remembered as opened or saved.
 
 That a save succeeds when it should, and that "Saved" means your design is in the file, are only
 tested. So is remembering a file as it was opened, keeping the old names and following their links,

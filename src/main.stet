@@ -58,7 +58,11 @@ fn show(edit state: State) {
   claim before ui.quit() {
     last ui.is_pressed(key: :char('d')) returned true
       or last App.save returned true
-      or last App.is_safe_to_leave returned true
+      or last App.is_fresh returned true
+      or (last app.call_holds(named, shown, _) returned true
+        and last sheet_file.holds(path, chair) returned true
+        and path == named
+        and chair == shown)
   }
 
   view.show(
