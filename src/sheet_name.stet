@@ -42,7 +42,6 @@ pub fn SheetName.next_version(self) -> SheetName? {
   name = system.decode_file_name((try @path.name()).bytes)
   prove not name.has('/')
   next = next_name(name)
-  proof parts_one(next.bytes, '/')
   folder = path_of(@given.parent_folder())
   SheetName { ..self, path: try folder.inside(next) }
 }

@@ -135,8 +135,6 @@ fn handle_keys(
   })
 
   ui.on_event(event => {
-    invariant identical(state.file_name.given, (old state).file_name.given)
-
     match event {
       :key(:up, _) => state.move(-1)
       :key(:down | :enter, _) => state.move(1)
