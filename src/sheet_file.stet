@@ -152,7 +152,8 @@ fn is_same_name(first: Path, second: Path) -> Bool { first.display() == second.d
 fn SheetFile.is_old_sheet(self, path: Path) -> Bool {
   for name in @left + [@place] {
     // is_within stops at a link whose file isn't there yet, so that's followed first. A link that
-    // can't be followed here is one that no save goes through.
+    // can't be followed here is one that no save goes through. `end` is only compared, never
+    // opened.
     end = file_details.resolve_link(name) catch io.Error { reason: :invalid | :denied, .. } { name }
     if io.is_within(end, path) { return true }
   }

@@ -179,6 +179,11 @@ test "whatever fails, a file isn't said to hold a sheet that it doesn't" {
   simulate(() => { expect is_exact or not holds("a.svg", side_chair) })
 }
 
+test "a pipe in the sheet's place holds no sheet, and isn't waited on" {
+  file_details.make_pipe("a.svg", 0o644)
+  expect not holds("a.svg", side_chair) and design_in("a.svg") is none
+}
+
 // It's drawn just once, which leaves the simulation time for every fault.
 const old_sheet = sheet.svg(side_chair)
 
