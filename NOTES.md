@@ -94,7 +94,8 @@ None.
   it?", unless it already holds this very sheet. Esc stays in the old file.
 - `v` fails, and asks nothing, if saving the next version would change what an old name shows. That's
   the open name or any that she has left since starting, even if it's a link to a file that isn't there
-  yet. A hard link doesn't count, since a save never writes through one.
+  yet. A hard link doesn't count, since a save never writes through one. If an old name can't be looked
+  at, `v` saves only if the next name is free.
 - If a symbolic link has the next version's name, `v` fails, wherever that leads.
 - If she points the old name at the new version after `v`, `s` still saves there.
 - A name that's too long for the form's title or a question's loses its start, so the version shows.

@@ -129,16 +129,16 @@ sheet that's a link to another folder. So in its place, it's proved where a save
 - A save starts from the design that you're working on, whether it's to this file or the next version.
 - The worksheet moves to the next version only if that save reports success, and keeps its field and
   page.
-- A save under a new name goes ahead only if no old name was found to lead there.
+- A save under a new name goes ahead only if the search for an old name that leads there found none.
 - A key other than Ctrl-C quits only if it's `d`, or a save has just reported success, or the file in
   the title has just been read and was exactly the sheet of the design that you're working on, or that's
   the starting design and no file is remembered as opened or saved.
 
 That a save succeeds when it should, and that "Saved" means your design is in the file, are only
 tested. So is remembering a file as it was opened, keeping the old names and following their links,
-working out a version's name, which key does which, and showing the title, its star and the questions.
-If another program writes the file in the last instant of a save, its change can be lost, and a link
-that it makes then isn't noticed.
+finding a name's folder, working out a version's name, which key does which, and showing the title, its
+star and the questions. If another program writes the file in the last instant of a save, its change can
+be lost, and a link that it makes then isn't noticed.
 
 **Only tested:**
 - All of the trigonometry. Every figure in the tables, the flags, and the lines of both views are

@@ -155,7 +155,13 @@ fn SheetFile.is_old_sheet(self, path: Path) -> Bool {
     // can't be followed here is one that no save goes through. `end` is only compared, never
     // opened.
     end = file_details.resolve_link(name) catch io.Error { reason: :invalid | :denied, .. } { name }
-    if io.is_within(end, path) { return true }
+    leads_there = io.is_within(end, path) catch e {
+      // There's no telling where this name leads, but a new file can't be the old sheet.
+      if io.exists(path) { fail e }
+      false
+    }
+
+    if leads_there { return true }
   }
 
   false

@@ -157,6 +157,16 @@ test "a link leads to the next version in either case, on a disk that ignores ca
   expect file.save("a-v2.svg", square_stool, true) is :failed(_)
 }
 
+test "if the old name can't be looked at, a version is saved only where there's no file" {
+  is_taken = each(false, true)
+  file_details.make_symlink("a-v2.svg", "a.svg")
+  if is_taken { io.save("a-v2.svg", old_sheet) }
+  var file = opened()
+  Fs.denied = ["a.svg"]
+  expect (file.save("a-v2.svg", square_stool, true) is :saved) == not is_taken
+  expect open("a-v2.svg").1 == if is_taken { side_chair } else { square_stool }
+}
+
 test "whatever fails, another writer's file is left alone" {
   var file = opened()
   Fs.files["a.svg"] = copy "a letter".bytes
