@@ -1,36 +1,14 @@
 // These tests run the real main on a simulated machine, and type into its terminal.
 import file_details
 import sim
-import extra/tui
 import server/scenarios {
-  CommandResult, HostProcess, becomes_true, main_host, read_file, run_command, start_command,
-  write_file,
+  CommandResult, HostProcess, becomes_true, main_host, read_file, run_command, write_file,
 }
-import ./fields
-import ./measure
-import ./printout
-
-fn on_machine(scene: fn()) { scenarios.run(main, autostart: false, scene) }
-
-fn screen(program: HostProcess) -> Text {
-  var pane = tui.Pane.new(80, 24, 0)
-  _ = pane.push(program.terminal_output().bytes)
-  pane.frame(0).text()
+import ./machine {
+  files, has_answered, has_front_cut, on_machine, press, press_anew, saved_height, screen, start,
+  title,
 }
-
-// Types the keys, and waits for the screen to show the text.
-fn press(program: HostProcess, keys: Str, expected: Str) {
-  program.type_text(keys)
-  expect becomes_true(2s, () => screen(program).contains(expected))
-}
-
-fn start(arguments: Str) -> HostProcess {
-  program = start_command(arguments, has_terminal: true)
-  press(program, "", "Sight line")
-  program
-}
-
-fn saved_height(name: Str) -> design.Length? { sheet.read_design(try read_file(name)).seat.height }
+import ./samples { exact_height, sheet_at }
 
 test "a saved sheet opens where it was left" with scenarios {
   (arguments, name) = each(("", "chair.svg"), ("stool.svg", "stool.svg"))
@@ -198,10 +176,6 @@ test "a copy that's stuck partway through a save doesn't freeze another" with sc
   })
 }
 
-fn has_answered(program: HostProcess) -> Bool {
-  ["Saved", "Not saved", "Replace it?"].any(answer => screen(program).contains(answer))
-}
-
 // The starting design, as it was saved by the version that had no Top, Foot or discs.
 const earlier_sheet: [u8] = embed "golden/earlier_sheet.svg"
 
@@ -216,10 +190,6 @@ test "an earlier version's sheet opens, and is replaced after y" with scenarios 
     press(program, "y", "Saved")
     expect read_file("chair.svg") == sheet.svg(design.side_chair)
   })
-}
-
-fn title(program: HostProcess) -> Text {
-  screen(program).lines()[0].cut_text("─").0.trim_prefix("╭").trim()
 }
 
 const stale_notice = "This file may not match the screen"
@@ -289,20 +259,6 @@ test "a file looks saved just if it's exactly its design's sheet, and a question
     press(program, "s", answer)
     expect read_file("a.svg") == on_disk
   })
-}
-
-fn files() -> List<Text> { main_host().edit_disk(disk => disk.files.keys().sorted()) }
-
-fn sheet_at(height: design.Length) -> Text {
-  var chair = design.side_chair
-  chair.seat.height = height
-  sheet.svg(chair)
-}
-
-fn has_front_cut(name: Str, cut: Str) -> Bool {
-  read_file(name) is some(page)
-    and printout.results(page)
-      .any(row => row.starts_with("Front legs ×2") and row.ends_with(" {cut}"))
 }
 
 // Saves stool.svg, and then a taller one as its next version.
@@ -516,7 +472,7 @@ test "after any saves, the title names the file that s saves, and no other chang
     var number = 8, height = 450, saved = 450, expected = Map<Text, Text>()
     for move in moves {
       (name, next) = ("a-v{number}.svg", "a-v{number + 1}.svg")
-      page = sheet_at(exact_height(height))
+      page = sheet_at(height)
       match move {
         :taller => {
           height += 1
@@ -563,17 +519,13 @@ type Height = Int where 450 <= it <= 451
 type Mishap = removed | replaced(Height) | added_to | unreadable
 type Doing = change | save | version | suffer(Mishap)
 
-fn exact_height(height: Int) -> design.Length {
-  design.Length.of(measure.Mm.units(height * 10)) else panic("it's in range")
-}
-
 test "however she leaves, her design is in its file, or she's told" (
   opened: Height?,
   doings: [Doing; 4],
   is_interrupted: Bool,
 ) with scenarios {
   on_machine(() => {
-    if opened is some(first) { write_file("a-v1.svg", sheet_at(exact_height(first))) }
+    if opened is some(first) { write_file("a-v1.svg", sheet_at(first)) }
     program = start("a-v1.svg")
     var number = 1, height: Int = opened else 450, saved: Int? = opened
     for doing in doings {
@@ -600,7 +552,7 @@ test "however she leaves, her design is in its file, or she's told" (
 
     name = "a-v{number}.svg"
     page = if is_unreadable(name) { none } else { read_file(name) }
-    is_safe = (saved is none and height == 450) or page == sheet_at(exact_height(height))
+    is_safe = (saved is none and height == 450) or page == sheet_at(height)
     if is_interrupted {
       program.type_text("\x03")
     } else if is_safe {
@@ -623,14 +575,8 @@ fn is_unreadable(name: Str) -> Bool { main_host().edit_disk(disk => disk.denied.
 fn befall(name: Str, mishap: Mishap) {
   match mishap {
     :removed => scenarios.remove_file(name)
-    :replaced(height) => write_file(name, sheet_at(exact_height(height)))
+    :replaced(height) => write_file(name, sheet_at(height))
     :added_to => if read_file(name) is some(page) { write_file(name, "{page}<!-- a note -->") }
     :unreadable => main_host().edit_disk(disk => disk.denied.push(name))
   }
-}
-
-// Clears the last notice first, since it may be the same one.
-fn press_anew(program: HostProcess, keys: Str, expected: Str) {
-  press(program, "\x7f", fields.hint(:height))
-  press(program, keys, expected)
 }

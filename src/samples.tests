@@ -1,7 +1,8 @@
 // Designs and helpers that several modules' tests share.
 import random { Rng }
 import ./design { Design, Lean, LegPair, Length, Percent, Rails, Seat, Slope, Stock }
-import ./measure { Degrees, Share }
+import ./measure { Degrees, Mm, Share }
+import ./sheet
 
 // Its legs are upright, and stand 400 mm clear on a 400 by 300 rectangle, so sums come out round.
 pub const square_stool = Design {
@@ -22,6 +23,17 @@ pub const square_stool = Design {
 // The starting design with a middle rail.
 pub fn with_middle(at: Percent) -> Design {
   Design { ..design.side_chair, rails: Rails { ..design.side_chair.rails, middle_at: at } }
+}
+
+pub fn exact_height(millimetres: Int) -> Length {
+  Length.of(Mm.units(millimetres * 10)) else panic("it's in range")
+}
+
+// The sheet of the starting design at another height.
+pub fn sheet_at(height: Int) -> Text {
+  var chair = design.side_chair
+  chair.seat.height = exact_height(height)
+  sheet.svg(chair)
 }
 
 // The starting design with four upright legs side by side, so its side rails run straight across.

@@ -3,7 +3,6 @@ import sim
 import system { FakeDisk, FakeLog }
 import ./design { side_chair }
 import ./samples { square_stool }
-import ./measure
 import ./sheet_name { SheetName }
 
 with Fs, Disk, FileInfo, FileControl = FakeDisk.new(), Log = FakeLog.new()
@@ -57,8 +56,7 @@ test "a save replaces only what its writer has seen, unless it's told to" (steps
     match step {
       :save(writer, height) | :replace(writer, height) => {
         var chair = square_stool
-        chair.seat.height =
-          design.Length.of(measure.Mm.units(height * 10)) else panic("it's in range")
+        chair.seat.height = samples.exact_height(height)
         page: List<u8>? = sheet.svg(chair).into_bytes()
         outcome = files[Int(writer)].save("a.svg", chair, step is :replace(_, _))
         if step is :replace(_, _) or [none, page, seen[Int(writer)]].has(before) {
