@@ -1,40 +1,9 @@
-// A Session runs the view with no terminal.
-import system { FakeDisk }
+// What the screen shows, and what the keys do.
 import ./printout
 import ./samples { and_chairs }
-import ./sheet
-import ./sheet_name { SheetName }
-
-const up = "\x1b[A"
-const down = "\x1b[B"
-const right = "\x1b[C"
-const left = "\x1b[D"
-const shift_right = "\x1b[1;2C"
-const delete = "\x1b[3~"
-const page_down = "\x1b[6~"
-const escape = "\x1b"
-
-// These tests have no disk, unless they say so.
-fn holds_nothing(_path: Path, _chair: Design) -> Bool { false }
-
-fn render(edit session: ui.Session, edit state: App) -> tui.Frame {
-  session.render((edit provider) => with ui.View = edit provider {
-    show(edit state, (_, _, _) => :saved, holds_nothing)
-  })
-}
-
-// Returns the text on the screen after these keys are typed, with each run of spaces as one.
-fn screen_after(keys: Str, chair: Design = design.side_chair, rows: Int = 24) -> Text {
-  var state = App.new(chair, SheetName("a.svg")), session = ui.Session.new((80, rows))
-  session.send_keys(keys)
-  render(edit session, edit state).text().words().list().join(" ")
-}
-
-fn chair_after(keys: Str) -> Design {
-  var state = App.new(design.side_chair, SheetName("a.svg")), session = ui.Session.new((80, 24))
-  session.send_keys(keys)
-  _ = render(edit session, edit state)
-  state.chair()
+import ./worksheet {
+  Worksheet, chair_after, delete, down, escape, left, page_down, right, screen_after, shift_right,
+  up,
 }
 
 test "the screen shows how to drill each hole" {
@@ -63,9 +32,8 @@ test "Tab turns to the rails' holes, and Shift-Tab turns back" {
 }
 
 fn holes_page(chair: Design, columns: Int = 80) -> Text {
-  var state = App.new(chair, SheetName("a.svg")), session = ui.Session.new((columns, 24))
-  session.send_keys("\t")
-  render(edit session, edit state).text()
+  var worksheet = Worksheet(chair, (columns, 24))
+  worksheet.press("\t").text()
 }
 
 test "the holes' figures are in columns, which open up if there's room" {
@@ -79,9 +47,8 @@ test "the holes' figures are in columns, which open up if there's room" {
 }
 
 test "the smallest screen has the whole key to the starting design's holes" {
-  var state = App.new(design.side_chair, SheetName("a.svg")), session = ui.Session.new((80, 24))
-  session.send_keys("\t")
-  expect panel_rows(render(edit session, edit state), 1)
+  var worksheet = Worksheet()
+  expect panel_rows(worksheet.press("\t"), 1)
     .join(" ")
     .contains(tables.mortise_table(design.side_chair).key)
 }
@@ -157,11 +124,11 @@ table five_with(char: Char, is_before: Bool) -> design.Lean? {
 fn expect_read_or_refused(char: Char) {
   if char.is_digit() or char < ' ' { return }
   for (text, is_before) in [("{char}5", true), ("5{char}", false)] {
-    var state = App.new(design.side_chair, SheetName("a.svg")), session = ui.Session.new((80, 24))
-    state.move(Int(Field.front_rake))
-    session.send_event(:paste(text))
-    _ = render(edit session, edit state)
-    entered = if state.enter_draft() { state.chair().front.rake } else { none }
+    var worksheet = Worksheet()
+    worksheet.state.move(Int(Field.front_rake))
+    worksheet.session.send_event(:paste(text))
+    _ = worksheet.press("")
+    entered = if worksheet.state.enter_draft() { worksheet.state.chair().front.rake } else { none }
     expect entered == five_with(char, is_before)
   }
 }
@@ -246,12 +213,11 @@ test "any keys can be undone, on any design and any size of screen" (
   columns: u8,
   rows: u8,
 ) {
-  var state = App.new(chair, SheetName("a.svg"))
-  var session = ui.Session.new((Int(columns), Int(rows)))
-  for press in presses { session.send_keys(press.keys) }
-  _ = render(edit session, edit state)
-  for _ in 0..=presses.size { state.undo() }
-  expect state.chair() == chair
+  var worksheet = Worksheet(chair, (Int(columns), Int(rows)))
+  for press in presses { worksheet.session.send_keys(press.keys) }
+  _ = worksheet.press("")
+  for _ in 0..=presses.size { worksheet.state.undo() }
+  expect worksheet.state.chair() == chair
 }
 
 // What some other terminals send for the same key.
@@ -272,29 +238,18 @@ test "the views have a page, and a wide screen always shows them" {
   expect screen_after("\t\t").contains("Top (front ↑) Side (front →)")
   expect not screen_after("").contains("Top (front ↑)")
 
-  var state = App.new(design.side_chair, SheetName("a.svg")), session = ui.Session.new((120, 30))
-  screen = render(edit session, edit state).text()
+  var worksheet = Worksheet(size: (120, 30))
+  screen = worksheet.press("").text()
   expect screen.contains("Top (front ↑)") and screen.contains("Cut list")
 }
 
 fn quits_after(keys: Str) -> Bool {
-  var state = App.new(design.side_chair, SheetName("a.svg")), session = ui.Session.new((80, 24))
-  with Fs, Disk, FileInfo, FileControl = FakeDisk.new() {
-    var file = sheet_file.open("a.svg").0
-    session.send_keys(keys)
-    _ = session.render((edit provider) => with ui.View = edit provider {
-      show(
-        edit state,
-        (path, chair, replaces) => file.save(path, chair, replaces),
-        sheet_file.holds,
-      )
-    })
-  }
-
-  session.has_quit()
+  var worksheet = Worksheet()
+  _ = worksheet.press(keys)
+  worksheet.session.has_quit()
 }
 
-test "q asks first only if there are unsaved changes" {
+test "with the file left alone, q asks just if the design has changed since the last save" {
   expect quits_after(each("q", "500\ruq", "500sq", "500qs", "500qd"))
   expect not quits_after(each("500q", "500qq", "500suq"))
   expect screen_after("500q").contains("Save your changes?")
@@ -303,19 +258,16 @@ test "q asks first only if there are unsaved changes" {
 }
 
 test "the smallest screen shows every key" {
-  var state = App.new(design.side_chair, SheetName("a.svg")), session = ui.Session.new((80, 24))
-  expect render(edit session, edit state).text().lines()[23].trim()
+  var worksheet = Worksheet()
+  expect worksheet.press("").text().lines()[23].trim()
     == "↑↓ field 0-9 type ←→ adjust (Shift ×10) Tab page u undo s save v version q quit"
 }
 
 test "a title that's too long still shows the version" {
-  name = SheetName("commissions/mrs-ash/dining-room/comb-back-windsor.svg")
-  var state = App.new(design.side_chair, name), session = ui.Session.new((80, 24))
-  session.send_keys("v")
-  expect render(edit session, edit state).text().contains("╭ …b-back-windsor-v2.svg ╮")
+  var worksheet = Worksheet(given: "commissions/mrs-ash/dining-room/comb-back-windsor.svg")
+  expect worksheet.press("v").text().contains("╭ …b-back-windsor-v2.svg ╮")
 
-  session.send_keys("500q")
-  screen = render(edit session, edit state).text()
+  screen = worksheet.press("500q").text()
   expect screen.contains("╭ * …back-windsor-v2.svg ╮")
   expect screen.contains("╭ …/mrs-ash/dining-room/comb-back-windsor-v2.svg ╮")
 }
@@ -326,19 +278,12 @@ test "v keeps the field and the page, and a pasted v is only a stray character" 
   expect screen_after("\x1b[200~4v\x1b[201~").contains("Height 4v_")
 }
 
-// Each path that's written, with its sheet.
+// Each file that these keys write, with its sheet.
 fn saves_after(keys: Str, chair: Design) -> List<(Text, Text)> {
-  var state = App.new(chair, SheetName("jobs/a.svg")), session = ui.Session.new((80, 24))
-  var saves = List<(Text, Text)>()
-  session.send_keys(keys)
-  _ = session.render((edit provider) => with ui.View = edit provider {
-    show(edit state, (path, saved, _) => {
-      saves.push((path.display(), sheet.svg(saved)))
-      :saved
-    }, holds_nothing)
-  })
-
-  saves
+  var worksheet = Worksheet(chair, given: "jobs/a.svg")
+  worksheet.disk.files.clear()  // So that even an unchanged sheet is seen to be saved.
+  _ = worksheet.press(keys)
+  worksheet.disk.files.map((name, page) => (copy name, page.utf8_lossy()))
 }
 
 test "after any keys, v saves just what s would have" (chair: Design, presses: [Press; 6]) {
@@ -371,10 +316,10 @@ test "after any keys, the results are for the figure in the form, or the screen 
   chair: Design,
   presses: [Press; 12],
 ) {
-  var state = App.new(chair, SheetName("a.svg")), session = ui.Session.new((80, 24))
+  var worksheet = Worksheet(chair)
   for press in presses {
-    session.send_keys(press.keys)
-    screen = render(edit session, edit state).text()
+    screen = worksheet.press(press.keys).text()
+    state = worksheet.state
     used = state.field.text(state.chair())
     is_warned = screen.contains("Results are still for {state.field.title} {used}.")
     if state.draft.is_empty() {
@@ -388,19 +333,14 @@ test "after any keys, the results are for the figure in the form, or the screen 
 // Types a figure, reads every page, saves, and compares all that was on the screen with the sheet.
 fn expect_sheet_to_match_screen(chair: Design, keys: Str) {
   // It's tall enough that nothing scrolls.
-  var state = App.new(chair, SheetName("a.svg")), session = ui.Session.new((80, 200)), page = ""
-  var screens = List<tui.Frame>()
-  for pressed in [keys, "\t", "\t\t", "s"] {
-    session.send_keys(pressed)
-    screens.push(session.render((edit provider) => with ui.View = edit provider {
-      show(edit state, (_, saved, _) => {
-        page = sheet.svg(saved)
-        :saved
-      }, holds_nothing)
-    }))
-  }
+  var worksheet = Worksheet(chair, (80, 200))
+  cuts = worksheet.press(keys)
+  rail_holes = worksheet.press("\t")
+  flagged = worksheet.press("\t\t")
+  after_saving = worksheet.press("s")
+  expect worksheet.state.notice == "Saved a.svg"
 
-  [cuts, rail_holes, flagged, after_saving] = screens else panic("there are four")
+  page = worksheet.disk.files["a.svg"].utf8_lossy()
   expect panel_rows(after_saving, 0)
       .map(row => row.trim_suffix(" mm").replace(" °", "°").replace(" %", "%"))
     == printout.measurements(page)
@@ -457,9 +397,8 @@ test "the screen draws this design's views, with its flags" (generated: Design, 
   var expected = tui.Frame.new((52, 19))
   plot.draw_views(edit expected, drawing.top_view(chair, raised), drawing.side_view(chair, raised))
 
-  var state = App.new(chair, SheetName("a.svg")), session = ui.Session.new((80, 24))
-  session.send_keys("\t\t")
-  expect braille(render(edit session, edit state)) == braille(expected)
+  var worksheet = Worksheet(chair)
+  expect braille(worksheet.press("\t\t")) == braille(expected)
 }
 
 fn braille(frame: tui.Frame) -> List<(Char, Style)> {
