@@ -1,4 +1,4 @@
-// Leaving by q, Ctrl-C or a signal, on a simulated machine.
+// Leaving by q, Ctrl-C or a signal.
 import server/scenarios { becomes_true, main_host, read_file, write_file }
 import ./design
 import ./machine {
@@ -6,6 +6,21 @@ import ./machine {
 }
 import ./samples { exact_height, sheet_at }
 import ./sheet
+import ./worksheet { Worksheet, escape, screen_after }
+
+fn quits_after(keys: Str) -> Bool {
+  var worksheet = Worksheet()
+  _ = worksheet.press(keys)
+  worksheet.session.has_quit()
+}
+
+test "with the file left alone, q asks just if the design has changed since the last save" {
+  expect quits_after(each("q", "500\ruq", "500sq", "500qs", "500qd"))
+  expect not quits_after(each("500q", "500qq", "500suq"))
+  expect screen_after("500q").contains("Save your changes?")
+  expect screen_after("500q{escape}") == screen_after("500")
+  expect screen_after("500").contains("* a.svg") and not screen_after("500s").contains("* a.svg")
+}
 
 test "q quits at once from the starting design, or from a sheet that's untouched" with scenarios {
   page: Text? = each(none, sheet_at(460))

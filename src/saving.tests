@@ -1,12 +1,17 @@
-// Saving with s, on a simulated machine: failures, other writers and then stale files.
+// Saving with s: failures, other writers and then stale files.
 import sim
 import server/scenarios { becomes_true, read_file, write_file }
 import ./design
 import ./machine { has_answered, on_machine, press, saved_height, screen, start, title }
 import ./sheet
+import ./worksheet { screen_after }
 
 const stale_notice = "This file may not match the screen"
 const stale_question = "This file was drawn differently"
+
+test "nothing is saved while a figure is refused" {
+  expect screen_after("4.55s").contains("Height takes")
+}
 
 test "a save that fails says so, and doesn't quit" with scenarios {
   on_machine(() => {

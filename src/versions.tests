@@ -1,11 +1,15 @@
-// Saving the next version with v, on a simulated machine.
+// Saving the next version with v.
 import file_details
 import server/scenarios { HostProcess, becomes_true, main_host, read_file, write_file }
+import ./design { Design }
+import ./fields { Field }
 import ./machine {
   files, has_answered, has_front_cut, on_machine, press, press_anew, saved_height, screen, start,
   title,
 }
+import ./printout
 import ./samples { sheet_at }
+import ./worksheet { Press, Worksheet, down, screen_after }
 
 // Saves stool.svg, and then a taller one as its next version.
 fn start_second_version() -> HostProcess {
@@ -89,6 +93,32 @@ test "v saves an unchanged design, under the name in the title" with scenarios {
     press(program, "v", "Saved {next}")
     expect title(program) == next and files() == [next] and read_file(next) == sheet_at(450)
   })
+}
+
+test "v keeps the field and the page, and a pasted v is only a stray character" {
+  keys = "{down}{down}\t"
+  expect screen_after("{keys}v\x7f").replace("a-v2.svg ", "a.svg ───") == screen_after(keys)
+  expect screen_after("\x1b[200~4v\x1b[201~").contains("Height 4v_")
+}
+
+// Each file that these keys write, with its sheet.
+fn saves_after(keys: Str, chair: Design) -> List<(Text, Text)> {
+  var worksheet = Worksheet(chair, given: "jobs/a.svg")
+  worksheet.disk.files.clear()  // So that even an unchanged sheet is seen to be saved.
+  _ = worksheet.press(keys)
+  worksheet.disk.files.map((name, page) => (copy name, page.utf8_lossy()))
+}
+
+test "after any keys, v saves just what s would have" (chair: Design, presses: [Press; 6]) {
+  keys = presses.map(pressed => pressed.keys).join("")
+  expect saves_after("{keys}v", chair)
+    == saves_after("{keys}s", chair).map(((_, page)) => (copy "jobs/a-v2.svg", page))
+}
+
+test "v saves a flagged design" {
+  [(_, page)] = saves_after("{down.repeat(Int(Field.back_rake))}20v", design.side_chair)
+    else panic("it saves once")
+  expect printout.flags(page).join(" ").contains("The chair may tip backward")
 }
 
 test "if v fails, she's still in the old file, with her changes" with scenarios {

@@ -20,6 +20,23 @@ pub const delete = "\x1b[3~"
 pub const page_down = "\x1b[6~"
 pub const escape = "\x1b"
 
+// Keys for generated tests to choose from.
+pub table Press | keys: Str {
+  up            | up
+  down          | down
+  left          | left
+  far_right     | shift_right
+  zero          | "0"
+  nine          | "9"
+  minus         | "-"
+  point         | "."
+  enter         | "\r"
+  backspace     | "\x7f"
+  delete        | delete
+  tab           | "\t"
+  undo          | "u"
+}
+
 pub data Worksheet { state: App, file: SheetFile, session: ui.Session, disk: FakeDisk }
 
 // The starting design has no file yet, and any other is opened from its sheet.
