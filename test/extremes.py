@@ -1,42 +1,16 @@
 #!/usr/bin/env python3
 """Types the ends of every range into the built program, $PROGRAM, and reads the sheet as XML."""
-import fcntl
 import json
-import os
-import pty
-import struct
-import subprocess
-import termios
-import threading
 import xml.etree.ElementTree as xml
+
+import terminal_driver
 
 SVG = "{http://www.w3.org/2000/svg}"
 
 
 def sheet_after(figures):
-    keyboard, terminal = pty.openpty()
-    fcntl.ioctl(terminal, termios.TIOCSWINSZ, struct.pack("4H", 100, 300, 0, 0))
-    before = termios.tcgetattr(keyboard)
-    program = subprocess.Popen([os.environ["PROGRAM"], "a.svg"], stdin=terminal, stdout=terminal)
-    os.close(terminal)
-    watchdog = threading.Timer(50, program.kill)
-    watchdog.daemon = True
-    watchdog.start()
-
-    output = b""
-    while b"Sight line" not in output:
-        output += os.read(keyboard, 65536)
-
     # Fill in the form, go through every page, save and quit.
-    os.write(keyboard, ("\r".join(figures) + "\r\t\t\t\tsq").encode())
-    try:
-        while chunk := os.read(keyboard, 65536):
-            output += chunk
-    except OSError:
-        pass  # This is how Linux says that the program has closed the terminal.
-
-    assert program.wait() == 0 and b"panic" not in output, output[-500:]
-    assert termios.tcgetattr(keyboard) == before, "the terminal wasn't put back"
+    terminal_driver.run("a.svg", "\r".join(figures) + "\r\t\t\t\tsq", columns=300, rows=100)
     return xml.parse("a.svg").getroot()
 
 

@@ -1,39 +1,13 @@
 #!/usr/bin/env python3
 """Presses v in the built program, $PROGRAM, on a real disk and outside its working folder."""
-import fcntl
 import os
-import pty
-import struct
-import subprocess
-import termios
-import threading
 from pathlib import Path
+
+import terminal_driver
 
 
 def run(name, keys):
-    """The keys have to end by quitting."""
-    keyboard, terminal = pty.openpty()
-    fcntl.ioctl(terminal, termios.TIOCSWINSZ, struct.pack("4H", 24, 80, 0, 0))
-    program = subprocess.Popen(
-        [os.environ["PROGRAM"], name], stdin=terminal, stdout=terminal, cwd="bench"
-    )
-    os.close(terminal)
-    watchdog = threading.Timer(50, program.kill)
-    watchdog.daemon = True
-    watchdog.start()
-
-    output = b""
-    while b"Sight line" not in output:
-        output += os.read(keyboard, 65536)
-
-    os.write(keyboard, keys.encode())
-    try:
-        while chunk := os.read(keyboard, 65536):
-            output += chunk
-    except OSError:
-        pass  # This is how Linux says that the program has closed the terminal.
-
-    assert program.wait() == 0, output[-500:]
+    terminal_driver.run(name, keys, folder="bench")
 
 
 def sheets():
