@@ -28,23 +28,15 @@ fn rail_spots(view: Drawing) -> List<List<Spot>> {
   view.strokes.filter(stroke => stroke.part is :rail | :middle_rail).map(stroke => stroke.spots)
 }
 
-// The ends of each leg, and then of each rail from the lowest up, in the model's space.
-fn model_lines(chair: Design) -> List<[Point; 2]> {
-  Corner.all.map(corner => [model.leg(chair, corner).start, model.centre_at(chair, corner, 0.0)])
-    + model.fitted(chair)
-      .sorted_by(rail => rail.height)
-      .map(rail => [rail.ends[0].drill.start, rail.ends[1].drill.start])
-}
-
 test "both views have the legs and rails where the model does" (generated: Design, seed: Int) {
   for chair in samples.and_chairs(generated, seed) {
     (top, side) = (top_view(chair, []), side_view(chair, []))
     from_above = spots_of(top, :leg) + rail_spots(top)
     beside = spots_of(side, :leg) + rail_spots(side)
-    expected = model_lines(chair)
+    expected = model.clear_parts(chair)
     expect from_above.size == expected.size and beside.size == expected.size
-    for at, ends in expected {
-      for end, point in ends {
+    for at, part in expected {
+      for end, point in [part.from, part.to] {
         plan = model.on_plan(chair, point)
         expect (from_above[at][end] - plan).length() < 0.001
         expect (beside[at][end] - vec2(plan.y, model.above_floor(chair, point))).length() < 0.001

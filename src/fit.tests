@@ -2,13 +2,13 @@ import vectors { vec3 }
 import ./model
 import ./samples { and_chairs, square_stool }
 
-fn messages(chair: Design) -> List<Text> { misfits(chair).map(misfit => misfit.message()) }
+fn misfit_messages(chair: Design) -> List<Text> { misfits(chair).map(misfit => misfit.message()) }
 
 test "a steep seat can reach the floor behind its legs" {
   var chair = square_stool
   (chair.seat.height, chair.seat.slope) = (200, 25)
   expect Leg.new(chair, :back_left).cut is not none
-  expect messages(chair) == ["The seat reaches the floor"]
+  expect misfit_messages(chair) == ["The seat reaches the floor"]
 }
 
 test "a leg has to fill its hole" {
@@ -16,13 +16,13 @@ test "a leg has to fill its hole" {
   chair.stock.hole = 40
   expect misfits(chair).is_empty()
   chair.stock.hole = 40.1
-  expect messages(chair) == ["The holes are wider than the legs"]
+  expect misfit_messages(chair) == ["The holes are wider than the legs"]
 }
 
 test "legs collide if they cross, or if their holes meet" {
   var chair = square_stool
   (chair.front.from_centre, chair.front.splay) = each((200, -40), (30, 30))
-  expect messages(chair) == ["Front L leg collides with Front R leg"]
+  expect misfit_messages(chair) == ["Front L leg collides with Front R leg"]
 }
 
 test "a rail has to be above the floor and below the seat" {
@@ -30,9 +30,9 @@ test "a rail has to be above the floor and below the seat" {
   chair.rails.front = each(8.1, 392)
   expect misfits(chair).is_empty()
   chair.rails.front = 8
-  expect messages(chair) == ["Front rail reaches the floor"]
+  expect misfit_messages(chair) == ["Front rail reaches the floor"]
   chair.rails.front = each(392.1, 900)
-  expect messages(chair) == ["Front rail isn't below the seat"]
+  expect misfit_messages(chair) == ["Front rail isn't below the seat"]
 }
 
 test "a tenon breaks out if it's too long or too thick" {
@@ -40,7 +40,7 @@ test "a tenon breaks out if it's too long or too thick" {
   (chair.rails.back, chair.rails.tenon) = (100, 38.3)  // 20 + √(20² - 8²) is 38.33.
   expect misfits(chair).is_empty()
   (chair.rails.tenon, chair.rails.diameter) = each((38.4, 16), (5, 40))
-  expect messages(chair) == ["Back rail's tenon breaks out of its leg"]
+  expect misfit_messages(chair) == ["Back rail's tenon breaks out of its leg"]
 }
 
 test "a rail can run into a leg that isn't its own" {
@@ -65,16 +65,16 @@ test "a piece that has no cut length is always flagged" (
 test "a middle rail with no side rails, or no room between them, has just that flag" {
   var chair = samples.with_middle(50)
   (chair.rails.sides, chair.rails.middle_tenon) = (none, each(10, 500))
-  expect messages(chair) == ["Middle rail has no side rails to join"]
+  expect misfit_messages(chair) == ["Middle rail has no side rails to join"]
 
   chair = samples.legs_in_a_row()
   chair.rails.middle_at = 50
-  expect messages(chair).filter(message => message.contains("Middle"))
+  expect misfit_messages(chair).filter(message => message.contains("Middle"))
     == ["Middle rail has no room between the side rails"]
 
   chair.back.from_centre = 144  // so that the legs touch
-  expect messages(chair).has("Left rail has no room between its legs")
-  expect messages(chair).filter(message => message.contains("Middle"))
+  expect misfit_messages(chair).has("Left rail has no room between its legs")
+  expect misfit_messages(chair).filter(message => message.contains("Middle"))
     == ["Middle rail has no side rails to join"]
 }
 
@@ -87,9 +87,9 @@ test "side rails that touch leave no room for a middle rail" {
 }
 
 test "a middle rail hits the legs if it's too near an end" {
-  expect messages(samples.with_middle(1))
+  expect misfit_messages(samples.with_middle(1))
     == ["Middle rail collides with Front L leg", "Middle rail collides with Front R leg"]
-  expect messages(samples.with_middle(100))
+  expect misfit_messages(samples.with_middle(100))
     == ["Middle rail collides with Back L leg", "Middle rail collides with Back R leg"]
   expect misfits(samples.with_middle(5)).is_empty()
 }
@@ -111,7 +111,7 @@ test "a middle rail's tenon breaks out if it's too long or too thick for its sid
   chair.rails.middle_tenon = 13.8
   expect misfits(chair).is_empty()
   chair.rails.middle_tenon = 13.9
-  expect messages(chair) == ["Middle rail's tenon breaks out of its side rail"]
+  expect misfit_messages(chair) == ["Middle rail's tenon breaks out of its side rail"]
 
   chair = samples.with_middle(50)
   (chair.rails.middle_diameter, chair.rails.middle_tenon) = (16, 1)
@@ -121,11 +121,11 @@ test "a middle rail's tenon breaks out if it's too long or too thick for its sid
 test "a middle rail meets the floor or the seat by its own size" {
   var chair = square_stool
   (chair.rails.middle_at, chair.rails.sides) = (50, each(5.1, 395))
-  expect not messages(chair).any(message => message.contains("Middle"))
+  expect not misfit_messages(chair).any(message => message.contains("Middle"))
   chair.rails.sides = 5
-  expect messages(chair).last() == "Middle rail reaches the floor"
+  expect misfit_messages(chair).last() == "Middle rail reaches the floor"
   chair.rails.sides = 395.1
-  expect messages(chair).last() == "Middle rail isn't below the seat"
+  expect misfit_messages(chair).last() == "Middle rail isn't below the seat"
 }
 
 test "a middle rail that passes the ends of its side rails is flagged" {
@@ -135,7 +135,7 @@ test "a middle rail that passes the ends of its side rails is flagged" {
   // A side rail's blank is 112.5 long, and the middle rail comes out of its line 80 further on.
   (chair.front.from_centre, chair.back.from_centre, chair.rails.middle_at) =
     each((300, 200, 100), (200, 300, 0))
-  expect messages(chair) == ["Middle rail's tenon breaks out of its side rail"]
+  expect misfit_messages(chair) == ["Middle rail's tenon breaks out of its side rail"]
 }
 
 type Stagger = Length where it <= 80
@@ -153,7 +153,7 @@ test "an unflagged middle rail meets its side rails between their legs" (
   }
 
   (chair.back.from_front, chair.rails.middle_at) = (stagger + 200, at)
-  if messages(chair).any(message => message.contains("Middle")) { return }
+  if misfit_messages(chair).any(message => message.contains("Middle")) { return }
 
   rail = model.fitted(chair).last() else panic("it has rails")
   expect rail.place is :middle and rail.ends.all(end => 200.0 < end.tip.x.abs() < 300.0)

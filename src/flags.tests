@@ -190,12 +190,12 @@ fn shares_wood(a: Rail, b: Rail, margin: F64) -> Bool {
 }
 
 type RailOffset = Mm where 0 <= it <= 25
-type UsualLean = design.Lean where -20 <= it <= 20
+type GentleLean = design.Lean where -20 <= it <= 20
 
 test "rails that share wood are flagged, and rails that are well apart aren't" (
   offsets: [RailOffset; 5],
   tenon: RailOffset,
-  leans: [UsualLean; 4],
+  leans: [GentleLean; 4],
 ) {
   var chair = design.side_chair
   chair.front = LegPair { ..chair.front, splay: leans[0], rake: leans[1] }

@@ -270,6 +270,26 @@ fn span(tenon: Length, aims: [(Rod, Point)]) -> ([End; 2], F64)? {
   if clear > 0.05 { (ends, clear) } else { none }
 }
 
+// A leg from the seat's underside to the floor, or a rail between its two holes.
+pub data ClearPart { piece: Piece, from: Point, to: Point, diameter: Length }
+
+// Each leg, and then each rail from the lowest up.
+pub fn clear_parts(chair: Design) -> List<ClearPart> {
+  legs = Corner.all.map(corner => ClearPart {
+    piece: :leg(corner),
+    from: leg(chair, corner).start,
+    to: centre_at(chair, corner, 0.0),
+    diameter: chair.stock.leg,
+  })
+
+  legs + fitted(chair).sorted_by(rail => rail.height).map(rail => ClearPart {
+    piece: :rail(rail.place),
+    from: rail.ends[0].drill.start,
+    to: rail.ends[1].drill.start,
+    diameter: rail.diameter,
+  })
+}
+
 // In the order of their rails.
 pub fn drills_in_leg(chair: Design, corner: Corner) -> List<Line> {
   ends = fitted(chair).flat_map(rail => rail.ends.filter(end => end.rod.piece == :leg(corner)))

@@ -86,8 +86,8 @@ test "after a signal, nothing is printed of a design that's in its file" with sc
   })
 }
 
-type Height = Int where 450 <= it <= 451
-type Mishap = removed | replaced(Height) | added_to | unreadable
+type EitherHeight = Int where 450 <= it <= 451
+type Mishap = removed | replaced(EitherHeight) | added_to | unreadable
 type Doing = change | save | version | suffer(Mishap)
 
 fn is_unreadable(name: Str) -> Bool { main_host().edit_disk(disk => disk.denied.has(name)) }
@@ -102,7 +102,7 @@ fn befall(name: Str, mishap: Mishap) {
 }
 
 test "however she leaves, her design is in its file, or she's told" (
-  opened: Height?,
+  opened: EitherHeight?,
   doings: [Doing; 4],
   is_interrupted: Bool,
 ) with scenarios {

@@ -1,8 +1,8 @@
 import ./drawing { Spot }
-import ./legs { Corner }
 import ./measure { Point }
-import ./model
+import ./model { ClearPart }
 import ./printout { Shape }
+import ./rails { Piece }
 import ./samples { and_chairs, is_near }
 
 // The words on a sheet, in the order that they were written.
@@ -179,40 +179,23 @@ const leg_color = "#c9a877"
 const rail_color = "#8a9a72"
 const middle_color = "#24421c"
 
-// A leg or a rail, with its ends in the model's space.
-data Rod { from: Point, to: Point, diameter: design.Length, color: Text }
-
-fn model_rods(chair: Design) -> List<Rod> {
-  legs = Corner.all.map(corner => Rod {
-    from: model.leg(chair, corner).start,
-    to: model.centre_at(chair, corner, 0.0),
-    diameter: chair.stock.leg,
-    color: leg_color,
-  })
-
-  raised = flags.all(chair)
-  legs.filter(leg => (leg.to - leg.from).length() > 0.05) + model.fitted(chair).map(rail => {
-    collides = raised.any(flag => flag is :rails_collide(a, b) and [a, b].has(rail.place))
-    Rod {
-      from: rail.ends[0].drill.start,
-      to: rail.ends[1].drill.start,
-      diameter: rail.diameter,
-      color: if collides {
-        "#c00000"
-      } else if rail.place is :middle {
-        middle_color
-      } else {
-        rail_color
-      },
-    }
-  })
+fn expected_color(piece: Piece, raised: [Flag]) -> Str {
+  :rail(place) = piece else return leg_color
+  if raised.any(flag => flag is :rails_collide(a, b) and [a, b].has(place)) { return "#c00000" }
+  if place is :middle { middle_color } else { rail_color }
 }
 
 // Nothing is drawn finer than 0.25 mm, and places on the paper are rounded to 0.01 mm.
-fn shows(shape: Shape, rod: Rod, scale: F64, on_paper: fn(Point) -> Spot) -> Bool {
+fn shows(
+  shape: Shape,
+  rod: ClearPart,
+  color: Str,
+  scale: F64,
+  on_paper: fn(Point) -> Spot,
+) -> Bool {
   (from, to) = (on_paper(rod.from), on_paper(rod.to))
   share_seen = (to - from).length() / scale / (rod.to - rod.from).length()
-  shape.color == rod.color
+  shape.color == color
     and (shape.middle() - from.mix(to, 0.5)).max_abs_component() < 0.0101
     and is_near(shape.width, max(F64(rod.diameter) * scale, 0.25), 0.0101)
     and shape.length() > 0.235
@@ -231,13 +214,16 @@ fn expect_every_rod_to_show(chair: Design) {
     z: -F64(chair.seat.thickness),
   }
 
-  for rod in model_rods(chair) {
-    expect drawn.any(shape => shows(shape, rod, scale, point => {
+  raised = flags.all(chair)
+  for rod in model.clear_parts(chair) {
+    if rod.piece is :leg(_) and (rod.to - rod.from).length() <= 0.05 { continue }
+    color = expected_color(rod.piece, raised)
+    expect drawn.any(shape => shows(shape, rod, color, scale, point => {
       offset = model.on_plan(chair, point) - model.on_plan(chair, front_left)
       above.spots[0] + offset.times(vec2(scale, -scale))
     }))
 
-    expect drawn.any(shape => shows(shape, rod, scale, point => {
+    expect drawn.any(shape => shows(shape, rod, color, scale, point => {
       drop = F64(chair.seat.height) - model.above_floor(chair, point)
       beside.spots[0] + vec2(model.on_plan(chair, point).y, drop) * scale
     }))

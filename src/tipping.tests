@@ -5,22 +5,22 @@ import ./model
 import ./samples { and_chairs, square_stool }
 import ./tables
 
-fn messages(chair: Design) -> List<Text> { flags.all(chair).map(flag => flag.message()) }
+fn flag_messages(chair: Design) -> List<Text> { flags.all(chair).map(flag => flag.message()) }
 
 test "back feet that are under the seat's middle half may tip it backward" {
   var chair = side_chair
   chair.back.rake = each(20, 1.1)
-  expect messages(chair) == ["The chair may tip backward"]
+  expect flag_messages(chair) == ["The chair may tip backward"]
   chair.back.rake = 1
-  expect messages(chair).is_empty()
+  expect flag_messages(chair).is_empty()
 }
 
 test "front feet that are under the seat's middle half may tip it forward" {
   var chair = side_chair
   (chair.seat.slope, chair.front.rake, chair.front.from_front) = (0, 0, 100)
-  expect messages(chair) == ["The chair may tip forward"]
+  expect flag_messages(chair) == ["The chair may tip forward"]
   chair.front.from_front = 99.9
-  expect messages(chair).is_empty()
+  expect flag_messages(chair).is_empty()
 }
 
 test "a footprint that's half as wide as the seat may tip it sideways" {
@@ -28,9 +28,9 @@ test "a footprint that's half as wide as the seat may tip it sideways" {
   (chair.front.splay, chair.back.splay) = (0, 0)
   (chair.front.from_centre, chair.back.from_centre) = (115, 100)
   expect tables.footprint_table(chair).rows[1][1..3] == ["230.0", "200.0"]
-  expect messages(chair) == ["The chair may tip sideways"]
+  expect flag_messages(chair) == ["The chair may tip sideways"]
   chair.front.from_centre = 115.1
-  expect messages(chair).is_empty()
+  expect flag_messages(chair).is_empty()
 }
 
 type Quarter = Mm where 0.1 <= it <= 2499.9
@@ -49,15 +49,15 @@ test "tipping isn't judged if a leg has no length to cut" {
   var chair = side_chair
   chair.seat.height = 60
   (chair.front.from_front, chair.front.rake) = each((70, 8), (150, 0))
-  expect messages(chair).has("The seat reaches the floor")
-  expect not messages(chair).any(message => message.contains("may tip"))
+  expect flag_messages(chair).has("The seat reaches the floor")
+  expect not flag_messages(chair).any(message => message.contains("may tip"))
 }
 
 test "each way is flagged separately, in order, after the other flags" {
   var chair = square_stool
   (chair.front.from_centre, chair.back.from_centre) = (100, 100)
   (chair.front.from_front, chair.back.from_front, chair.stock.hole) = (150, 250, 41)
-  expect messages(chair) == [
+  expect flag_messages(chair) == [
     "The holes are wider than the legs",
     "The chair may tip forward",
     "The chair may tip backward",
