@@ -275,6 +275,30 @@ test "a part that doesn't fit is flagged too" {
   expect all(chair) == [:misfit(:seat_on_floor)]
 }
 
+test "a hole's edges are flagged in order, before the legs that collide" {
+  var chair = design.side_chair
+  (chair.seat.back_width, chair.back.from_centre, chair.back.from_front) = (10, 0, 385)
+  expect all(chair).map(flag => flag.message()) == [
+    "Back holes break through the seat's side edge",
+    "Back holes break through the seat's opposite side edge",
+    "Back L leg collides with Back R leg",
+  ]
+}
+
+test "flags go from the edges to the legs, the rails and then tipping" {
+  var chair = samples.with_middle(1)
+  (chair.front.from_front, chair.back.rake) = (5, 20)
+  (chair.stock.hole, chair.rails.middle_tenon) = (40, 14)
+  expect all(chair).map(flag => flag.message()) == [
+    "Front holes break through the seat's front edge",
+    "The holes are wider than the legs",
+    "Middle rail's tenon breaks out of its side rail",
+    "Middle rail collides with Front L leg",
+    "Middle rail collides with Front R leg",
+    "The chair may tip backward",
+  ]
+}
+
 test "each of the four holes is flagged for just the edges that it breaks" (
   generated: Design,
   seed: Int,

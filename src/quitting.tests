@@ -2,7 +2,8 @@
 import server/scenarios { becomes_true, main_host, read_file, write_file }
 import ./design
 import ./machine {
-  has_answered, has_front_cut, on_machine, press, press_anew, saved_height, screen, start,
+  files, has_answered, has_front_cut, on_machine, press, press_anew, saved_height, screen, start,
+  title,
 }
 import ./samples { exact_height, sheet_at }
 import ./sheet
@@ -65,6 +66,19 @@ test "q asks if another copy has saved over the sheet" with scenarios {
   })
 }
 
+test "q doesn't ask if another copy has saved this very sheet, though there's a star"
+    with scenarios {
+  on_machine(() => {
+    program = start("a.svg")
+    press(program, "460\r", "* a.svg")
+    press(start("a.svg"), "460s", "Saved a.svg")
+    expect title(program) == "* a.svg"
+
+    program.type_text("q")
+    expect program.wait_for_exit(1s) == 0 and not program.terminal_output().contains("Not saved")
+  })
+}
+
 test "Ctrl-C and SIGTERM save nothing, and print what was changed" with scenarios {
   is_signal = each(false, true)
   on_machine(() => {
@@ -74,6 +88,18 @@ test "Ctrl-C and SIGTERM save nothing, and print what was changed" with scenario
     expect program.wait_for_exit(6s) == if is_signal { 143 } else { 130 }
     expect screen(program).contains("Not saved: Seat, Height: 500.0")
     expect read_file("chair.svg") is none
+  })
+}
+
+test "Ctrl-C prints a saved design's changes in order, if its file has gone" with scenarios {
+  on_machine(() => {
+    program = start("a.svg")
+    press(program, "460\r5s", "Saved a.svg")
+    scenarios.remove_file("a.svg")
+    program.type_text("\x03")
+    expect program.wait_for_exit(1s) == 130 and files().is_empty()
+    expect screen(program).lines().map(line => copy line.trim()).filter(line => not line.is_empty())
+      == ["Not saved: Seat, Height: 460.0", "Not saved: Seat, Slope: 5.0"]
   })
 }
 

@@ -3,6 +3,7 @@ import sim
 import server/scenarios { becomes_true, read_file, write_file }
 import ./design
 import ./machine { has_answered, on_machine, press, saved_height, screen, start, title }
+import ./samples { sheet_at }
 import ./sheet
 import ./worksheet { screen_after }
 
@@ -132,6 +133,21 @@ test "a stale sheet opens as unsaved, and is mended after y" with scenarios {
 
     press(program, "y", "Saved a.svg")
     expect title(program) == "a.svg" and read_file("a.svg") == sheet.svg(chair)
+    program.type_text("q")
+    expect program.wait_for_exit(1s) == 0
+  })
+}
+
+test "saving a stale sheet to quit asks first, and y leaves the worksheet open" with scenarios {
+  on_machine(() => {
+    write_file("a.svg", sheet_at(450) + "<!-- a note -->")
+    program = start("a.svg")
+    press(program, "qs", stale_question)
+    expect screen(program).contains("or has more in it. Replace it?")
+
+    press(program, "y", "Saved a.svg")
+    expect title(program) == "a.svg" and read_file("a.svg") == sheet_at(450)
+    press(program, "\t", "[Rail holes]")
     program.type_text("q")
     expect program.wait_for_exit(1s) == 0
   })

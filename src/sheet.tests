@@ -42,6 +42,16 @@ test "the sheet has every table and every flag that the screen has" (chair: Desi
   expect written.has("No flags.") == flags.all(chair).is_empty()
 }
 
+test "the tables come in order, and Rail holes only if there are any" {
+  always: List<Text> = ["Drilling", "Cut list", "Leg blanks", "Footprint"]
+  titles = always + ["Rail holes", "Middle rail's holes"]
+  expect words(svg(samples.with_middle(50))).filter(text => titles.has(text)) == titles
+
+  var chair = design.side_chair
+  (chair.rails.front, chair.rails.back, chair.rails.sides) = (none, none, none)
+  expect words(svg(chair)).filter(text => titles.has(text)) == always
+}
+
 test "the keys say that Top and Foot are in Cut, and how to mark a rail's hole on the blank" {
   written = words(svg(design.side_chair)).join(" ")
   expect written.contains("Top and Foot are a leg's Joints, and are already in Cut.")

@@ -121,6 +121,20 @@ test "v saves a flagged design" {
   expect printout.flags(page).join(" ").contains("The chair may tip backward")
 }
 
+test "v from a stale sheet asks nothing, and leaves its note behind" with scenarios {
+  noted = sheet_at(450) + "<!-- a note -->"
+  on_machine(() => {
+    write_file("a.svg", noted)
+    program = start("a.svg")
+    press(program, "v", "Saved a-v2.svg")
+    expect title(program) == "a-v2.svg"
+    expect read_file("a.svg") == noted and read_file("a-v2.svg") == sheet_at(450)
+
+    program.type_text("q")
+    expect program.wait_for_exit(1s) == 0
+  })
+}
+
 test "if v fails, she's still in the old file, with her changes" with scenarios {
   on_machine(() => {
     main_host().edit_disk(disk => disk.folders["jobs"] = true)
@@ -193,6 +207,16 @@ test "v refuses a next version that the open name is a link to" with scenarios {
 
     // read_file doesn't follow a link, so the old name is opened again.
     press(start("stool.svg"), "", "489.7")
+  })
+}
+
+test "v refuses a name that an earlier one is a link to, even with no file there" with scenarios {
+  on_machine(() => {
+    link("a.svg", "a-v3.svg")
+    program = start("a.svg")
+    press(program, "v", "Saved a-v2.svg")
+    press(program, "v", "Not saved: that would change the old sheet, since the names are linked")
+    expect title(program) == "a-v2.svg" and not files().has("a-v3.svg")
   })
 }
 

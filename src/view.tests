@@ -1,7 +1,7 @@
 // What the screen shows, and that the sheet says the same.
 import ./printout
 import ./samples { and_chairs }
-import ./worksheet { Worksheet, down, page_down, screen_after, up }
+import ./worksheet { Worksheet, chair_after, delete, down, page_down, screen_after, up }
 
 fn holes_page(chair: Design, columns: Int = 80) -> Text {
   var worksheet = Worksheet(chair, (columns, 24))
@@ -105,6 +105,13 @@ test "the smallest screen has an H's cut and holes, and Page Down reaches their 
   expect screen_after("{keys}\t").contains("Right rail 192.4 94.7°")
   expect screen_after("{keys}\t{page_down}").contains("A side rail's Mark")
   expect_sheet_to_match_screen(design.side_chair, keys)
+}
+
+test "with no rails, the screen's Rail holes still has its heading and its key" {
+  keys = "{down.repeat(Int(Field.front_rail))}{"{delete}{down}".repeat(3)}"
+  expect chair_after(keys).rails == design.Rails { diameter: 16, tenon: 24 }
+  expect screen_after("{keys}\t").contains("Rail holes In leg Down Angle Mark Turn Round")
+  expect screen_after("{keys}\t").contains("Down is along the leg's centre line")
 }
 
 test "with all seven rails, Page Down reaches the footprint on the smallest screen" {
