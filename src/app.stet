@@ -1,7 +1,7 @@
-// The worksheet's state, and what the maker can do to it. There are no ports here.
+// The worksheet's state, and what the maker can do to it.
 import ./design { Design }
 import ./fields { Field, Figure }
-import ./sheet_file { Outcome, Standing }
+import ./sheet_file { Refusal, SheetFile }
 import ./sheet_name { SheetName }
 
 pub table Page | title: Str {
@@ -12,13 +12,11 @@ pub table Page | title: Str {
 }
 
 pub type Target = this_file | next_version
-pub type Question = save_before_quitting | replace(Target) | replace_stale
+pub type Question = save_before_quitting | replace(Target, Refusal)
 
 pub type App {
-  pub readonly file_name: SheetName,
+  pub readonly file: SheetFile,
   entered: Design,
-  saved: Design,  // as it was opened or last saved
-  standing: Standing,
   past: List<Design> = [],  // for undo, with the latest last
   pub readonly field: Field = :height,
   pub readonly draft: Text = "",  // what's been typed into the field, but not yet entered
@@ -27,15 +25,19 @@ pub type App {
   pub notice: Text = "",  // shown until the next key
 }
 
-pub fn App.new(chair: Design, file_name: SheetName, standing: Standing = :new) -> App {
-  notice = if standing is :stale {
+pub fn App.new(take file: SheetFile) -> App {
+  notice = if file.is_stale() {
     "This file may not match the screen, so it counts as unsaved."
   } else {
     ""
   }
 
-  App { file_name, entered: chair, saved: chair, standing, notice }
+  entered = last_saved(file)
+  App { file, entered, notice }
 }
+
+// The design as it was opened or last saved, or the starting one if there has been no file.
+fn last_saved(file: SheetFile) -> Design { file.seen?.chair else design.side_chair }
 
 // The design on the screen, which follows a number while it's being typed.
 pub fn App.chair(self) -> Design { @drafted() else @entered }
@@ -137,63 +139,62 @@ pub fn App.turn_page(edit self, step: Int) {
   @page = Page.all[(Int(@page) + step).floor_mod(Page.all.size)]
 }
 
-pub fn App.is_saved(self) -> Bool { @standing is not :stale and @chair() == @saved }
+// The title's star goes by what was last opened or saved, and doesn't read the disk.
+pub fn App.has_star(self) -> Bool { @file.is_stale() or @chair() != last_saved(@file) }
 
-// Whether it's the starting design, and no file has been opened or saved.
-fn App.is_fresh(self) -> Bool { @standing is :new and @chair() == design.side_chair }
+// Reads the disk to see whether leaving now would lose nothing, so it can differ from the star.
+pub fn App.is_safe_on_disk(self) -> Bool {
+  claim result == (@has_nothing_to_keep() or sheet_file.holds returned true)
+  claim before sheet_file.holds(path, chair) { path == @file.name.path and chair == @chair() }
 
-// Whether she can leave without losing anything. `holds` says whether a file is that design's
-// sheet.
-pub fn App.is_safe_to_leave(self, holds: fn(Path, Design) -> Bool) -> Bool {
-  claim result == (@is_fresh() or call_holds returned true)
-  claim before call_holds(path, chair, _) { path == @file_name.path and chair == @chair() }
-
-  @is_fresh() or call_holds(@file_name.path, @chair(), holds)
+  @has_nothing_to_keep() or sheet_file.holds(@file.name.path, @chair())
 }
 
-// `reopened` is what the next run would start from, which may no longer be what was saved.
-pub fn App.unsaved_changes(self, reopened: Design) -> List<Text> {
+// Whether it's the starting design, and no file has been opened or saved.
+fn App.has_nothing_to_keep(self) -> Bool { @file.seen is none and @chair() == design.side_chair }
+
+// This reads the disk too, since what the next run would start from may not be what was saved.
+pub fn App.unsaved_changes(self) -> List<Text> {
+  if @is_safe_on_disk() { return [] }
   chair = @chair()
-  changed =
-    Field.all.filter(field => [@saved, reopened].any(kept => field.read(kept) != field.read(chair)))
+  kept = [last_saved(@file), sheet_file.design_in(@file.name.path) else design.side_chair]
+  changed = Field.all.filter(field => kept.any(other => field.read(other) != field.read(chair)))
   changed.map(field => "{field.group.title}, {field.title}: {field.text(chair)}")
 }
 
 pub fn App.name_of(self, target: Target) -> SheetName? {
-  claim if target is :this_file { result is some(name) and identical(name, @file_name) }
-  claim if result is some(name) { identical(name.given, @file_name.given) }
+  claim if target is :this_file { result is some(name) and identical(name, @file.name) }
+  claim if result is some(name) { identical(name.given, @file.name.given) }
 
   match target {
-    :this_file => @file_name
-    :next_version => @file_name.next_version()
+    :this_file => @file.name
+    :next_version => @file.name.next_version()
   }
 }
 
-// Returns whether `write` saved the design, and if so, carries on in that file. Its last argument
-// says whether to replace a file that hasn't been seen.
-pub fn App.save(
-  edit self,
-  target: Target,
-  replaces: Bool,
-  write: fn(Path, Design, Bool) -> Outcome,
-) -> Bool {
+// Returns whether the design was saved, and if so, carries on in that file. `replaces` says that
+// she has agreed to replace whatever is there.
+pub fn App.save(edit self, target: Target, replaces: Bool) -> Bool {
   // The title moves to the target if it's saved, and otherwise stays.
   claim if result {
     (old self).name_of(target) is some(moved)
-      and identical(@file_name, moved)
-      and @saved == (old self).chair()
-      and @standing is :exact
+      and identical(@file.name, moved)
+      and last_saved(@file) == (old self).chair()
+      and @file.seen is not none
+      and not @file.is_stale()
   } else {
-    identical(@file_name, old @file_name) and @saved == old @saved and @standing == old @standing
+    identical(@file, old @file)
   }
 
-  // Whatever the target, it's given the design that was on the screen.
-  claim before call_write(path, chair, _, _) {
-    (old self).name_of(target) is some(named) and path == named.path and chair == (old self).chair()
+  // Whatever the target, it's the design on the screen that's saved.
+  claim before SheetFile.save(_, name, chair, _) {
+    (old self).name_of(target) is some(named)
+      and name.path == named.path
+      and chair == (old self).chair()
   }
 
-  claim identical(@file_name.given, old @file_name.given)
-  claim if result { call_write returned :saved }
+  claim identical(@file.name.given, old @file.name.given)
+  claim if result { SheetFile.save returned :saved }
   claim @field == old @field and @page == old @page
 
   @question = none
@@ -203,30 +204,12 @@ pub fn App.save(
     return false
   }
 
-  outcome = call_write(name.path, @entered, replaces, write)
+  outcome = @file.save(name, @entered, replaces)
   match outcome {
-    :saved => {
-      (@file_name, @saved, @standing) = (name, @entered, :exact)
-      @notice = "Saved {name.title()}"
-    }
-    :stale => @question = :replace_stale
-    :changed_elsewhere => @question = :replace(target)
+    :saved => @notice = "Saved {name.title()}"
+    :refused(why) => @question = :replace(target, why)
     :failed(reason) => @notice = "Not saved: {reason}"
   }
 
   outcome is :saved
-}
-
-// A claim can't name the calls of a parameter, but it can name these functions'.
-fn call_write(
-  path: Path,
-  chair: Design,
-  replaces: Bool,
-  write: fn(Path, Design, Bool) -> Outcome,
-) -> Outcome {
-  write(path, chair, replaces)
-}
-
-fn call_holds(path: Path, chair: Design, holds: fn(Path, Design) -> Bool) -> Bool {
-  holds(path, chair)
 }

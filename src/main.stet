@@ -8,7 +8,6 @@ import screen_io { ScreenIo }
 import terminal
 import extra/term_ui as ui
 import ./app { App }
-import ./design
 import ./sheet
 import ./sheet_file { SheetFile }
 import ./sheet_name { SheetName }
@@ -33,10 +32,8 @@ Options is cli.Cli { sheet as "SHEET" }
 // How long the program has to finish after a signal such as SIGTERM.
 const time_to_stop = 5s
 
-type State { app: App, file: SheetFile }
-
 // One pass of the view.
-fn show(edit state: State) {
+fn show(edit state: App) {
   // A file that she hasn't seen is replaced only when she presses y.
   claim before SheetFile.save(_, _, _, replaces) {
     not replaces or last ui.is_pressed(key: :char('y')) returned true
@@ -44,36 +41,28 @@ fn show(edit state: State) {
 
   // A save goes to the file in the title or to its next version.
   claim before SheetFile.save(_, written, _, _) {
-    last App.name_of(_, _) returned some(name) and written == name.path
+    last App.name_of(_, _) returned some(name) and written.path == name.path
   }
 
   // That's the name that she opened, or a name in the same folder. No limit in package.stet can say
   // so.
-  claim identical(state.app.file_name.given, (old state).app.file_name.given)
+  claim identical(state.file.name.given, (old state).file.name.given)
   claim before SheetFile.save(_, written, _, _) {
-    sheet_name.is_allowed(written, (old state).app.file_name.given)
+    sheet_name.is_allowed(written.path, (old state).file.name.given)
   }
 
   // It quits only if she presses d, or has just saved, or has nothing to lose.
   claim before ui.quit() {
     last ui.is_pressed(key: :char('d')) returned true
       or last App.save returned true
-      or last App.is_fresh returned true
-      or (last app.call_holds(named, shown, _) returned true
-        and last sheet_file.holds(path, chair) returned true
-        and path == named
-        and chair == shown)
+      or last App.is_safe_on_disk returned true
   }
 
-  view.show(
-    edit state.app,
-    (path, chair, replaces) => state.file.save(path, chair, replaces),
-    sheet_file.holds,
-  )
+  view.show(edit state)
 }
 
 // Takes over the terminal, runs the view until it ends, and then puts the terminal back.
-fn run_on_screen(edit state: State) -> ui.Ending {
+fn run_on_screen(edit state: App) -> ui.Ending {
   (ending, received) = terminal.full_screen(time_to_stop, screen => with ScreenIo = screen.io() {
     ui.run(
       edit state,
@@ -92,13 +81,13 @@ fn main() -> u8 {
   claim SheetName.new.calls.size <= 1
   claim before run_on_screen(state) {
     any sheet_file.open(opened) returned _ {
-      opened == sheet_name.path_of(state.app.file_name.given)
+      opened.path == sheet_name.path_of(state.file.name.given)
     }
   }
 
   options = cli.read<Options>("chair-legs") catch e { return cli.report(e) }
   name = SheetName(if options.sheet is some(named) { named.setting() } else { "chair.svg" })
-  (file, saved) = sheet_file.open(name.path) catch e {
+  file = sheet_file.open(name) catch e {
     return io.report(1, match e {
       io.Error(problem) => "chair-legs: {problem}"
       sheet.NotASheet(_) => "chair-legs: {name.title()} isn't a bench sheet, so it's left alone"
@@ -106,16 +95,13 @@ fn main() -> u8 {
     })
   }
 
-  var state = State { app: App.new(saved else design.side_chair, name, file.standing()), file }
+  var state = App.new(file)
   ending = run_on_screen(edit state) catch e {
     return io.report(1, "chair-legs: can't use the terminal: {e}")
   }
 
   // An experiment shouldn't replace a good sheet unasked, but it shouldn't vanish either.
-  if not state.app.is_safe_to_leave(sheet_file.holds) {
-    reopened = sheet_file.design_in(state.app.file_name.path) else design.side_chair
-    for change in state.app.unsaved_changes(reopened) { Console.print("Not saved: {change}") }
-  }
+  for change in state.unsaved_changes() { Console.print("Not saved: {change}") }
 
   match ending {
     :quit => 0

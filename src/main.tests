@@ -1,6 +1,7 @@
 // Starting the real main, and what its terminal sends it. What it then does with files is in
 // saving.tests, versions.tests and quitting.tests.
 import server/scenarios { CommandResult, read_file, run_command, write_file }
+import ./design
 import ./machine { on_machine, press, saved_height, start }
 
 test "a saved sheet opens where it was left" with scenarios {

@@ -4,57 +4,51 @@ import io
 import system
 import ./design { Design }
 import ./sheet
+import ./sheet_name { SheetName }
 
-// What a file held when this program last read or wrote it. It's stale if it wasn't exactly the
-// sheet of its design.
-type Seen = nothing | sheet(List<u8>) | stale(List<u8>)
-
+// All that the program remembers of saving.
 pub type SheetFile {
-  place: Path,
-  seen: Seen,
-  left: List<Path> = [],  // where she worked before, which no save may change
+  pub readonly name: SheetName,
+  pub readonly seen: Seen?,        // none until a file has been opened or saved
+  earlier_names: List<Path> = [],  // where she worked before, which no save may change
 }
 
-// How the file was when it was opened or last saved. It's new until there has been one.
-pub type Standing = new | exact | stale
+// What the file held when it was opened or last saved.
+pub data Seen {
+  page: List<u8>,
+  chair: Design,
+  is_stale: Bool,  // the page isn't exactly the sheet of its design
+}
 
-pub type Outcome = saved | changed_elsewhere | stale | failed(Text)
+// Why a save won't replace a file unless she agrees: it's as it was seen but stale, or it holds
+// something that hasn't been seen.
+pub type Refusal = stale | unseen
 
-type Refusal = changed_elsewhere | stale
+pub type Outcome = saved | refused(Refusal) | failed(Text)
 
 // How long a save waits for another copy's to finish. No key works meanwhile, not even Ctrl-C.
 const time_to_wait = 3s
 
-// The design is none if there's no such file yet.
-pub fn open(path: Path) -> (SheetFile, Design?) {
+pub fn open(name: SheetName) -> SheetFile {
   claim never uses files except [files.read]
+  claim if succeeds { identical(result.name, name) }
 
-  // A save may replace a sheet that's been seen, so that holds nothing which her design can't make
-  // again.
+  // A save replaces a page that isn't stale without asking, so it must hold nothing that her design
+  // can't make again.
   claim if succeeds {
-    match result.0.seen {
-      :nothing => result.1 is none
-      :sheet(seen) => result.1 is some(chair) and seen == sheet.svg(chair).bytes
-      :stale(seen) => result.1 is some(chair) and seen != sheet.svg(chair).bytes
-    }
+    if result.seen is some(seen) { seen.is_stale == (seen.page != sheet.svg(seen.chair).bytes) }
   }
 
-  contents = io.read(path) catch io.Error { reason: :missing, .. } {
-    return (SheetFile { place: path, seen: :nothing }, none)
+  page = io.read(name.path) catch io.Error { reason: :missing, .. } {
+    return SheetFile { name, seen: none }
   }
 
-  chair = sheet.read_design(contents)
-  seen: Seen = if contents == sheet.svg(chair).bytes { :sheet(contents) } else { :stale(contents) }
-  (SheetFile { place: path, seen }, chair)
+  chair = sheet.read_design(page)
+  is_stale = page != sheet.svg(chair).bytes
+  SheetFile { name, seen: Seen { page, chair, is_stale } }
 }
 
-pub fn SheetFile.standing(self) -> Standing {
-  match @seen {
-    :nothing => :new
-    :sheet(_) => :exact
-    :stale(_) => :stale
-  }
-}
+pub fn SheetFile.is_stale(self) -> Bool { @seen is some(seen) and seen.is_stale }
 
 // Whether the file, at this moment, is exactly this design's sheet.
 pub fn holds(path: Path, chair: Design) -> Bool {
@@ -79,78 +73,61 @@ fn read_now(path: Path, max_bytes: Int) -> List<u8>? {
   file_details.open_regular_file(path).read_all(max_bytes) catch _ { none }
 }
 
-// Leaves a file that's stale, or that something else has written since, unless `replaces_anything`.
-// At another path, nothing has been seen yet, and the old one is left for good.
-pub fn SheetFile.save(edit self, path: Path, chair: Design, replaces_anything: Bool) -> Outcome {
+// Saves under this name, and carries on there. If it's a new name, the old one is left for good.
+// `replaces_anything` overrides a Refusal.
+pub fn SheetFile.save(
+  edit self,
+  name: SheetName,
+  chair: Design,
+  replaces_anything: Bool,
+) -> Outcome {
   claim never uses files except [files.read, io.update]
   claim io.update.calls.size <= 1
   claim before io.update(written, _, _, _) {
-    written == path
-      and (is_same_name(path, old @place) or last SheetFile.is_old_sheet(_, path) returned false)
+    written == name.path
+      and ((old self).is_named(name.path)
+        or last SheetFile.has_old_name_leading_to(_, name.path) returned false)
+  }
+
+  claim before SheetFile.write(file, _, page, replaces) {
+    identical(file, old self) and page == sheet.svg(chair).bytes and replaces == replaces_anything
   }
 
   claim if result is :saved {
     io.update returned _
-      and @place == path
-      and @seen is :sheet(seen)
-      and seen == sheet.svg(chair).bytes
+      and identical(@name, name)
+      and @seen is some(seen)
+      and seen.page == sheet.svg(chair).bytes
+      and seen.chair == chair
+      and not seen.is_stale
   } else {
-    @place == old @place and @seen == old @seen
+    identical(self, old self)
   }
 
-  is_moving = not is_same_name(path, @place)
-  if is_moving {
-    is_old = @is_old_sheet(path) catch e { return :failed("{e.reason}") }
-    if is_old {
-      return :failed("that would change the old sheet, since the names are linked")
-    }
-  }
-
+  if @link_problem(name.path) is some(reason) { return :failed(reason) }
   page = sheet.svg(chair).into_bytes()
-  io.update(path, wait: time_to_wait, on_disk => {
-    claim succeeds == (replaces_anything or loses_nothing(on_disk, @seen_at(path), page))
-    claim if succeeds { result == page }
+  outcome = @write(name.path, page, replaces_anything)
+  if outcome is :saved { @remember(name, Seen { page, chair, is_stale: false }) }
+  outcome
+}
 
-    // The file already holds this page if an earlier save failed only at its last step.
-    if on_disk is some(found) and not replaces_anything and found != page {
-      match @seen_at(path) {
-        :sheet(seen) if seen == found => {}
-        :stale(seen) if seen == found => fail Refusal.stale
-        else => fail Refusal.changed_elsewhere
-      }
-    }
+fn SheetFile.is_named(self, path: Path) -> Bool { path.display() == @name.path.display() }
 
-    copy page
-  }) catch e {
-    return match e {
-      Refusal(:changed_elsewhere) => :changed_elsewhere
-      Refusal(:stale) => :stale
-      io.Error(problem) => :failed("{problem.reason}")
-    }
+// Why a save under a new name can't go ahead, even if she agrees to it.
+fn SheetFile.link_problem(self, path: Path) -> Text? {
+  if @is_named(path) { return none }
+  is_linked = @has_old_name_leading_to(path) catch e { return "{e.reason}" }
+  if is_linked {
+    "that would change the old sheet, since the names are linked"
+  } else {
+    none
   }
-
-  if is_moving { @left.push(@place) }
-  (@place, @seen) = (path, :sheet(page))
-  :saved
 }
-
-spec fn loses_nothing(on_disk: [u8]?, seen: Seen, page: [u8]) -> Bool {
-  found = on_disk else return true
-  found == page or (seen is :sheet(known) and found == known)
-}
-
-fn SheetFile.seen_at(self, path: Path) -> Seen {
-  claim if result is not :nothing { path.display() == @place.display() and result == @seen }
-
-  if is_same_name(path, @place) { @seen } else { :nothing }
-}
-
-fn is_same_name(first: Path, second: Path) -> Bool { first.display() == second.display() }
 
 // Whether a save at this path would change what any name that she has worked in shows. A hard link
 // doesn't count, since a save puts a new file in its place.
-fn SheetFile.is_old_sheet(self, path: Path) -> Bool {
-  for name in @left + [@place] {
+fn SheetFile.has_old_name_leading_to(self, path: Path) -> Bool {
+  for name in @earlier_names + [@name.path] {
     // is_within stops at a link whose file isn't there yet, so that's followed first. A link that
     // can't be followed here is one that no save goes through. `end` is only compared, never
     // opened.
@@ -165,4 +142,50 @@ fn SheetFile.is_old_sheet(self, path: Path) -> Bool {
   }
 
   false
+}
+
+// The file is judged inside the update, so that another copy can't save in between.
+fn SheetFile.write(self, path: Path, page: [u8], replaces_anything: Bool) -> Outcome {
+  io.update(path, wait: time_to_wait, on_disk => {
+    claim succeeds == (replaces_anything or loses_nothing(on_disk, @seen_at(path), page))
+    claim if succeeds { result == page }
+
+    if not replaces_anything and refusal(on_disk, @seen_at(path), page) is some(why) { fail why }
+    copy page
+  }) catch e {
+    return match e {
+      Refusal(why) => :refused(why)
+      io.Error(problem) => :failed("{problem.reason}")
+    }
+  }
+
+  :saved
+}
+
+// Under a new name, nothing has been seen yet.
+fn SheetFile.seen_at(self, path: Path) -> Seen? {
+  claim if result is not none { path.display() == @name.path.display() and result == @seen }
+
+  if @is_named(path) { @seen } else { none }
+}
+
+fn refusal(on_disk: [u8]?, seen: Seen?, page: [u8]) -> Refusal? {
+  found = try on_disk
+
+  // The file already holds this page if an earlier save failed only at its last step.
+  if found == page { return none }
+  match seen {
+    some(known) if known.page == found => if known.is_stale { :stale } else { none }
+    else => :unseen
+  }
+}
+
+spec fn loses_nothing(on_disk: [u8]?, seen: Seen?, page: [u8]) -> Bool {
+  found = on_disk else return true
+  found == page or (seen is some(known) and not known.is_stale and found == known.page)
+}
+
+fn SheetFile.remember(edit self, name: SheetName, take seen: Seen) {
+  if not @is_named(name.path) { @earlier_names.push(@name.path) }
+  (@name, @seen) = (name, seen)
 }

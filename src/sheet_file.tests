@@ -7,14 +7,16 @@ import ./sheet_name { SheetName }
 
 with Fs, Disk, FileInfo, FileControl = FakeDisk.new(), Log = FakeLog.new()
 
-fn opened() -> SheetFile { open("a.svg").0 }
+fn opened() -> SheetFile { open(SheetName("a.svg")) }
+
+fn opened_design(given: Setting) -> Design? { open(SheetName(given)).seen?.chair }
 
 test "a missing file is a new sheet, and each save can be opened" {
-  expect open("a.svg").1 is none
+  expect opened_design("a.svg") is none
   var file = opened()
   for chair in [side_chair, square_stool] {
-    expect file.save("a.svg", chair, false) is :saved
-    expect open("a.svg").1 == chair
+    expect file.save(SheetName("a.svg"), chair, false) is :saved
+    expect opened_design("a.svg") == chair
   }
 }
 
@@ -22,25 +24,25 @@ test "another writer's file is replaced only on request" {
   if each(false, true) { Fs.files["a.svg"] = sheet.svg(side_chair).into_bytes() }
   var file = opened()
   Fs.files["a.svg"] = copy "a letter".bytes
-  expect file.save("a.svg", square_stool, false) is :changed_elsewhere
+  expect file.save(SheetName("a.svg"), square_stool, false) is :refused(:unseen)
   expect Fs.files["a.svg"] == "a letter"
-  expect file.save("a.svg", square_stool, true) is :saved
-  expect open("a.svg").1 == square_stool
+  expect file.save(SheetName("a.svg"), square_stool, true) is :saved
+  expect opened_design("a.svg") == square_stool
 }
 
 test "what was seen in one file doesn't let a save replace its copy" {
   for name in ["a.svg", "b.svg"] { Fs.files[name] = sheet.svg(side_chair).into_bytes() }
   Fs.files["c.svg"] = sheet.svg(square_stool).into_bytes()
   var file = opened()
-  expect file.save("b.svg", square_stool, false) is :changed_elsewhere
-  expect open("b.svg").1 == side_chair
+  expect file.save(SheetName("b.svg"), square_stool, false) is :refused(:unseen)
+  expect opened_design("b.svg") == side_chair
 
   // A save that's refused forgets nothing, and one that succeeds moves on.
-  expect file.save("a.svg", square_stool, false) is :saved
-  expect file.save("b.svg", square_stool, true) is :saved
-  expect file.save("c.svg", side_chair, false) is :changed_elsewhere
-  expect file.save("a.svg", side_chair, true) is :failed(_)
-  expect file.save("b.svg", side_chair, false) is :saved
+  expect file.save(SheetName("a.svg"), square_stool, false) is :saved
+  expect file.save(SheetName("b.svg"), square_stool, true) is :saved
+  expect file.save(SheetName("c.svg"), side_chair, false) is :refused(:unseen)
+  expect file.save(SheetName("a.svg"), side_chair, true) is :failed(_)
+  expect file.save(SheetName("b.svg"), side_chair, false) is :saved
 }
 
 type Writer = first | second
@@ -58,12 +60,12 @@ test "a save replaces only what its writer has seen, unless it's told to" (steps
         var chair = square_stool
         chair.seat.height = samples.exact_height(height)
         page: List<u8>? = sheet.svg(chair).into_bytes()
-        outcome = files[Int(writer)].save("a.svg", chair, step is :replace(_, _))
+        outcome = files[Int(writer)].save(SheetName("a.svg"), chair, step is :replace(_, _))
         if step is :replace(_, _) or [none, page, seen[Int(writer)]].has(before) {
           expect outcome is :saved and Fs.files.get("a.svg") == page
           seen[Int(writer)] = page
         } else {
-          expect outcome is :changed_elsewhere and Fs.files.get("a.svg") == before
+          expect outcome is :refused(:unseen) and Fs.files.get("a.svg") == before
         }
       }
       :reopen(writer) => if before != some(copy "a letter".bytes) {
@@ -122,17 +124,17 @@ test "however the names are linked, a sheet that she has left stays as it was" (
 ) {
   if Name.all.any(name => end_of(entries, name) is none) { return }
   lay_out(entries)
-  var name = SheetName("a.svg"), file = open(name.path).0, left = Map<Name, List<u8>?>()
+  var name = SheetName("a.svg"), file = open(name), left = Map<Name, List<u8>?>()
   for at, next in [Name.second, :third] {
     left[Name.all[at]] = shown_by(Name.all[at])
     name = name.next_version() else panic("it's a file's name")
     chair = if is_changed[at] { square_stool } else { side_chair }
 
     // She presses v, and y if she's asked, and then saves another design there.
-    first_try = file.save(name.path, chair, false)
-    is_moved = first_try is :saved or file.save(name.path, chair, true) is :saved
+    first_try = file.save(name, chair, false)
+    is_moved = first_try is :saved or file.save(name, chair, true) is :saved
     if is_moved {
-      expect file.save(name.path, samples.with_middle(50), false) is :saved
+      expect file.save(name, samples.with_middle(50), false) is :saved
     }
 
     for old_name, contents in left { expect shown_by(old_name) == contents }
@@ -152,7 +154,7 @@ test "a link leads to the next version in either case, on a disk that ignores ca
   io.save("a-v2.svg", old_sheet)
   file_details.make_symlink("A-V2.svg", "a.svg")
   var file = opened()
-  expect file.save("a-v2.svg", square_stool, true) is :failed(_)
+  expect file.save(SheetName("a-v2.svg"), square_stool, true) is :failed(_)
 }
 
 test "if the old name can't be looked at, a version is saved only where there's no file" {
@@ -161,21 +163,24 @@ test "if the old name can't be looked at, a version is saved only where there's 
   if is_taken { io.save("a-v2.svg", old_sheet) }
   var file = opened()
   Fs.denied = ["a.svg"]
-  expect (file.save("a-v2.svg", square_stool, true) is :saved) == not is_taken
-  expect open("a-v2.svg").1 == if is_taken { side_chair } else { square_stool }
+  expect (file.save(SheetName("a-v2.svg"), square_stool, true) is :saved) == not is_taken
+  expect opened_design("a-v2.svg") == if is_taken { side_chair } else { square_stool }
 }
 
 test "whatever fails, another writer's file is left alone" {
   var file = opened()
   Fs.files["a.svg"] = copy "a letter".bytes
-  simulate(() => { expect file.save("a.svg", square_stool, false) is not :saved })
+  simulate(() => {
+    expect file.save(SheetName("a.svg"), square_stool, false) is not :saved
+  })
+
   expect Fs.files["a.svg"] == "a letter"
 }
 
 test "a sheet that can't be read isn't taken for a new one" {
   Fs.files["a.svg"] = sheet.svg(square_stool).into_bytes()
   simulate(() => {
-    (_, found) = open("a.svg") catch io.Error(_) { return }
+    found = opened_design("a.svg") catch io.Error(_) { return }
     expect found == square_stool
   })
 }
@@ -200,7 +205,7 @@ test "whatever fails, the file is the old sheet or the new one" {
 
   simulate(() => sim.with_crashes(() => {
     var file = opened() catch _ { return }
-    if file.save("a.svg", square_stool, false) is :saved { Log.line("saved") }
+    if file.save(SheetName("a.svg"), square_stool, false) is :saved { Log.line("saved") }
   }))
 
   Disk.restart(Sim.below(9))

@@ -8,7 +8,6 @@ import ./drawing
 import ./fields { Field, Group }
 import ./flags { Flag }
 import ./plot
-import ./sheet_file { Outcome }
 import ./sheet_name { SheetName }
 import ./tables { Table }
 
@@ -34,11 +33,7 @@ const key_help: List<(Text, Text)> = [
 ]
 
 // This runs again after every key, so the state changes only inside a handler.
-pub fn show(
-  edit state: App,
-  write: fn(Path, Design, Bool) -> Outcome,
-  holds: fn(Path, Design) -> Bool,
-) {
+pub fn show(edit state: App) {
   chair = state.chair()
   raised = flags.all(chair)
   ui.with_size((columns, _) => ui.row(height: :fill, () => {
@@ -67,8 +62,8 @@ pub fn show(
   }
 
   key_line()
-  handle_keys(edit state, write, holds)
-  if state.question is some(question) { ask(edit state, question, write) }
+  handle_keys(edit state)
+  if state.question is some(question) { ask(edit state, question) }
 }
 
 // In 80 columns there's room for only one space between words, so the keys stand out by their
@@ -83,8 +78,8 @@ fn key_line() {
   )
 }
 
-fn ask(edit state: App, question: Question, write: fn(Path, Design, Bool) -> Outcome) {
-  target: Target = if question is :replace(wanted) { wanted } else { :this_file }
+fn ask(edit state: App, question: Question) {
+  target: Target = if question is :replace(wanted, _) { wanted } else { :this_file }
   name = state.name_of(target) else panic("a save was tried there")
   ui.dialog(
     "{question}",
@@ -94,14 +89,14 @@ fn ask(edit state: App, question: Question, write: fn(Path, Design, Bool) -> Out
       ui.text(wording(question))
       match question {
         :save_before_quitting => {
-          if ui.is_pressed(:char('s'), help: "save and quit") and state.save(target, false, write) {
+          if ui.is_pressed(:char('s'), help: "save and quit") and state.save(target, false) {
             ui.quit()
           }
 
           if ui.is_pressed(:char('d'), help: "discard") { ui.quit() }
         }
-        :replace(_) | :replace_stale => {
-          if ui.is_pressed(:char('y'), help: "replace") { _ = state.save(target, true, write) }
+        :replace(_, _) => {
+          if ui.is_pressed(:char('y'), help: "replace") { _ = state.save(target, true) }
         }
       }
 
@@ -112,10 +107,10 @@ fn ask(edit state: App, question: Question, write: fn(Path, Design, Bool) -> Out
 }
 
 table wording(question: Question) -> Str {
-  :save_before_quitting   => "Save your changes?"
-  :replace(:this_file)    => "Something else has written this file.\nReplace it?"
-  :replace(:next_version) => "There's already a file with this name.\nReplace it?"
-  :replace_stale          => "This file was drawn differently\nor has more in it. Replace it?"
+  :save_before_quitting            => "Save your changes?"
+  :replace(_, :stale)              => "This file was drawn differently\nor has more in it. Replace it?"
+  :replace(:this_file, :unseen)    => "Something else has written this file.\nReplace it?"
+  :replace(:next_version, :unseen) => "There's already a file with this name.\nReplace it?"
 }
 
 // A name that's too long for its box loses its start, since versions differ only near their ends.
@@ -124,11 +119,7 @@ fn file_title(star: Str, name: SheetName, box_columns: Int) -> Text {
   star + unicode.truncate_start(name.title(), box_columns - 4 - star.size)
 }
 
-fn handle_keys(
-  edit state: App,
-  write: fn(Path, Design, Bool) -> Outcome,
-  holds: fn(Path, Design) -> Bool,
-) {
+fn handle_keys(edit state: App) {
   ui.intercept_keys(_ => {
     state.notice.clear()
     false
@@ -146,9 +137,9 @@ fn handle_keys(
       :key(:escape, _) => state.cancel_draft()
       :key(:delete, _) => state.leave_out()
       :key(:char('u'), :plain) => state.undo()
-      :key(:char('s'), :plain | :ctrl) => _ = state.save(:this_file, false, write)
-      :key(:char('v'), :plain) => _ = state.save(:next_version, false, write)
-      :key(:char('q'), :plain) if state.is_safe_to_leave(holds) => ui.quit()
+      :key(:char('s'), :plain | :ctrl) => _ = state.save(:this_file, false)
+      :key(:char('v'), :plain) => _ = state.save(:next_version, false)
+      :key(:char('q'), :plain) if state.is_safe_on_disk() => ui.quit()
       :key(:char('q'), :plain) => state.question = :save_before_quitting
       :key(:char(char), :plain) => state.type_char(char)
       :paste(text) => for char in text.trim().chars { state.type_char(char) }
@@ -169,7 +160,7 @@ fn form(state: App, chair: Design) {
   }
 
   selected = lines.find(:field(state.field)) else panic("every field has a line")
-  title = file_title(if state.is_saved() { "" } else { "* " }, state.file_name, form_columns)
+  title = file_title(if state.has_star() { "* " } else { "" }, state.file.name, form_columns)
   ui.panel(title, width: :fixed(form_columns), height: :fill, () => ui.with_size((_, rows) => {
     // The selected field stays in the middle, unless an end of the form is in sight.
     first = max(min(selected - rows / 2, lines.size - rows), 0)

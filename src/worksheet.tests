@@ -7,7 +7,7 @@ import extra/tui
 import ./app { App }
 import ./design { Design }
 import ./sheet
-import ./sheet_file { SheetFile }
+import ./sheet_file
 import ./sheet_name { SheetName }
 import ./view
 
@@ -37,7 +37,7 @@ pub table Press | keys: Str {
   undo          | "u"
 }
 
-pub data Worksheet { state: App, file: SheetFile, session: ui.Session, disk: FakeDisk }
+pub data Worksheet { state: App, session: ui.Session, disk: FakeDisk }
 
 // The starting design has no file yet, and any other is opened from its sheet.
 pub fn Worksheet.new(
@@ -46,32 +46,20 @@ pub fn Worksheet.new(
   given: Setting = "a.svg",
 ) -> Worksheet {
   var disk = FakeDisk.new()
-  name = SheetName(given)
   if chair != design.side_chair { disk.files[given] = sheet.svg(chair).into_bytes() }
   file = with Fs, Disk, FileInfo, FileControl = edit disk {
     io.make_folders("{given.parent_folder()}")
-    sheet_file.open(name.path).0
+    sheet_file.open(SheetName(given))
   }
 
-  Worksheet {
-    state: App.new(chair, name, file.standing()),
-    file,
-    session: ui.Session.new(size),
-    disk,
-  }
+  Worksheet { state: App.new(file), session: ui.Session.new(size), disk }
 }
 
 // Types the keys, and returns the screen.
 pub fn Worksheet.press(edit self, keys: Str) -> tui.Frame {
   @session.send_keys(keys)
   with Fs, Disk, FileInfo, FileControl = edit @disk {
-    @session.render((edit provider) => with ui.View = edit provider {
-      view.show(
-        edit @state,
-        (path, chair, replaces) => @file.save(path, chair, replaces),
-        sheet_file.holds,
-      )
-    })
+    @session.render((edit provider) => with ui.View = edit provider { view.show(edit @state) })
   }
 }
 
