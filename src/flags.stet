@@ -2,6 +2,7 @@
 import ./design { Design, Pair }
 import ./edges { Edge }
 import ./fit { Misfit }
+import ./rail_collision
 import ./rails { Place, Rail }
 import ./tipping { Direction }
 
@@ -61,7 +62,9 @@ pub fn all(chair: Design) -> List<Flag> {
 }
 
 spec fn places_collide(chair: Design, first: Place, second: Place) -> Bool {
-  Rail.new(chair, first) is some(a) and Rail.new(chair, second) is some(b) and rails.collide(a, b)
+  Rail.new(chair, first) is some(a)
+    and Rail.new(chair, second) is some(b)
+    and rail_collision.collide(a, b)
 }
 
 // Whether rail i is flagged with each later rail, up to `end`, that it collides with.
@@ -69,7 +72,7 @@ spec fn lists_collisions(raised: [Flag], fitted: [Rail], i: Int, end: Int) -> Bo
   require 0 <= i < fitted.size, end <= fitted.size
 
   every j in i + 1..end {
-    if rails.collide(fitted[i], fitted[j]) {
+    if rail_collision.collide(fitted[i], fitted[j]) {
       raised.has(:rails_collide(fitted[i].place, fitted[j].place))
     }
   }
@@ -97,7 +100,7 @@ fn collisions(fitted: [Rail]) -> List<Flag> {
   for at, a in fitted {
     for later in at + 1..fitted.size {
       b = fitted[later]
-      if rails.collide(a, b) { found.push(:rails_collide(a.place, b.place)) }
+      if rail_collision.collide(a, b) { found.push(:rails_collide(a.place, b.place)) }
     }
   }
 

@@ -1,5 +1,6 @@
 // The level rails: where they meet each leg or side rail, and how long to cut them.
-import vectors { Vec2 }
+part tenon_proofs
+
 import ./cut { Cut }
 import ./design { Design, Length, Percent, Rails }
 import ./legs { Corner, Leg }
@@ -146,66 +147,6 @@ fn Rail.joining(
   Rail { place, height, diameter, tenon, along, ends, cut }
 }
 
-// The tenons aren't also hidden in the clear length.
-pub proof fn clear_ignores_tenons(
-  chair: Design,
-  place: Place,
-  tenon: Length,
-  middle_tenon: Length,
-) {
-  spec other = Design { ..chair, rails: Rails { ..chair.rails, tenon, middle_tenon } }
-  claim if Rail.new(chair, place) returns a {
-    if Rail.new(other, place) returns b { a?.cut.clear == b?.cut.clear }
-  }
-
-  legs_ignore_tenons(chair, other, place)
-  middle_ignores_tenons(chair, other)
-}
-
-spec fn differ_only_in_tenons(chair: Design, other: Design) -> Bool {
-  other == Design {
-    ..chair,
-    rails: Rails {
-      ..chair.rails,
-      tenon: other.rails.tenon,
-      middle_tenon: other.rails.middle_tenon,
-    },
-  }
-}
-
-proof fn middle_ignores_tenons(chair: Design, other: Design) {
-  require differ_only_in_tenons(chair, other)
-
-  claim if between_side_rails(chair) returns a {
-    if between_side_rails(other) returns b { a?.cut.clear == b?.cut.clear }
-  }
-
-  legs_ignore_tenons(chair, other, :left)
-  legs_ignore_tenons(chair, other, :right)
-}
-
-proof fn legs_ignore_tenons(chair: Design, other: Design, place: Place) {
-  require differ_only_in_tenons(chair, other)
-
-  claim if between_legs(chair, place) returns a {
-    if between_legs(other, place) returns b { have_same_clear_part(a, b) }
-  }
-}
-
-spec fn have_same_clear_part(first: Rail?, second: Rail?) -> Bool {
-  match (first, second) {
-    (some(a), some(b)) => {
-      a.cut.clear == b.cut.clear
-        and a.diameter == b.diameter
-        and identical(a.along, b.along)
-        and identical(a.ends[0].entry, b.ends[0].entry)
-        and identical(a.ends[1].entry, b.ends[1].entry)
-    }
-    (none, none) => true
-    else => false
-  }
-}
-
 // How far a level line in this direction goes from the crossing before it leaves the host. That's
 // infinite if it runs along the host.
 fn Host.reach(self, direction: Point) -> F64 {
@@ -241,30 +182,3 @@ pub fn fitted(chair: Design) -> List<Rail> {
 }
 
 pub fn Rail.goes_into(self, piece: Piece) -> Bool { @ends.any(end => end.host.piece == piece) }
-
-// Each rail counts as a square bar around its round one, from tip to tip. So no collision is
-// missed, and a near miss is only caught if it's within the bars' corners. A joint isn't a
-// collision.
-pub fn collide(a: Rail, b: Rail) -> Bool {
-  claim if max(a.height - b.height, b.height - a.height) * 2 >= a.diameter + b.diameter {
-    not result
-  }
-
-  if a.goes_into(:rail(b.place)) or b.goes_into(:rail(a.place)) { return false }
-  (a.height - b.height).abs() * 2 < a.diameter + b.diameter and overlap_from_above(a, b)
-}
-
-// Two rectangles are apart only if there's a gap along one of their sides' directions.
-fn overlap_from_above(a: Rail, b: Rail) -> Bool {
-  (along_a, along_b) = (a.along.xy(), b.along.xy())
-  [along_a, along_a.perpendicular(), along_b, along_b.perpendicular()].all(axis => {
-    ((low_a, high_a), (low_b, high_b)) = (a.extent(axis), b.extent(axis))
-    low_a <= high_b and low_b <= high_a
-  })
-}
-
-fn Rail.extent(self, axis: Vec2<F64>) -> (F64, F64) {
-  (first, second) = (@ends[0].tip.xy().dot(axis), @ends[1].tip.xy().dot(axis))
-  width = F64(@diameter) / 2.0 * @along.xy().cross(axis).abs()
-  (min(first, second) - width, max(first, second) + width)
-}
