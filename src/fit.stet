@@ -171,7 +171,7 @@ pub fn hits_leg(chair: Design, rail: Rail, corner: Corner) -> Bool {
 fn is_off_blank(chair: Design, end: Mortise) -> Bool {
   :rail(place) = end.host.piece else return false
   side = Rail.new(chair, place) else panic("the middle rail was laid out from it")
-  not 0 <= end.mark <= side.cut.length()
+  not 0 <= end.from_origin <= side.cut.length()
 }
 
 // Whether the tenon comes out at the back or the sides of its host. As for collisions, it counts as

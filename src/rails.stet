@@ -52,10 +52,10 @@ pub data Host {
 // Where one end of a rail goes into its host. The points are on the rail's centre line.
 pub data Mortise {
   host: Host,
-  entry: Point,    // at the host's surface
-  tip: Point,      // at the end of the tenon
-  mark: Mm,        // along the host, from its origin to the entry
-  angle: Degrees,  // between the rail and the part of the host that's toward its origin
+  entry: Point,     // at the host's surface
+  tip: Point,       // at the end of the tenon
+  from_origin: Mm,  // along the host to the entry: a leg's Down, or a side rail's Mark
+  angle: Degrees,   // between the rail and the part of the host that's toward its origin
 }
 
 pub data Rail {
@@ -161,7 +161,7 @@ fn mortise(host: Host, outward: Point, tenon: Length) -> Mortise {
     host,
     entry,
     tip: entry - outward * F64(tenon),
-    mark: round_mm((entry - host.origin).dot(host.along)),
+    from_origin: round_mm((entry - host.origin).dot(host.along)),
     angle: round_degrees(sin.atan2(cos)),
   }
 }

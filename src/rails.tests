@@ -24,7 +24,8 @@ test "a rail is the gap between its legs, plus one tenon at each end" {
   expect rail_at(square_stool, :front, 100).cut == Cut { clear: 360, joints: (25, 25) }
   expect rail_at(square_stool, :left, 100).cut.length() == 300 - 40 + 2 * 25
   expect rail_at(square_stool, :right_diagonal, 100).cut.length() == 500 - 40 + 2 * 25
-  expect rail_at(square_stool, :back, 100).ends.all(end => end.mark == 300 and end.angle == 90)
+  expect rail_at(square_stool, :back, 100).ends
+    .all(end => end.from_origin == 300 and end.angle == 90)
 }
 
 test "a leaning leg is wider across the rail's line" {
@@ -35,10 +36,10 @@ test "a leaning leg is wider across the rail's line" {
   // The centres are 400 + 2 × 300 apart, and each leg takes up 20 √2 of that. The rail enters on
   // the leg's lower side, 20 above the point where their centre lines meet.
   expect rail.cut.clear == 943.4
-  expect rail.ends.all(end => end.mark == 404.3 and end.angle == 45)
+  expect rail.ends.all(end => end.from_origin == 404.3 and end.angle == 45)
 }
 
-fn holes(rail: Rail) -> List<(Mm, Degrees)> { rail.ends.map(end => (end.mark, end.angle)) }
+fn holes(rail: Rail) -> List<(Mm, Degrees)> { rail.ends.map(end => (end.from_origin, end.angle)) }
 
 test "a leg that leans toward its rail is drilled at more than 90°" {
   var chair = square_stool
@@ -70,7 +71,7 @@ test "every rail's length and holes match the model's" (generated: Design, seed:
       for side, end in expected[at].ends {
         (hole, axis) = (rail.ends[side], end.rod.axis)
         expect hole.host.piece == end.rod.piece
-        expect is_rounded(F64(hole.mark), (end.drill.start - axis.start).dot(axis.direction))
+        expect is_rounded(F64(hole.from_origin), (end.drill.start - axis.start).dot(axis.direction))
         expect is_rounded(
           F64(hole.angle),
           end.drill.direction.dot(axis.direction).acos().to_degrees(),
@@ -96,8 +97,10 @@ test "only the rails that have a height are fitted" {
 
 test "mirrored rails are identical" (chair: Design, height: Length) {
   (left, right) = each((Place.left, Place.right), (Place.left_diagonal, Place.right_diagonal))
-  figures = [left, right].map(place => Rail.new(railed(chair, height), place)
-    .map(rail => { (rail.cut, rail.ends.map(end => (end.mark, end.angle))) }))
+  figures = [left, right].map(place => Rail.new(railed(chair, height), place).map(rail => {
+    (rail.cut, rail.ends.map(end => (end.from_origin, end.angle)))
+  }))
+
   expect figures[0] == figures[1]
 }
 

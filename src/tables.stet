@@ -87,7 +87,7 @@ pub fn middle_table(chair: Design) -> Table? {
   middle = try Rail.new(chair, :middle)
   var rows: List<List<Text>> = [["Middle rail's holes", "Mark", "Angle"]]
   for end in middle.ends {
-    rows.push([end.host.piece.title(), end.mark.text(), "{end.angle}°"])
+    rows.push([end.host.piece.title(), end.from_origin.text(), "{end.angle}°"])
   }
 
   Table {
@@ -135,14 +135,15 @@ fn leg_row(title: Str, leg: Cut?) -> List<Text> {
   [title, top.text(), shown.clear.text(), foot.text(), shown.length().text()]
 }
 
+// A leg's Mark is from the top end of its blank, so it's Top further than Down.
 fn hole_row(hole: Hole, leg: Cut?) -> List<Text> {
-  claim result.size == 7 and result[2] == hole.mortise.mark.text()
+  claim result.size == 7 and result[2] == hole.mortise.from_origin.text()
   claim match leg {
-    some(cut) => result[4] == (cut.joints.0 + hole.mortise.mark).text()
+    some(cut) => result[4] == (cut.joints.0 + hole.mortise.from_origin).text()
     none => result[4] == blank
   }
 
-  down = hole.mortise.mark
+  down = hole.mortise.from_origin
   [
     hole.place.title,
     hole.corner.title,

@@ -160,7 +160,7 @@ test "each rail hole is printed beside its own rail and leg" (generated: Design,
   for chair in and_chairs(generated, seed) {
     in_legs = rails.fitted(chair).filter(rail => rail.place is not :middle)
     expected = in_legs.flat_map(rail => rail.ends.map(end => {
-      "{rail.place.title} | {end.host.piece.title()} | {end.mark} | {end.angle}°"
+      "{rail.place.title} | {end.host.piece.title()} | {end.from_origin} | {end.angle}°"
     }))
 
     expect mortise_table(chair).rows.map(cells => cells[..4].join(" | "))
