@@ -2,7 +2,8 @@
 import ./design { Design, Length }
 import ./legs { Corner, Leg }
 import ./measure { Point }
-import ./rails { Host, Mortise, Place, Rail }
+import ./middle_rail
+import ./rails { Host, Place, Rail }
 import ./seat
 import ./segment { Segment }
 
@@ -90,8 +91,11 @@ fn misfits_at(chair: Design, place: Place) -> List<Misfit> {
 pub fn why_missing(chair: Design, place: Place) -> Misfit {
   claim result == :no_room(place) or (place is :middle and result is :no_side_rails)
 
-  has_side_rails = Rail.new(chair, :left) is not none and Rail.new(chair, :right) is not none
-  if place is :middle and not has_side_rails { :no_side_rails } else { :no_room(place) }
+  if place is :middle and not middle_rail.has_side_rails(chair) {
+    :no_side_rails
+  } else {
+    :no_room(place)
+  }
 }
 
 // The trims count, since both legs have to go home before they're sawn off.
@@ -142,10 +146,11 @@ fn rail_misfits(chair: Design, rail: Rail) -> List<Misfit> {
     found.push(:rail_in_seat(rail.place))
   }
 
-  // A hole that's past the end of a side rail is usually in a leg, which is flagged instead.
+  // If the middle rail misses its side rails, it's usually in a leg, which is flagged instead.
   legs_hit = Corner.all.filter(corner => hits_leg(chair, rail, corner))
-  is_adrift = legs_hit.is_empty() and rail.ends.any(end => is_off_blank(chair, end))
-  if is_adrift or rail.ends.any(end => breaks_out(rail, end.host)) {
+  is_middle_adrift =
+    rail.place is :middle and legs_hit.is_empty() and middle_rail.misses_side_rails(chair, rail)
+  if is_middle_adrift or rail.ends.any(end => breaks_out(rail, end.host)) {
     found.push(:tenon_breaks_out(rail.place))
   }
 
@@ -153,25 +158,10 @@ fn rail_misfits(chair: Design, rail: Rail) -> List<Misfit> {
   found
 }
 
-// The middle rail's tenons aren't in legs of their own, so they count too.
 pub fn hits_leg(chair: Design, rail: Rail, corner: Corner) -> Bool {
   if rail.goes_into(:leg(corner)) { return false }
-  [first, second] = rail.ends
-  (from, to) = if rail.place is :middle {
-    (first.tip, second.tip)
-  } else {
-    (first.entry, second.entry)
-  }
-
-  gap = Segment { from, to }.distance(below_seat(chair, Leg.new(chair, corner)))
+  gap = rail.outside_legs.distance(below_seat(chair, Leg.new(chair, corner)))
   gap < F64(rail.diameter) / 2.0 + F64(chair.stock.leg) / 2.0
-}
-
-// If a side rail runs nearly straight across, the middle rail can pass its end without meeting it.
-fn is_off_blank(chair: Design, end: Mortise) -> Bool {
-  :rail(place) = end.host.piece else return false
-  side = Rail.new(chair, place) else panic("the middle rail was laid out from it")
-  not 0 <= end.from_origin <= side.cut.length()
 }
 
 // Whether the tenon comes out at the back or the sides of its host. As for collisions, it counts as

@@ -1,35 +1,42 @@
-// The level rails: where they meet each leg or side rail, and how long to cut them.
+// The level rails: where they meet their hosts, and how long to cut them. All but one run from leg
+// to leg, and middle_rail.stet says how that one differs.
 part tenon_proofs
 
 import ./cut { Cut }
 import ./design { Design, Length, Percent, Rails }
 import ./legs { Corner, Leg }
 import ./measure { Degrees, Mm, Point, round_degrees, round_mm }
+import ./middle_rail
+import ./segment { Segment }
 
-// A diagonal is named for the front leg that it starts at. The middle rail joins the side rails.
-pub table Place  | legs: (Corner, Corner)?     | title: Str {
-  front          | (:front_left, :front_right) | "Front rail"
-  back           | (:back_left, :back_right)   | "Back rail"
-  left           | (:front_left, :back_left)   | "Left rail"
-  right          | (:front_right, :back_right) | "Right rail"
-  left_diagonal  | (:front_left, :back_right)  | "Diagonal L"
-  right_diagonal | (:front_right, :back_left)  | "Diagonal R"
-  middle         | none                        | "Middle rail"
+// A diagonal is named for the front leg that it starts at.
+pub table Place  | title: Str {
+  front          | "Front rail"
+  back           | "Back rail"
+  left           | "Left rail"
+  right          | "Right rail"
+  left_diagonal  | "Diagonal L"
+  right_diagonal | "Diagonal R"
+  middle         | "Middle rail"
 }
 
-pub fn Place.is_asked_for(self, chair: Design) -> Bool {
-  if self is :middle { chair.rails.middle_at is not none } else { @height(chair) is not none }
-}
+// Where she wants a rail.
+type Request = between_legs(Corner, Corner, height: Length) | between_side_rails(at: Percent)
 
-fn Place.height(self, chair: Design) -> Length? {
+// Returns none if the rail is left out.
+fn Place.request(self, entered: Rails) -> Request? {
   match self {
-    :front => chair.rails.front
-    :back => chair.rails.back
-    :left | :right | :middle => chair.rails.sides
-    :left_diagonal => chair.rails.left_diagonal
-    :right_diagonal => chair.rails.right_diagonal
+    :front => :between_legs(:front_left, :front_right, try entered.front)
+    :back => :between_legs(:back_left, :back_right, try entered.back)
+    :left => :between_legs(:front_left, :back_left, try entered.sides)
+    :right => :between_legs(:front_right, :back_right, try entered.sides)
+    :left_diagonal => :between_legs(:front_left, :back_right, try entered.left_diagonal)
+    :right_diagonal => :between_legs(:front_right, :back_left, try entered.right_diagonal)
+    :middle => :between_side_rails(try entered.middle_at)
   }
 }
+
+pub fn Place.is_asked_for(self, chair: Design) -> Bool { @request(chair.rails) is not none }
 
 pub type Piece = leg(Corner) | rail(Place)
 
@@ -65,6 +72,7 @@ pub data Rail {
   tenon: Length,
   along: Point,  // a unit vector, from the first end to the second
   ends: [Mortise; 2],
+  outside_legs: Segment,  // the part of its centre line that isn't inside a leg of its own
   cut: Cut,
 }
 
@@ -73,47 +81,40 @@ pub fn Rail.new(chair: Design, place: Place) -> Rail? {
   claim if not place.is_asked_for(chair) { result is none }
   claim if result is some(rail) {
     rail.place == place
-      and rail.height == place.height(chair)
+      and rail.height == entered_height(chair, place)
       and rail.cut.length() == rail.cut.clear + entered_tenon(chair, place) * 2
   }
 
   // This function is too large for the prover to look inside, so it says what it calls.
-  claim if place is :middle {
-    between_side_rails(chair) returns _ and identical(result, between_side_rails(chair))
+  claim if place.request(chair.rails) is some(:between_side_rails(at)) {
+    middle_rail.lay_out(chair, at) returns _ and identical(result, middle_rail.lay_out(chair, at))
   } else {
     between_legs(chair, place) returns _ and identical(result, between_legs(chair, place))
   }
 
-  if place is :middle { between_side_rails(chair) } else { between_legs(chair, place) }
+  match try place.request(chair.rails) {
+    :between_legs(_, _, _) => between_legs(chair, place)
+    :between_side_rails(at) => middle_rail.lay_out(chair, at)
+  }
+}
+
+spec fn entered_height(chair: Design, place: Place) -> Length? {
+  if place.request(chair.rails) is some(:between_legs(_, _, height)) {
+    height
+  } else {
+    chair.rails.sides
+  }
 }
 
 spec fn entered_tenon(chair: Design, place: Place) -> Length {
   if place is :middle { chair.rails.middle_tenon } else { chair.rails.tenon }
 }
 
-fn between_legs(chair: Design, place: Place) -> Rail? {
-  ((from, to), height) = (try place.legs, try place.height(chair))
+// Returns none unless a rail between legs is asked for there, and has room.
+pub fn between_legs(chair: Design, place: Place) -> Rail? {
+  some(:between_legs(from, to, height)) = place.request(chair.rails) else return none
   hosts = (leg_host(chair, from, height), leg_host(chair, to, height))
   Rail.joining(hosts, place, height, chair.rails.diameter, chair.rails.tenon)
-}
-
-fn between_side_rails(chair: Design) -> Rail? {
-  at = try chair.rails.middle_at
-  (left, right) = (try between_legs(chair, :left), try between_legs(chair, :right))
-  hosts = (side_rail_host(left, at), side_rail_host(right, at))
-  Rail.joining(hosts, :middle, left.height, chair.rails.middle_diameter, chair.rails.middle_tenon)
-}
-
-// A side rail's marks go back from the front end of its blank, which is the tip of a tenon.
-fn side_rail_host(side: Rail, at: Percent) -> Host {
-  [front, back] = side.ends
-  Host {
-    piece: :rail(side.place),
-    diameter: side.diameter,
-    origin: front.tip,
-    along: side.along,
-    crossing: front.entry + (back.entry - front.entry) * (F64(at) / 100.0),
-  }
 }
 
 // A leg's marks go down from the seat's underside.
@@ -129,7 +130,7 @@ fn leg_host(chair: Design, corner: Corner, height: Length) -> Host {
 }
 
 // Returns none if the hosts leave no room between them.
-fn Rail.joining(
+pub fn Rail.joining(
   hosts: (Host, Host),
   place: Place,
   height: Length,
@@ -144,7 +145,8 @@ fn Rail.joining(
   ends = [mortise(from, along, tenon), mortise(to, -along, tenon)]
   clear = round_mm((ends[1].entry - ends[0].entry).dot(along))
   cut = try Cut.between(clear, (tenon, tenon))
-  Rail { place, height, diameter, tenon, along, ends, cut }
+  outside_legs = Segment { from: ends[0].entry, to: ends[1].entry }
+  Rail { place, height, diameter, tenon, along, ends, outside_legs, cut }
 }
 
 // How far a level line in this direction goes from the crossing before it leaves the host. That's

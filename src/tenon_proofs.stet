@@ -13,7 +13,7 @@ pub proof fn clear_ignores_tenons(
   }
 
   legs_ignore_tenons(chair, other, place)
-  middle_ignores_tenons(chair, other)
+  if chair.rails.middle_at is some(at) { middle_ignores_tenons(chair, other, at) }
 }
 
 spec fn differ_only_in_tenons(chair: Design, other: Design) -> Bool {
@@ -27,11 +27,11 @@ spec fn differ_only_in_tenons(chair: Design, other: Design) -> Bool {
   }
 }
 
-proof fn middle_ignores_tenons(chair: Design, other: Design) {
+proof fn middle_ignores_tenons(chair: Design, other: Design, at: Percent) {
   require differ_only_in_tenons(chair, other)
 
-  claim if between_side_rails(chair) returns a {
-    if between_side_rails(other) returns b { a?.cut.clear == b?.cut.clear }
+  claim if middle_rail.lay_out(chair, at) returns a {
+    if middle_rail.lay_out(other, at) returns b { a?.cut.clear == b?.cut.clear }
   }
 
   legs_ignore_tenons(chair, other, :left)
