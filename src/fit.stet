@@ -1,11 +1,10 @@
 // Parts that can't go together, so that the figures for them mean nothing.
-import ./design { Design, Length }
+import ./design { Design }
+import ./leg_shape { shaft_as_cut, standing_shaft, tenon_as_cut }
 import ./legs { Corner, Leg }
-import ./measure { Point }
 import ./middle_rail
 import ./rails { Host, Place, Rail }
 import ./seat
-import ./segment { Segment }
 
 pub type Misfit =
   | seat_on_floor
@@ -98,40 +97,11 @@ pub fn why_missing(chair: Design, place: Place) -> Misfit {
   }
 }
 
-// The trims count, since both legs have to go home before they're sawn off.
+// leg_shape.stet says why the trims count here, and not against a rail.
 fn legs_collide(chair: Design, first: Corner, second: Corner) -> Bool {
   (a, b) = (Leg.new(chair, first), Leg.new(chair, second))
   tenon_as_cut(chair, a).distance(tenon_as_cut(chair, b)) < F64(chair.stock.hole)
     or shaft_as_cut(chair, a).distance(shaft_as_cut(chair, b)) < F64(chair.stock.leg)
-}
-
-// Either end of a blank can be this much longer than it needs to be, since its figures are rounded.
-const rounding = 0.1
-
-fn tenon_as_cut(chair: Design, leg: Leg) -> Segment {
-  past_face = long_side(leg, chair.stock.hole, seat.turn(chair.seat, up))
-  trim = leg.down * (F64(chair.stock.top_trim) + rounding)
-  Segment { from: leg.top - past_face - trim, to: leg.shoulder + past_face }
-}
-
-fn shaft_as_cut(chair: Design, leg: Leg) -> Segment {
-  shaft = below_seat(chair, leg)
-  Segment { ..shaft, to: shaft.to + leg.down * (F64(chair.stock.foot_trim) + rounding) }
-}
-
-fn below_seat(chair: Design, leg: Leg) -> Segment {
-  Segment {
-    from: leg.shoulder - long_side(leg, chair.stock.leg, seat.turn(chair.seat, up)),
-    to: leg.foot + long_side(leg, chair.stock.leg, up),
-  }
-}
-
-const up = Point { x: 0.0, y: 0.0, z: 1.0 }
-
-// Where a leg meets a face at a slant, one side goes this much further down the leg than its centre
-// line does, and can meet another leg there. `normal` is square to the face.
-fn long_side(leg: Leg, diameter: Length, normal: Point) -> Point {
-  leg.down * (F64(diameter) / 2.0 * leg.down.cross(normal).length() / -leg.down.dot(normal))
 }
 
 fn rail_misfits(chair: Design, rail: Rail) -> List<Misfit> {
@@ -160,7 +130,7 @@ fn rail_misfits(chair: Design, rail: Rail) -> List<Misfit> {
 
 pub fn hits_leg(chair: Design, rail: Rail, corner: Corner) -> Bool {
   if rail.goes_into(:leg(corner)) { return false }
-  gap = rail.outside_legs.distance(below_seat(chair, Leg.new(chair, corner)))
+  gap = rail.outside_legs.distance(standing_shaft(chair, Leg.new(chair, corner)))
   gap < F64(rail.diameter) / 2.0 + F64(chair.stock.leg) / 2.0
 }
 

@@ -1,4 +1,6 @@
 import vectors { vec3 }
+import ./design { Length }
+import ./measure { Point }
 import ./model
 import ./samples { and_chairs, square_stool }
 

@@ -1,7 +1,7 @@
 // Where each leg stands, and how long to cut it.
 import vectors { vec3 }
 import ./cut { Cut }
-import ./design { Design, Pair, Stock }
+import ./design { Design, Length, Pair, Stock }
 import ./drilling { Drilling }
 import ./measure { Degrees, Mm, Point, radians, round_mm }
 import ./seat
@@ -81,8 +81,8 @@ fn right_leg(chair: Design, pair: Pair) -> Leg {
   clear = shoulder.z / -down.z
 
   // The blank's ends are square, so each has to pass its slanted face by the long side's share.
-  through_seat = thickness * step.length() + F64(chair.stock.hole) / 2.0 * step.xy().length()
-  foot_slant = F64(chair.stock.leg) / 2.0 * down.xy().length() / -down.z
+  through_seat = thickness * step.length() + long_side(chair.stock.hole, step, up)
+  foot_slant = long_side(chair.stock.leg, down, up)
   Leg {
     top: seat.place(chair.seat, hole - step * thickness),
     shoulder,
@@ -94,6 +94,16 @@ fn right_leg(chair: Design, pair: Pair) -> Leg {
       (round_mm(through_seat) + chair.stock.top_trim, round_mm(foot_slant) + chair.stock.foot_trim),
     ),
   }
+}
+
+// Square to the floor in room space, and to the seat in seat space.
+pub const up = Point { x: 0.0, y: 0.0, z: 1.0 }
+
+// Where a leg meets a face at a slant, one side goes this much further along the leg than its
+// centre line does. `down` is along the leg, and `normal` is a unit vector that points up from the
+// face.
+pub fn long_side(diameter: Length, down: Point, normal: Point) -> F64 {
+  F64(diameter) / 2.0 * down.cross(normal).length() / -down.dot(normal)
 }
 
 // The point of the centre line that's this high, even if the leg doesn't reach it.
