@@ -28,10 +28,6 @@ pub fn all(chair: Design) -> List<Flag> {
     }
   }
 
-  claim if rails.fitted(chair) returns fitted {
-    every i in 0..fitted.size { lists_collisions(result, fitted, i, fitted.size) }
-  }
-
   // No rail that was asked for escapes: it's flagged as missing, or is tried against all the
   // others.
   claim every place: Place {
@@ -57,25 +53,14 @@ pub fn all(chair: Design) -> List<Flag> {
   }
 
   var found = broken_edges(chair, :front) + broken_edges(chair, :back)
-  found += collisions(rails.fitted(chair))
-  found + misfits(chair) + ways_to_tip(chair)
+  found += collisions(chair)
+  found + bad_fits(chair) + ways_to_tip(chair)
 }
 
 spec fn places_collide(chair: Design, first: Place, second: Place) -> Bool {
   Rail.new(chair, first) is some(a)
     and Rail.new(chair, second) is some(b)
     and rail_collision.collide(a, b)
-}
-
-// Whether rail i is flagged with each later rail, up to `end`, that it collides with.
-spec fn lists_collisions(raised: [Flag], fitted: [Rail], i: Int, end: Int) -> Bool {
-  require 0 <= i < fitted.size, end <= fitted.size
-
-  every j in i + 1..end {
-    if rail_collision.collide(fitted[i], fitted[j]) {
-      raised.has(:rails_collide(fitted[i].place, fitted[j].place))
-    }
-  }
 }
 
 fn broken_edges(chair: Design, pair: Pair) -> List<Flag> {
@@ -92,13 +77,25 @@ fn broken_edges(chair: Design, pair: Pair) -> List<Flag> {
   found
 }
 
-fn collisions(fitted: [Rail]) -> List<Flag> {
+fn collisions(chair: Design) -> List<Flag> {
   claim every flag in result { flag is :rails_collide(_, _) }
-  claim every i in 0..fitted.size { lists_collisions(result, fitted, i, fitted.size) }
+  claim every first: Place {
+    every second: Place {
+      if Int(first) < Int(second) and places_collide(chair, first, second) {
+        result.has(:rails_collide(first, second))
+      }
+    }
+  }
 
+  fitted = rails.fitted(chair)
   var found = List<Flag>()
   for at, a in fitted {
+    invariant every i in 0..at { lists_collisions(found, fitted, i, fitted.size) }
+
     for later in at + 1..fitted.size {
+      invariant every i in 0..at { lists_collisions(found, fitted, i, fitted.size) }
+      invariant lists_collisions(found, fitted, at, later)
+
       b = fitted[later]
       if rail_collision.collide(a, b) { found.push(:rails_collide(a.place, b.place)) }
     }
@@ -107,8 +104,25 @@ fn collisions(fitted: [Rail]) -> List<Flag> {
   found
 }
 
-fn misfits(chair: Design) -> List<Flag> {
+// Whether rail i is flagged with each later rail, up to `end`, that it collides with.
+spec fn lists_collisions(raised: [Flag], fitted: [Rail], i: Int, end: Int) -> Bool {
+  require 0 <= i < fitted.size, end <= fitted.size
+
+  every j in i + 1..end {
+    if rail_collision.collide(fitted[i], fitted[j]) {
+      raised.has(:rails_collide(fitted[i].place, fitted[j].place))
+    }
+  }
+}
+
+fn bad_fits(chair: Design) -> List<Flag> {
   claim every flag in result { flag is :misfit(_) }
+  claim every place: Place {
+    if place.is_asked_for(chair) and Rail.new(chair, place) is none {
+      result.has(:misfit(fit.why_missing(chair, place)))
+    }
+  }
+
   claim if fit.misfits(chair) returns found {
     every misfit in found { result.has(:misfit(misfit)) }
   }

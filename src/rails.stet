@@ -176,6 +176,7 @@ pub fn fitted(chair: Design) -> List<Rail> {
     }
   }
 
+  claim every listed in result { identical(Rail.new(chair, listed.place), some(listed)) }
   claim every i in 0..result.size {
     every j in i + 1..result.size { Int(result[i].place) < Int(result[j].place) }
   }
