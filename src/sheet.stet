@@ -117,12 +117,12 @@ fn Pen.add_measurements(edit self, chair: Design, left: F64, right: F64) {
 
 fn Pen.add_results(edit self, chair: Design, left: F64) {
   @add_table(tables.drilling_table(chair), left)
-  @add_table(tables.cut_table(chair), left)
-  @add_table(tables.leg_table(chair), left)
+  @add_table(tables.cut_list_table(chair), left)
+  @add_table(tables.leg_blanks_table(chair), left)
   @add_table(tables.footprint_table(chair), left)
-  holes = tables.mortise_table(chair)
+  holes = tables.rail_holes_table(chair)
   if holes.rows.size > 1 { @add_table(holes, left) }
-  if tables.middle_table(chair) is some(middle) { @add_table(middle, left) }
+  if tables.middle_holes_table(chair) is some(middle) { @add_table(middle, left) }
 }
 
 fn Pen.add_table(edit self, shown: Table, left: F64) {

@@ -22,18 +22,18 @@ test "the sheet has every table and every flag that the screen has" (chair: Desi
   written = words(svg(chair))
   for shown in [
     tables.drilling_table(chair),
-    tables.cut_table(chair),
-    tables.leg_table(chair),
+    tables.cut_list_table(chair),
+    tables.leg_blanks_table(chair),
     tables.footprint_table(chair),
   ] {
     expect written.join("|").contains(shown.rows.map(cells => cells.join("|")).join("|"))
   }
 
-  for cells in tables.mortise_table(chair).rows[1..] {
+  for cells in tables.rail_holes_table(chair).rows[1..] {
     expect written.join("|").contains(cells.join("|"))
   }
 
-  if tables.middle_table(chair) is some(shown) {
+  if tables.middle_holes_table(chair) is some(shown) {
     expect written.join("|").contains(shown.rows.map(cells => cells.join("|")).join("|"))
   }
 

@@ -37,7 +37,7 @@ pub fn drilling_table(chair: Design) -> Table {
 }
 
 // Mirrored legs and side rails are identical, so each pair shares a row.
-pub fn cut_table(chair: Design) -> Table {
+pub fn cut_list_table(chair: Design) -> Table {
   var rows: List<List<Text>> = [["Cut list", "Clear", "+ Joints", "= Cut"]]
   for corner in Corner.all.filter(corner => corner.side is :right) {
     rows.push(cut_row("{corner.pair.title} legs ×2", Leg.new(chair, corner).cut))
@@ -56,7 +56,7 @@ pub fn cut_table(chair: Design) -> Table {
 }
 
 // The cut list's legs again, with their joints split between the two ends.
-pub fn leg_table(chair: Design) -> Table {
+pub fn leg_blanks_table(chair: Design) -> Table {
   Table {
     rows: [
       ["Leg blanks", "Top", "+ Clear", "+ Foot", "= Cut"],
@@ -68,7 +68,7 @@ pub fn leg_table(chair: Design) -> Table {
   }
 }
 
-pub fn mortise_table(chair: Design) -> Table {
+pub fn rail_holes_table(chair: Design) -> Table {
   var rows: List<List<Text>> = [["Rail holes", "In leg", "Down", "Angle", "Mark", "Turn", "Round"]]
   for hole in leg_holes.all(chair) { rows.push(hole_row(hole, Leg.new(chair, hole.corner).cut)) }
 
@@ -83,7 +83,7 @@ pub fn mortise_table(chair: Design) -> Table {
 }
 
 // Returns none unless there's a middle rail to drill for.
-pub fn middle_table(chair: Design) -> Table? {
+pub fn middle_holes_table(chair: Design) -> Table? {
   middle = try Rail.new(chair, :middle)
   var rows: List<List<Text>> = [["Middle rail's holes", "Mark", "Angle"]]
   for end in middle.ends {

@@ -64,7 +64,7 @@ test "the printed drilling figures match the model's" (generated: Design, seed: 
 
 test "each printed leg is the model's, plus each trim once" (generated: Design, seed: Int) {
   for chair in and_chairs(generated, seed) {
-    shown = cut_table(chair)
+    shown = cut_list_table(chair)
     for corner in Corner.all {
       name = "{corner.title.cut(' ').0} legs ×2"
       clear = model.clear(chair, corner)
@@ -87,7 +87,7 @@ test "each printed Top and Foot is that end of the model's leg, plus its own tri
   seed: Int,
 ) {
   for chair in and_chairs(generated, seed) {
-    shown = leg_table(chair)
+    shown = leg_blanks_table(chair)
     for corner in Corner.all {
       name = "{corner.title.cut(' ').0} legs"
       clear = model.clear(chair, corner)
@@ -106,7 +106,7 @@ test "each printed Top and Foot is that end of the model's leg, plus its own tri
 
 test "each printed rail is the model's, plus two tenons" (generated: Design, seed: Int) {
   for chair in and_chairs(generated, seed) {
-    shown = cut_table(chair)
+    shown = cut_list_table(chair)
     for rail in model.fitted(chair) {
       name = if rail.place is :left | :right { "Side rails ×2" } else { rail.place.title }
       expect is_rounded(figure(shown, name, "Clear"), rail.clear)
@@ -136,7 +136,7 @@ test "the cut list has each piece once, with a dash for one that has no room" {
   var chair = square_stool
   chair.back.from_centre = 20
   (chair.rails.front, chair.rails.back, chair.rails.sides) = (100, 100, 150)
-  expect lines(cut_table(chair)) == [
+  expect lines(cut_list_table(chair)) == [
     "Cut list | Clear | + Joints | = Cut",
     "Front legs ×2 | 400.0 | 55.0 | 455.0",
     "Back legs ×2 | 400.0 | 55.0 | 455.0",
@@ -149,7 +149,7 @@ test "the cut list has each piece once, with a dash for one that has no room" {
 test "each end of a rail has a hole" {
   var chair = square_stool
   chair.rails.left_diagonal = 120
-  expect lines(mortise_table(chair)) == [
+  expect lines(rail_holes_table(chair)) == [
     "Rail holes | In leg | Down | Angle | Mark | Turn | Round",
     "Diagonal L | Front L | 280.0 | 90.0° | 325.0 | 0.0° | 0.0",
     "Diagonal L | Back R | 280.0 | 90.0° | 325.0 | 0.0° | 0.0",
@@ -163,13 +163,13 @@ test "each rail hole is printed beside its own rail and leg" (generated: Design,
       "{rail.place.title} | {end.host.piece.title()} | {end.from_origin} | {end.angle}°"
     }))
 
-    expect mortise_table(chair).rows.map(cells => cells[..4].join(" | "))
+    expect rail_holes_table(chair).rows.map(cells => cells[..4].join(" | "))
       == ["Rail holes | In leg | Down | Angle"] + expected
   }
 }
 
 test "every printed cut is its clear length plus its joints" (chair: Design) {
-  for cells in cut_table(chair).rows[1..] {
+  for cells in cut_list_table(chair).rows[1..] {
     if cells[1..].filter_map(cell => measure.Mm.read(cell)) is [clear, joints, length] {
       expect clear + joints == length
     } else {
@@ -180,25 +180,25 @@ test "every printed cut is its clear length plus its joints" (chair: Design) {
 
 test "a leg's blank has its Top and Foot, and each trim goes on its own end" {
   var chair = design.side_chair
-  expect lines(leg_table(chair)) == [
+  expect lines(leg_blanks_table(chair)) == [
     "Leg blanks | Top | + Clear | + Foot | = Cut",
     "Front legs | 54.9 | 415.1 | 19.7 | 489.7",
     "Back legs | 60.1 | 413.5 | 21.7 | 495.3",
   ]
 
   chair.stock.top_trim = 10
-  expect lines(leg_table(chair))[1..]
+  expect lines(leg_blanks_table(chair))[1..]
     == ["Front legs | 58.9 | 415.1 | 19.7 | 493.7", "Back legs | 64.1 | 413.5 | 21.7 | 499.3"]
 
   chair.stock.foot_trim = 20
-  expect lines(leg_table(chair))[1..]
+  expect lines(leg_blanks_table(chair))[1..]
     == ["Front legs | 58.9 | 415.1 | 24.7 | 498.7", "Back legs | 64.1 | 413.5 | 26.7 | 504.3"]
 }
 
 test "a leg with no length to cut has dashes for its Top and Foot" {
   var chair = design.side_chair
   chair.seat.height = 60
-  shown = leg_table(chair)
+  shown = leg_blanks_table(chair)
   expect cell(shown, "Front legs", "Top") == "54.9"
     and cell(shown, "Front legs", "+ Foot") == "19.7"
   expect lines(shown)[2] == "Back legs | – | – | – | –"
@@ -209,8 +209,8 @@ test "a printed Top, Clear and Foot add up to exactly the cut list's Cut" (
   seed: Int,
 ) {
   for chair in and_chairs(generated, seed) {
-    listed = cut_table(chair)
-    for cells in leg_table(chair).rows[1..] {
+    listed = cut_list_table(chair)
+    for cells in leg_blanks_table(chair).rows[1..] {
       expect cells[4] == cell(listed, "{cells[0]} ×2", "= Cut")
       if cells[1..].filter_map(cell => measure.Mm.read(cell)) is [top, clear, foot, length] {
         expect top + clear + foot == length
@@ -224,7 +224,7 @@ test "a printed Top, Clear and Foot add up to exactly the cut list's Cut" (
 
 // Each hole's rail and leg, and then its Mark, Turn and Round.
 fn places_on_legs(chair: Design) -> List<Text> {
-  mortise_table(chair).rows[1..].map(cells => "{cells[0]} in {cells[1]}: {cells[4..].join(" ")}")
+  rail_holes_table(chair).rows[1..].map(cells => "{cells[0]} in {cells[1]}: {cells[4..].join(" ")}")
 }
 
 test "the starting design's holes each have a Mark, a Turn and a Round" {
@@ -276,8 +276,8 @@ test "a Mark is the printed Top plus the printed Down, or a dash if Top is" (
   var low = design.side_chair
   low.seat.height = 60  // so that only the back legs have no Top
   for chair in and_chairs(generated, seed) + [low] {
-    for cells in mortise_table(chair).rows[1..] {
-      top = Mm.read(cell(leg_table(chair), "{cells[1].cut(' ').0} legs", "Top"))
+    for cells in rail_holes_table(chair).rows[1..] {
+      top = Mm.read(cell(leg_blanks_table(chair), "{cells[1].cut(' ').0} legs", "Top"))
       down = Mm.read(cells[2]) else panic("Down is a figure")
       expect cells[4] == (top.map(length => (length + down).text()) else blank)
     }
@@ -293,7 +293,7 @@ test "holes drilled at the printed figures point along the model's rails, in eve
   seed: Int,
 ) {
   for chair in and_chairs(generated, seed) {
-    (shown, radius) = (mortise_table(chair), F64(chair.stock.leg) / 2.0)
+    (shown, radius) = (rail_holes_table(chair), F64(chair.stock.leg) / 2.0)
     for corner in Corner.all {
       rows = shown.rows.filter(cells => cells[1] == corner.title)
       drills = model.drills_in_leg(chair, corner)
@@ -320,26 +320,27 @@ test "holes drilled at the printed figures point along the model's rails, in eve
   }
 }
 
-fn middle_lines(chair: Design) -> List<Text> { middle_table(chair).map(lines) else [] }
+fn middle_lines(chair: Design) -> List<Text> { middle_holes_table(chair).map(lines) else [] }
 
 test "an H's middle rail is last in the cut list, and has a hole in each side rail" {
   var chair = samples.with_middle(50)
   (chair.rails.front, chair.rails.back) = (none, none)
-  expect lines(cut_table(chair)).last() == "Middle rail | 355.6 | 20.0 | 375.6"
+  expect lines(cut_list_table(chair)).last() == "Middle rail | 355.6 | 20.0 | 375.6"
   expect middle_lines(chair) == [
     "Middle rail's holes | Mark | Angle",
     "Left rail | 192.4 | 94.7°",
     "Right rail | 192.4 | 94.7°",
   ]
 
-  expect mortise_table(chair).rows[1..].map(cells => cells[5]) == ["0.0°", "0.0°", "0.0°", "0.0°"]
+  expect rail_holes_table(chair).rows[1..].map(cells => cells[5])
+    == ["0.0°", "0.0°", "0.0°", "0.0°"]
   expect flags.all(chair).is_empty()
 }
 
 test "the middle rail's Joints are its own tenons, and its Mark has one of the side rail's" {
   var chair = samples.with_middle(30)
   (chair.rails.tenon, chair.rails.middle_tenon) = (20, 12)
-  expect lines(cut_table(chair)).last_items(2)
+  expect lines(cut_list_table(chair)).last_items(2)
     == ["Side rails ×2 | 335.4 | 40.0 | 375.4", "Middle rail | 366.7 | 24.0 | 390.7"]
   expect middle_lines(chair)[1..] == ["Left rail | 121.3 | 94.7°", "Right rail | 121.3 | 94.7°"]
   expect flags.all(chair).is_empty()
@@ -348,13 +349,13 @@ test "the middle rail's Joints are its own tenons, and its Mark has one of the s
 test "a middle rail that can't be laid out has dashes and no holes" {
   var chair = each(samples.with_middle(50), samples.legs_in_a_row())
   if chair.rails.middle_at is none { chair.rails.middle_at = 50 } else { chair.rails.sides = none }
-  expect lines(cut_table(chair)).last() == "Middle rail | – | – | –"
-  expect middle_table(chair) is none
+  expect lines(cut_list_table(chair)).last() == "Middle rail | – | – | –"
+  expect middle_holes_table(chair) is none
 }
 
 test "a design with no middle rail has no row for one" {
-  expect lines(cut_table(design.side_chair)).last() == "Side rails ×2 | 335.4 | 48.0 | 383.4"
-  expect middle_table(design.side_chair) is none
+  expect lines(cut_list_table(design.side_chair)).last() == "Side rails ×2 | 335.4 | 48.0 | 383.4"
+  expect middle_holes_table(design.side_chair) is none
 }
 
 test "the middle rail's printed holes are where it enters the model's side rails" (
@@ -363,8 +364,8 @@ test "the middle rail's printed holes are where it enters the model's side rails
 ) {
   for chair in and_chairs(generated, seed) {
     middle = model.fitted(chair).first_where(rail => rail.place is :middle)
-    expect (middle is none) == (middle_table(chair) is none)
-    (some(rail), some(shown)) = (middle, middle_table(chair)) else continue
+    expect (middle is none) == (middle_holes_table(chair) is none)
+    (some(rail), some(shown)) = (middle, middle_holes_table(chair)) else continue
     for at, name in ["Left rail", "Right rail"] {
       (drill, side) = (rail.ends[at].drill, rail.ends[at].rod.axis)
       expect is_rounded(figure(shown, name, "Mark"), (drill.start - side.start).dot(side.direction))

@@ -193,13 +193,13 @@ fn results(chair: Design, raised: [Flag], page: Page, width: ui.Length) {
   ui.panel(tabs.join("  "), width: width, height: :fill, () => match page {
     :cuts => show_tables(page, [
       tables.drilling_table(chair),
-      tables.cut_table(chair),
-      tables.leg_table(chair),
+      tables.cut_list_table(chair),
+      tables.leg_blanks_table(chair),
       tables.footprint_table(chair),
     ])
     :rail_holes => {
-      var shown: List<Table> = [tables.mortise_table(chair)]
-      if tables.middle_table(chair) is some(middle) { shown.push(middle) }
+      var shown: List<Table> = [tables.rail_holes_table(chair)]
+      if tables.middle_holes_table(chair) is some(middle) { shown.push(middle) }
       show_tables(page, shown)
     }
     :views => views(chair, raised)

@@ -94,7 +94,7 @@ test "the smallest screen has the whole key to the starting design's holes" {
   var worksheet = Worksheet()
   expect panel_rows(worksheet.press("\t"), 1)
     .join(" ")
-    .contains(tables.mortise_table(design.side_chair).key)
+    .contains(tables.rail_holes_table(design.side_chair).key)
 }
 
 test "the smallest screen has an H's cut and holes, and Page Down reaches their key" {
