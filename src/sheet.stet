@@ -115,14 +115,12 @@ fn Pen.add_measurements(edit self, chair: Design, left: F64, right: F64) {
   }
 }
 
+// A table with only a heading is left out, since it would use paper and could shrink the print. The
+// screen keeps one, so that its page isn't blank.
 fn Pen.add_results(edit self, chair: Design, left: F64) {
-  @add_table(tables.drilling_table(chair), left)
-  @add_table(tables.cut_list_table(chair), left)
-  @add_table(tables.leg_blanks_table(chair), left)
-  @add_table(tables.footprint_table(chair), left)
-  holes = tables.rail_holes_table(chair)
-  if holes.rows.size > 1 { @add_table(holes, left) }
-  if tables.middle_holes_table(chair) is some(middle) { @add_table(middle, left) }
+  for shown in tables.all(chair) {
+    if shown.has_figures() { @add_table(shown, left) }
+  }
 }
 
 fn Pen.add_table(edit self, shown: Table, left: F64) {

@@ -9,14 +9,25 @@ import ./rails { Place, Rail }
 
 // The first row is the heading, and the first column names each row. The key says how to use the
 // figures.
-pub data Table {
-  rows: List<List<Text>>,
-  key: Text,
-  // If it has many columns, the characters that each after the first can close up to, with its gap.
-  least_widths: List<Int>? = none,
+pub data Table { rows: List<List<Text>>, key: Text }
+
+pub fn Table.has_figures(self) -> Bool { @rows.size > 1 }
+
+pub const rail_holes_title = "Rail holes"
+const blank = "–"
+
+// Every table is on one of the screen's two pages, and the sheet has both in turn.
+pub fn all(chair: Design) -> List<Table> { cuts_page(chair) + rail_holes_page(chair) }
+
+pub fn cuts_page(chair: Design) -> List<Table> {
+  [drilling_table(chair), cut_list_table(chair), leg_blanks_table(chair), footprint_table(chair)]
 }
 
-const blank = "–"
+pub fn rail_holes_page(chair: Design) -> List<Table> {
+  var page: List<Table> = [rail_holes_table(chair)]
+  if middle_holes_table(chair) is some(middle) { page.push(middle) }
+  page
+}
 
 pub fn drilling_table(chair: Design) -> Table {
   holes = Corner.all.map(corner => Leg.new(chair, corner).drilling)
@@ -69,7 +80,9 @@ pub fn leg_blanks_table(chair: Design) -> Table {
 }
 
 pub fn rail_holes_table(chair: Design) -> Table {
-  var rows: List<List<Text>> = [["Rail holes", "In leg", "Down", "Angle", "Mark", "Turn", "Round"]]
+  var rows: List<List<Text>> = [
+    [rail_holes_title, "In leg", "Down", "Angle", "Mark", "Turn", "Round"],
+  ]
   for hole in leg_holes.all(chair) { rows.push(hole_row(hole, Leg.new(chair, hole.corner).cut)) }
 
   Table {
@@ -78,7 +91,6 @@ pub fn rail_holes_table(chair: Design) -> Table {
       + "from the blank's top end. Square it round the leg to where the drill enters. Angle is "
       + "between the drill and the leg above it. Turn is from the first hole listed for that leg, + "
       + "clockwise looking down the leg from its top end. Round is that turn in mm round its surface.",
-    least_widths: [8, 6, 7, 6, 8, 6],
   }
 }
 
@@ -156,9 +168,9 @@ fn hole_row(hole: Hole, leg: Cut?) -> List<Text> {
 }
 
 fn row(title: Str, cells: [Text]) -> List<Text> {
-  var all: List<Text> = [title]
-  all.extend(cells)
-  all
+  var titled: List<Text> = [title]
+  titled.extend(cells)
+  titled
 }
 
 fn signed_angle(angle: Degrees?) -> Text {

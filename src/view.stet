@@ -191,17 +191,8 @@ fn field_line(state: App, chair: Design, field: Field) {
 fn results(chair: Design, raised: [Flag], page: Page, width: ui.Length) {
   tabs = Page.all.map(each => if each == page { "[{each.title}]" } else { "{each.title}" })
   ui.panel(tabs.join("  "), width: width, height: :fill, () => match page {
-    :cuts => show_tables(page, [
-      tables.drilling_table(chair),
-      tables.cut_list_table(chair),
-      tables.leg_blanks_table(chair),
-      tables.footprint_table(chair),
-    ])
-    :rail_holes => {
-      var shown: List<Table> = [tables.rail_holes_table(chair)]
-      if tables.middle_holes_table(chair) is some(middle) { shown.push(middle) }
-      show_tables(page, shown)
-    }
+    :cuts => show_tables(page, tables.cuts_page(chair))
+    :rail_holes => show_tables(page, tables.rail_holes_page(chair))
     :views => views(chair, raised)
     :flags => scrolling(page, () => {
       if raised.is_empty() { ui.label("Nothing is flagged.") }
@@ -244,9 +235,14 @@ fn show_table(shown: Table, columns: Int) {
   ui.column(() => for at, cells in shown.rows { show_row(cells, widths, Style { bold: at == 0 }) })
 }
 
-// A table that can close up does so only as far as the screen needs.
+// Rail holes has too many columns for a small screen, so they close up as far as it needs. Each
+// keeps room for the widest cell that a usual chair has there, and a space.
+const widest_hole_cells: List<Text> = ["Front L", "999.9", "179.9°", "999.9", "+180.0°", "+99.9"]
+
 fn figure_widths(shown: Table, columns: Int) -> List<Int> {
-  least = shown.least_widths else return List.filled(shown.rows[0].size - 1, figure_columns)
+  heading = shown.rows[0]
+  if heading[0] != tables.rail_holes_title { return List.filled(heading.size - 1, figure_columns) }
+  least = widest_hole_cells.map(cell => cell.char_count() + 1)
   spare = max(columns - name_columns - least.sum(), 0) / least.size
   least.map(width => min(width + spare, figure_columns))
 }
