@@ -10,39 +10,63 @@ import ./fields { Field, Group }
 import ./flags { Flag }
 import ./tables { Table }
 
+// A saved sheet opens as stale unless it's drawn the same to the byte, so changing any of these
+// makes every older one stale.
 const page_width = 210.0
 const page_height = 297.0
 const margin = 14.0
 const right_edge = page_width - margin
-const line_height = 4.2
-const view_height = 72.0
 const finest_line = 0.25
 const red = "#c00000"
+
+// Down the page. Text is placed by its baseline.
+const title_baseline = margin + 4.0
+const title_height = 7.0
+const line_height = 4.2
+const key_line_height = 3.1
+const underline_drop = 1.1
+const gap_after_flags = 2.0
+const gap_after_group = 2.5
+const gap_after_table = 3.5
+const foot_margin = 5.0
+
+// The two views are side by side, each under its title.
+const view_height = 72.0
+const gap_between_views = 8.0
+const gap_above_view = 3.0
+const gap_below_view = 9.0
+
+// Below the views, the measurements are on the left and the tables on the right.
+const measurements_right = 64.0
+const tables_left = 76.0
+const figures_width = 100.0  // shared by a table's columns of figures
+const widest_column = 22.0
+const key_line_chars = 95.0  // as many small letters as fit across a table
 
 // Each section is added at `y`, and moves it down.
 type Pen { y: F64, elements: List<Html> = [] }
 
 pub fn svg(chair: Design) -> Text {
   raised = flags.all(chair)
-  var pen = Pen { y: margin + 4.0 }
+  var pen = Pen { y: title_baseline }
   pen.write("Chair leg angle sheet", margin, Font { size: 6.0, weight: "bold" })
   pen.write("Millimetres and degrees. Left and right are the sitter's.", right_edge, Font {
     ..small,
     anchor: "end",
   })
 
-  pen.y += 7.0
+  pen.y += title_height
   pen.add_flags(raised)
-  pen.y += 2.0
+  pen.y += gap_after_flags
   pen.add_views(chair, raised)
 
   top = pen.y
-  pen.add_measurements(chair, margin, 64.0)
+  pen.add_measurements(chair)
   left_end = replace(edit pen.y, top)
-  pen.add_results(chair, 76.0)
+  pen.add_tables(chair)
 
   // The page shows a box of its own shape round all that's written, so a long sheet shrinks evenly.
-  height = max(page_height, max(left_end, pen.y) + 5.0)
+  height = max(page_height, max(left_end, pen.y) + foot_margin)
   width = page_width * (height / page_height)
   left = (page_width - width) / 2.0
   page: Html = """
@@ -78,16 +102,16 @@ fn Pen.add_flags(edit self, raised: [Flag]) {
 fn Pen.add_views(edit self, chair: Design, raised: [Flag]) {
   views = [drawing.top_view(chair, raised), drawing.side_view(chair, raised)]
   half = (right_edge - margin) / 2.0
-  box = vec2(half - 8.0, view_height)
+  box = vec2(half - gap_between_views, view_height)
   scale = min(views[0].scale_to_fit(box), views[1].scale_to_fit(box))
   for at, view in views {
     middle = margin + half * (F64(at) + 0.5)
     @write(view.title, middle, Font { weight: "bold", anchor: "middle" })
-    strokes = view.placed(vec2(middle, @y + 3.0 + view_height / 2.0), scale)
+    strokes = view.placed(vec2(middle, @y + gap_above_view + view_height / 2.0), scale)
     for stroke in strokes.sorted_by(layer) { @draw(stroke) }
   }
 
-  @y += view_height + 12.0
+  @y += gap_above_view + view_height + gap_below_view
 }
 
 // A rail's disc is small enough for another part to hide, so those go on top, with red ones last.
@@ -100,35 +124,35 @@ fn layer(stroke: Stroke) -> Int {
   }
 }
 
-fn Pen.add_measurements(edit self, chair: Design, left: F64, right: F64) {
+fn Pen.add_measurements(edit self, chair: Design) {
   for group in Group.all {
-    @rule(left, right)
-    @write_line(group.title, left, Font { weight: "bold" })
+    @underline(margin, measurements_right)
+    @write_line(group.title, margin, Font { weight: "bold" })
     for field in Field.all.filter(field => field.group == group) {
       is_bare = field.kind.unit == "mm" or field.read(chair) is none
       sign = if is_bare { "" } else { field.kind.unit }
-      @write("{field.text(chair)}{sign}", right, Font { anchor: "end" })
-      @write_line(field.title, left, Font {})
+      @write("{field.text(chair)}{sign}", measurements_right, Font { anchor: "end" })
+      @write_line(field.title, margin, Font {})
     }
 
-    @y += 2.5
+    @y += gap_after_group
   }
 }
 
 // A table with only a heading is left out, since it would use paper and could shrink the print. The
 // screen keeps one, so that its page isn't blank.
-fn Pen.add_results(edit self, chair: Design, left: F64) {
+fn Pen.add_tables(edit self, chair: Design) {
   for shown in tables.all(chair) {
-    if shown.has_figures() { @add_table(shown, left) }
+    if shown.has_figures() { @add_table(shown) }
   }
 }
 
-fn Pen.add_table(edit self, shown: Table, left: F64) {
-  pitch = min(22.0, 100.0 / F64(shown.rows[0].size - 1))
-  @rule(left, right_edge)
+fn Pen.add_table(edit self, shown: Table) {
+  pitch = min(widest_column, figures_width / F64(shown.rows[0].size - 1))
+  @underline(tables_left, right_edge)
   for row, cells in shown.rows {
     font = Font { weight: if row == 0 { "bold" } else { "normal" } }
-    @write(cells[0], left, font)
+    @write(cells[0], tables_left, font)
     for column in 1..cells.size {
       @write(cells[column], right_edge - pitch * F64(cells.size - 1 - column), Font {
         ..font,
@@ -139,12 +163,12 @@ fn Pen.add_table(edit self, shown: Table, left: F64) {
     @y += line_height
   }
 
-  for line in wrapping.at_spaces(shown.key, 95.0, word => F64(word.char_count())) {
-    @write(line, left, small)
-    @y += 3.1
+  for line in wrapping.at_spaces(shown.key, key_line_chars, word => F64(word.char_count())) {
+    @write(line, tables_left, small)
+    @y += key_line_height
   }
 
-  @y += 3.5
+  @y += gap_after_table
 }
 
 data Font {
@@ -169,8 +193,9 @@ fn Pen.write_line(edit self, text: Str, x: F64, font: Font) {
 }
 
 // Underlines the row that's about to be written.
-fn Pen.rule(edit self, left: F64, right: F64) {
-  @draw(Stroke { part: :floor, spots: [vec2(left, @y + 1.1), vec2(right, @y + 1.1)] })
+fn Pen.underline(edit self, left: F64, right: F64) {
+  y = @y + underline_drop
+  @draw_line([vec2(left, y), vec2(right, y)], finest_line, Ink { color: "black" })
 }
 
 data Ink { color: Str, fill: Str = "none", dashes: Str = "none" }
@@ -200,7 +225,11 @@ fn Pen.draw(edit self, stroke: Stroke) {
       """)
   }
 
-  points = long_enough(stroke.spots).map(spot => "{number(spot.x)},{number(spot.y)}").join(" ")
+  @draw_line(long_enough(stroke.spots), width, look)
+}
+
+fn Pen.draw_line(edit self, spots: [Spot], width: F64, look: Ink) {
+  points = spots.map(spot => "{number(spot.x)},{number(spot.y)}").join(" ")
   @elements.push("""
     <polyline points="{points}" stroke="{look.color}" stroke-width="{number(width)}" stroke-dasharray="{look.dashes}" fill="{look.fill}" fill-opacity="0.6"/>
 
