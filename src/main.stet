@@ -34,7 +34,7 @@ const time_to_stop = 5s
 
 // One pass of the view.
 fn show(edit state: App) {
-  // A file that she hasn't seen is replaced only when she presses y.
+  // A file that's stale, or that she hasn't seen, is replaced only when she presses y.
   claim before SheetFile.save(_, _, _, replaces) {
     not replaces or last ui.is_pressed(key: :char('y')) returned true
   }
