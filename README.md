@@ -1,16 +1,50 @@
 # Chair Leg Angle Sheet
 
-A chair maker's live worksheet for the terminal. Enter the seat, the hole positions and the legs'
-leans. As you type, it works out each hole's sight line and tilt, the footprint and every length to
-cut, and flags what won't go together. It saves an A4 bench sheet with top and side views.
+This is a worksheet for a chair maker, which runs in a terminal. A chair's legs lean both sideways and
+forward, but you drill each hole by tilting along a single line on the seat. You enter the seat, the hole
+positions and the legs' leans. As you type, the worksheet works out each hole's line and tilt, the
+footprint and every length to cut, and it flags what won't go together. It saves all that as a bench
+sheet, with top and side views, for you to print.
+
+A chair has two mirrored pairs of legs, so you can't enter a three-legged or lopsided one.
+
+## A first sheet
+Build the program, and give it a name for your sheet. The terminal needs at least 80 columns and 24 rows.
 
     stet build
     tmp/main stool.svg
 
-The sheet is an SVG file, which a browser can print. It's always 210 by 297 mm: one that would be
-longer is shrunk evenly to fit. It also holds the design, so name it again to carry on. With no name,
-it's chair.svg. The screen needs 80 by 24, and from 110 columns it keeps the views beside the figures.
+There's no such file yet, so the worksheet starts from an ordinary side chair, with Height selected.
 
+1. Type `460` and press Enter, to make the seat 460 mm high.
+2. Type `5` and press Enter, to slope it back by 5°. The screen now has these figures, among others,
+   and says "No flags" below them:
+
+       Drilling         Front L  Front R   Back L   Back R
+       Sight line        -51.4°   +51.4°  -149.7°  +149.7°
+       Crosses at         197.5    197.5    116.0    116.0
+       Tilt               12.7°    12.7°    22.9°    22.9°
+
+       Cut list                    Clear + Joints    = Cut
+       Front legs ×2               426.2     75.2    501.4
+       Back legs ×2                407.9     81.2    489.1
+       Front rail                  354.8     48.0    402.8
+       Back rail                   286.2     48.0    334.2
+       Side rails ×2               336.6     48.0    384.6
+
+   So you'd cut each front leg to 501.4 mm. You'd drill its hole at 12.7° from square, along a line
+   that crosses the seat's centre line 197.5 mm behind the front edge.
+3. Press `s`. The screen says "Saved stool.svg".
+4. Press `q` to quit.
+
+Open stool.svg in a browser to print it. It has the same figures, with your measurements, the rails'
+holes and both views. It's always one A4 page, so a sheet that would be longer is shrunk evenly to fit.
+The starting design prints at 90% or more, with or without a middle rail.
+
+The file also holds the design, so run the same command again to carry on. If you give no name, the
+sheet is chair.svg.
+
+## Using the worksheet
 | Key | |
 |-|-|
 | ↑ ↓ Enter | Go to another field. The line below the form explains it |
@@ -20,6 +54,8 @@ it's chair.svg. The screen needs 80 by 24, and from 110 columns it keeps the vie
 | Tab | Turn to Cuts, Rail holes, Views or Flags. Page Up and Page Down scroll |
 | u, s, q | Undo, save, quit |
 | v | Save as the next version, and carry on there |
+
+A terminal of 110 columns or more keeps the views beside the figures.
 
 To try a variation and keep both sheets, press `v`. It saves stool.svg's design as stool-v2.svg, in
 the same folder, and then as stool-v3.svg. The old file stays as it was last saved, and the form's
@@ -95,69 +131,63 @@ look from above. The chair may tip:
 Each is flagged separately, in that order, after the other flags. None is if a leg has no length to
 cut. The rule knows nothing of weight or a backrest, so **an unflagged chair can still tip**.
 
-## How sure it is
-**Proved of the figures and flags**, wherever the calculation finishes:
+## What's proved
+The compiler proves these for every design, wherever the calculation finishes.
+
+**The figures**
 - Mirrored legs have the same Cut, Tilt and Crosses at, and opposite sight lines.
 - Each Cut is exactly Clear plus Joints, and a leg's is exactly Top plus Clear plus Foot.
 - Each trim lengthens its own end of a leg by exactly itself.
-- A rail's Cut is its Clear plus exactly two of its own tenons. Neither Tenon length nor Middle tenon
-  changes any rail's Clear.
+- A rail's Joints are exactly two of its own tenons, and no tenon's length changes any rail's Clear.
 - The Mark of a hole in a leg is exactly Top plus Down, or a dash if there's no Top.
-- A hole is flagged exactly when the wood worked out between it and an edge is 0.0 or less.
-- No rail that you ask for is skipped. Either it's flagged as having no room or no side rails to join,
-  or it's checked against the legs and the other rails.
-- Every collision or other bad fit that's found is flagged, and so is a leg with no length to cut.
+- Every figure in a design has a field. A field accepts exactly the figures in its range, and changes
+  no other field.
+
+**The flags**
+- A hole is flagged exactly when the wood that's worked out between it and an edge is 0.0 or less.
+- No rail that you ask for is skipped. Either it's flagged as having no room or nothing to join, or
+  it's checked against the legs and the other rails, and each collision that's found is flagged.
+- A leg with no length to cut is flagged.
 - Each way of tipping is flagged exactly when it's found, and never if a leg has no length to cut.
-- A field accepts exactly the figures in its range, and changes no other field. Every figure in a
-  design has a field.
 
-The geometry is only tested: working out the lengths, the angles and the wood to each edge, and finding
-a collision, a bad fit or a way to tip. So is reading what you type, using the right leg or rail for
-each row and column, and showing the figures and flags on the screen and the sheet.
-
-**What it may edit:** package.stet still allows any file, since no narrower limit works. One that lists
-the named sheet stops `v` outside the working folder, and one that lists the sheet's folder can't open a
-sheet that's a link to another folder. So in its place, it's proved where a save can go.
-
-**Proved of saving:**
+**Saving and quitting**
 - Nothing but a save changes a file.
-- A save goes only to the name that you opened, or to a name in that same folder. That's about names: if
-  the one that you opened is a link, `s` saves where it leads.
-- A save replaces a file only if you've just pressed `y`, or it already holds the new sheet, or it's
-  just as the program remembers it. A file that you open counts for that only if it's exactly the
-  sheet of its design, with nothing added.
+- A save goes only to the name that you opened, or to another name in the same folder.
 - A save starts from the design that you're working on, whether it's to this file or the next version.
-- The worksheet moves to the next version only if that save reports success, and keeps its field and
+- A save replaces a file only if you've just pressed `y`, or the file already holds the new sheet, or
+  it's just as the program remembers it. If you opened it, it also has to be exactly its design's sheet.
+- Before it saves under a new name, the program checks whether an earlier name is a link to that one,
+  and it stops if it finds such a link.
+- The worksheet moves to the next version only if that save reports success, and it keeps its field and
   page.
-- A save under a new name goes ahead only if the search for an old name that leads there found none.
-- A key other than Ctrl-C quits only if it's `d`, or a save has just reported success, or the file in
-  the title has just been read and was exactly the sheet of the design that you're working on, or that's
-  the starting design and no file is remembered as opened or saved.
+- Apart from Ctrl-C, a key quits only if one of these is true:
+  - You've pressed `d`, to discard your changes.
+  - A save has just reported success.
+  - The file has just been read, and it's exactly the sheet of your design.
+  - You have the starting design, and the program remembers no file.
 
-That a save succeeds when it should, and that "Saved" means your design is in the file, are only
-tested. So is remembering a file as it was opened, keeping the old names and following their links,
-finding a name's folder, working out a version's name, which key does which, and showing the title, its
-star and the questions. If another program writes the file in the last instant of a save, its change can
-be lost, and a link that it makes then isn't noticed.
+The program also checks, each time it runs, that an opened sheet's figures are in range and that each
+result is finite.
 
-**Only tested:**
-- All of the trigonometry. Every figure in the tables, the flags, and the lines of both views are
-  compared with a slow model that shares no geometry with the program (src/model.tests). That's done
-  on chairs from a doll's to a giant's with every measurement varied, and at the ends of the ranges.
-  The tests also rebuild chairs from the rounded figures, and search round rails, and legs cut to
-  the printed lengths, for shared wood.
-- That holes drilled at the printed Mark, Turn and Angle point along their rails, and that a middle
-  rail's printed length and holes fit its side rails. Both are measured on the same model.
-- That the sheet says what the screen said. The tests read both as text, and compare the
-  measurements, the tables' figures and the flags. Nothing checks how a browser draws the sheet.
-- That every leg and rail leaves ink in both of the sheet's views, and that each word and shape is
-  placed within one A4 page. The tests don't measure the letters' widths. That the starting design
-  prints at 90% or more, with or without a middle rail.
-- The keys, undo, and saving through crashes, failing disks and from two copies at once.
-- That after any mix of `s`, `v`, undo and failed saves, the title names the file that `s` saves to,
-  and no other file has changed.
-- That an old sheet stays as it was through two versions, however the names are linked.
-- That a file opens as unsaved just if it isn't exactly its design's sheet, and that a design which
-  isn't in its file is printed at the end.
+## What's only tested
+- **All of the geometry:** every length and angle, the wood to each edge, the lines of both views, and
+  finding a collision, another bad fit or a way to tip. The tests compare these with a slow model that
+  shares no geometry with the program, on chairs from a doll's to a giant's and at the ends of the
+  ranges. They also build chairs from the printed figures, to see that the pieces fit and that none
+  share wood without a flag.
+- **The screen:** reading what you type, what each key does, undo, putting each figure in the right row
+  and column, and showing the flags, the title, its star and the questions.
+- **The sheet:** that it says what the screen said, shows every leg and rail, and fits on its page.
+- **The rest of saving:** that a save succeeds when it should, and that "Saved" means your design is in
+  the file, even through crashes, failing disks and two copies at once. The same goes for remembering a
+  file as it was opened, naming a version and its folder, finding links, keeping an old sheet as it was,
+  and printing unsaved changes at the end.
 
-**Checked as it runs:** the range of every figure in an opened sheet, and that each result is finite.
+## Limits
+- Nothing checks how a browser draws the sheet, or how wide its letters are.
+- If another program writes the file in the last instant of a save, its change can be lost, and a link
+  that it makes then isn't noticed.
+- If the name that you opened is a link, `s` saves where it leads, even in another folder.
+- package.stet allows the program to edit any file, so it's the proofs above that say where a save can
+  go. A limit that lists just the sheet would stop `v` outside the working folder, and one that lists its
+  folder couldn't open a sheet that's a link to another folder.

@@ -2,7 +2,33 @@
 // saving.tests, versions.tests and quitting.tests.
 import server/scenarios { CommandResult, read_file, run_command, write_file }
 import ./design
-import ./machine { on_machine, press, saved_height, start }
+import ./machine { on_machine, press, saved_height, screen, start }
+import ./printout
+
+test "README.md's first sheet has the figures that it shows" with scenarios {
+  on_machine(() => {
+    program = start("stool.svg")
+    press(program, "460\r5\rs", "Saved stool.svg")
+    shown = screen(program).words().list().join(" ")
+    printed = printout.results(read_file("stool.svg") else panic("it was saved"))
+    expect shown.contains("No flags")
+    for row in [
+      "Sight line -51.4° +51.4° -149.7° +149.7°",
+      "Crosses at 197.5 197.5 116.0 116.0",
+      "Tilt 12.7° 12.7° 22.9° 22.9°",
+      "Front legs ×2 426.2 75.2 501.4",
+      "Back legs ×2 407.9 81.2 489.1",
+      "Front rail 354.8 48.0 402.8",
+      "Back rail 286.2 48.0 334.2",
+      "Side rails ×2 336.6 48.0 384.6",
+    ] {
+      expect shown.contains(row) and printed.has(row)
+    }
+
+    program.type_text("q")
+    expect program.wait_for_exit(1s) == 0
+  })
+}
 
 test "a saved sheet opens where it was left" with scenarios {
   (arguments, name) = each(("", "chair.svg"), ("stool.svg", "stool.svg"))
