@@ -93,7 +93,6 @@ fn collisions(chair: Design) -> List<Flag> {
     invariant every i in 0..at { lists_collisions(found, fitted, i, fitted.size) }
 
     for later in at + 1..fitted.size {
-      invariant every i in 0..at { lists_collisions(found, fitted, i, fitted.size) }
       invariant lists_collisions(found, fitted, at, later)
 
       b = fitted[later]
