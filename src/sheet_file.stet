@@ -89,8 +89,11 @@ pub fn SheetFile.save(
         or last SheetFile.has_old_name_leading_to(_, name.path) returned false)
   }
 
-  claim before SheetFile.write(file, _, page, replaces) {
-    identical(file, old self) and page == sheet.svg(chair).bytes and replaces == replaces_anything
+  claim before SheetFile.write(file, path, page, replaces) {
+    identical(file, old self)
+      and path == name.path
+      and page == sheet.svg(chair).bytes
+      and replaces == replaces_anything
   }
 
   claim if result is :saved {
